@@ -1,0 +1,68 @@
+const sixty_foot = Frame { length: 18_400, height: 1_150, spacing: 14_200 }
+
+fn loaded(kinds: [Kind]) -> Wagon {
+  var wagon = Wagon.empty(sixty_foot)
+  for kind in kinds {
+    wagon = add(wagon, kind) else panic("the test's load doesn't fit")
+  }
+
+  wagon
+}
+
+fn stations(wagon: Wagon) -> List<Int> { wagon.containers.map(it => Int(it.station)) }
+
+test "the first container goes in the middle, and makes way for the second if it has to" {
+  expect stations(loaded([:box_40])) == [0]
+  expect stations(loaded([:box_40, :box_20])) == [-2, 4]
+  expect stations(loaded([:box_20, :box_20, :box_20])) == [0, -4, 4]
+}
+
+test "a container is refused when no rearranging makes room" {
+  expect add(loaded([:box_40]), :bulk_30) is none
+  expect add(loaded([:reefer_45]), :box_20) is none
+}
+
+test "a container snaps to the nearest mount of its size" {
+  bulk = loaded([:bulk_30])
+  expect stations(move(bulk, 0, 2_200)) == [0]
+  expect stations(move(bulk, 0, 2_400)) == [3]
+  expect stations(move(bulk, 0, -90_000)) == [-3]
+}
+
+test "containers on a full deck change places" {
+  wagon = loaded([:box_40, :box_20])
+  expect stations(move(wagon, 1, -6_000)) == [2, -4]
+  expect nudge(wagon, 1, :rearward).map(stations) == [2, -4]
+  expect nudge(wagon, 1, :forward) is none
+}
+
+test "balancing puts the odd one out in the middle" {
+  wagon = reweigh(loaded([:box_20, :box_20, :box_20]), 2, 5_000)
+  expect balance(wagon).containers[2].station == 0
+  expect balance(wagon).moment() == 0
+}
+
+test "a weight stays between the empty container's and its rating" {
+  expect reweigh(loaded([:box_20]), 0, 0).payload() == 2_200
+  expect reweigh(loaded([:box_20]), 0, 99_000).payload() == 30_400
+}
+
+test "a shorter deck keeps as many of the first containers as it can" {
+  wagon = loaded([:box_20, :tank_20, :box_20])
+  shorter = reframe(wagon, sixty_foot.with_length(12_500))
+  expect shorter.containers.map(it => it.kind) == [:box_20, :tank_20]
+  expect stations(shorter) == [2, -2]
+  expect reframe(loaded([:reefer_45]), sixty_foot.with_length(13_700)).containers.is_empty()
+}
+
+test "moving containers never changes what's carried" (kinds: List<Kind>, center: i16) {
+  var wagon = Wagon.empty(sixty_foot.with_length(26_000))
+  for kind in kinds { wagon = add(wagon, kind) else continue }
+  cargo = wagon.containers.map(it => (it.kind, it.weight))
+  for index in 0..cargo.size {
+    expect move(wagon, index, center).containers.map(it => (it.kind, it.weight)) == cargo
+  }
+
+  expect balance(wagon).containers.map(it => (it.kind, it.weight)) == cargo
+  expect reframe(wagon, wagon.frame) == wagon
+}
