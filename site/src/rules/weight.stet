@@ -1,0 +1,84 @@
+// What the axles carry. The deck is a lever on its two pivots, and a bogie shares its part equally
+// among its axles.
+import ./route { Section }
+import ./wagon { Wagon }
+
+pub table End | label: Str | sign: Int {
+  rear        | "Rear"     | -1
+  front       | "Front"    | 1
+}
+
+// The load on each axle at one end, rounded up. It's below zero if that end would lift.
+pub fn axle_load(wagon: Wagon, end: End) -> Int {
+  frame = wagon.frame
+  total = frame.tare() + wagon.payload()
+  (total * frame.spacing + 2 * end.sign * wagon.moment()).ceil_div(
+    2 * frame.spacing * frame.bogie.axles
+  )
+}
+
+pub fn heaviest_axle(wagon: Wagon) -> Int { max(axle_load(wagon, :rear), axle_load(wagon, :front)) }
+
+// An axle may carry no more than its wheels can, and no more than the track can.
+pub fn axle_limit(wagon: Wagon, section: Section) -> Int {
+  claim result <= section.axle_limit and result <= wagon.frame.wheels().axle_rating
+  claim result == section.axle_limit or result == wagon.frame.wheels().axle_rating
+
+  min(wagon.frame.wheels().axle_rating, section.axle_limit)
+}
+
+// A light bogie can climb off the rails, so neither may carry more than three times the other.
+pub fn is_balanced(wagon: Wagon) -> Bool {
+  4 * wagon.moment().abs() <= (wagon.frame.tare() + wagon.payload()) * wagon.frame.spacing
+}
+
+// A load's center of gravity lies `offset / whole` of the bogie spacing ahead of the middle. An
+// empty wagon is quoted for a load that's centered.
+pub data Spread { offset: Int, whole: Int } where whole > 0
+
+pub fn spread(wagon: Wagon) -> Spread {
+  if wagon.payload() <= 0 { return Spread { offset: 0, whole: 1 } }
+  Spread { offset: wagon.moment(), whole: wagon.payload() * wagon.frame.spacing }
+}
+
+// What one bogie would carry with this payload, times twice the spread's `whole`.
+spec fn scaled_load(tare: Int, spread: Spread, payload: Int, end: End) -> Int {
+  tare * spread.whole + payload * (spread.whole + 2 * end.sign * spread.offset)
+}
+
+// Whether a payload with this spread overloads neither bogie, and leaves neither too light.
+pub spec fn is_safe(tare: Int, bogie_limit: Int, spread: Spread, payload: Int) -> Bool {
+  rear = scaled_load(tare, spread, payload, :rear)
+  front = scaled_load(tare, spread, payload, :front)
+  max(rear, front) <= 2 * spread.whole * bogie_limit and rear <= 3 * front and front <= 3 * rear
+}
+
+fn greatest_payload(tare: Int, bogie_limit: Int, spread: Spread) -> Int {
+  require 0 <= tare <= 2 * bogie_limit
+  claim result >= 0
+  claim every payload in 0..=result { is_safe(tare, bogie_limit, spread, payload) }
+  claim not is_safe(tare, bogie_limit, spread, result + 1)
+
+  offset = spread.offset.abs()
+  by_axles = (2 * bogie_limit - tare) * spread.whole / (spread.whole + 2 * offset)
+
+  // A load that's near enough to the middle stays balanced however heavy it gets.
+  if 4 * offset <= spread.whole { return by_axles }
+  min(by_axles, tare * spread.whole / (4 * offset - spread.whole))
+}
+
+// Whether the wagon could take this payload through the section, spread as its own load is.
+pub spec fn can_carry(wagon: Wagon, section: Section, payload: Int) -> Bool {
+  bogie_limit = wagon.frame.bogie.axles * axle_limit(wagon, section)
+  is_safe(wagon.frame.tare(), bogie_limit, spread(wagon), payload)
+}
+
+// The most that the wagon can take through the section, to the kilogram.
+pub fn allowed_payload(wagon: Wagon, section: Section) -> Int {
+  claim result >= 0
+  claim every payload in 0..=result { can_carry(wagon, section, payload) }
+  claim not can_carry(wagon, section, result + 1)
+
+  bogie_limit = wagon.frame.bogie.axles * axle_limit(wagon, section)
+  greatest_payload(wagon.frame.tare(), bogie_limit, spread(wagon))
+}
