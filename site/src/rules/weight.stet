@@ -82,3 +82,54 @@ pub fn allowed_payload(wagon: Wagon, section: Section) -> Int {
   bogie_limit = wagon.frame.bogie.axles * axle_limit(wagon, section)
   greatest_payload(wagon.frame.tare(), bogie_limit, spread(wagon))
 }
+
+// Axle loads and allowed payloads are worked out separately, and never contradict each other.
+pub proof fn weights_agree(wagon: Wagon, section: Section) {
+  require wagon.payload() > 0
+
+  spec holds = heaviest_axle(wagon) <= axle_limit(wagon, section) and is_balanced(wagon)
+  claim holds == can_carry(wagon, section, wagon.payload())
+
+  spec frame = wagon.frame
+  spec limit = axle_limit(wagon, section)
+  spec lever = (frame.tare() + wagon.payload()) * frame.spacing
+  spec divisor = 2 * frame.spacing * frame.bogie.axles
+  rounds_up_to_limit(lever - 2 * wagon.moment(), divisor, limit)
+  rounds_up_to_limit(lever + 2 * wagon.moment(), divisor, limit)
+  is_safe_as_loaded(
+    frame.tare(),
+    frame.bogie.axles * limit,
+    frame.spacing,
+    wagon.payload(),
+    spread(wagon),
+  )
+}
+
+proof fn rounds_up_to_limit(amount: Int, divisor: Int, limit: Int) {
+  require divisor > 0
+  claim (amount.ceil_div(divisor) <= limit) == (amount <= limit * divisor)
+}
+
+// For the load that the spread came from, the payload cancels out of each comparison.
+proof fn is_safe_as_loaded(
+  tare: Int,
+  bogie_limit: Int,
+  spacing: Int,
+  payload: Int,
+  spread: Spread,
+) {
+  require payload > 0 and spacing > 0 and spread.whole == payload * spacing
+
+  spec lever = (tare + payload) * spacing
+  spec tilt = max(spread.offset, -spread.offset)
+  claim is_safe(tare, bogie_limit, spread, payload)
+    == (lever + 2 * tilt <= 2 * spacing * bogie_limit and 4 * tilt <= lever)
+
+  scaling_keeps_order(payload, lever + 2 * tilt, 2 * spacing * bogie_limit)
+  scaling_keeps_order(payload, 4 * tilt, lever)
+}
+
+proof fn scaling_keeps_order(factor: Int, a: Int, b: Int) {
+  require factor > 0
+  claim (factor * a <= factor * b) == (a <= b)
+}
