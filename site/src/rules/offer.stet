@@ -8,8 +8,8 @@ import ./weight { End }
 pub const quote_step = 100
 
 pub table Fault | label: Str {
-  middle        | "Middle cuts in"
-  ends          | "Ends swing out"
+  middle        | "Middle doesn't fit"
+  ends          | "Ends don't fit"
   roof          | "Too tall"
   axle          | "Axle overloaded"
   lopsided      | "Load lopsided"
