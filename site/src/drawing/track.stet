@@ -1,8 +1,7 @@
 // Lays a route out on the ground, for drawing. No verdict depends on this file. Lengths are in
 // millimeters, and y points down as it does in SVG, so an angle that grows turns to the right.
-import ../rules/clearance { Side }
 import ../rules/frame { Frame }
-import ../rules/route { Curve, Route, Section }
+import ../rules/route { Curve, Route, Section, Side }
 
 pub data Point { x: F64, y: F64 }
 pub data Pose { x: F64 = 0.0, y: F64 = 0.0, heading: F64 = 0.0 }

@@ -37,7 +37,7 @@ test "a moving wagon reaches as far as the rules say, and no further" (
     for (side, along) in [(Side.inside, 0), (Side.outside, deck.rear), (Side.outside, deck.front)] {
       sign = toward(stretch.section.curve, side)
       corner = body.point(F64(along), sign * F64(deck.half_width))
-      spare = F64(side.of(reach)) - sign * track.offset_of(corner, distance + F64(along))
+      spare = F64(reach.on(side)) - sign * track.offset_of(corner, distance + F64(along))
       expect -0.01 <= spare <= 2.01
     }
   }

@@ -1,5 +1,5 @@
 // The room that's left between a swinging wagon and a section's structure.
-import ./route { Arch, Section, Structure, Wall }
+import ./route { Arch, Section, Side, Structure, Wall }
 import ./swing { Part, Reach }
 import ./wagon { Wagon }
 
@@ -10,21 +10,12 @@ pub const sway_margin = 50
 // middle is measured on the inside of the curve, and the ends on the outside.
 pub data Clearance { middle: Int, ends: Int, roof: Int? }
 
-pub type Side = inside | outside
-
 pub fn Clearance.least(self) -> Int {
   claim result <= @middle and result <= @ends
   claim if @roof is some(roof) { result <= roof }
   claim result == @middle or result == @ends or @roof == result
 
   min(min(@middle, @ends), @roof else @middle)
-}
-
-pub fn Side.of(self, reach: Reach) -> Int {
-  match self {
-    :inside => reach.inside
-    :outside => reach.outside
-  }
 }
 
 // A part may pass beside a wall or over it.
@@ -40,11 +31,10 @@ fn gap_to_arch(arch: Arch, part: Part, reach: Int) -> Int {
 
 // What one part leaves on one side.
 pub fn room(wagon: Wagon, part: Part, section: Section, side: Side) -> Int {
-  reach = side.of(swing.reach(wagon.frame, part, section.curve))
+  reach = swing.reach(wagon.frame, part, section.curve).on(side)
   gap = match section.structure {
     :tunnel(arch) => gap_to_arch(arch, part, reach)
-    :walls(walls) =>
-      gap_to_wall(if side == :inside { walls.inside } else { walls.outside }, part, reach)
+    :walls(walls) => gap_to_wall(walls.on(side), part, reach)
   }
 
   gap - sway_margin
@@ -109,14 +99,14 @@ pub proof fn nothing_is_struck(
   level: Int,
 ) {
   require measure(wagon, section).least() >= 0 and swing.parts(wagon).has(part)
-  require 0 <= distance <= side.of(swing.reach(wagon.frame, part, section.curve)) + sway_margin
+  require 0 <= distance <= swing.reach(wagon.frame, part, section.curve).on(side) + sway_margin
   require part.bottom <= level <= part.top
   claim not is_solid(section.structure, side, distance, level)
 
   prove room(wagon, part, section, side) >= 0
 
   if section.structure is :tunnel(arch) {
-    spec reach = side.of(swing.reach(wagon.frame, part, section.curve))
+    spec reach = swing.reach(wagon.frame, part, section.curve).on(side)
     spec rise = max(part.top - arch.shoulder, 0)
     spec corner = swing.hypotenuse_up(max(reach, 0), rise)
     stays_in_circle(

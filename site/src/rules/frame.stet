@@ -18,6 +18,11 @@ pub table Bogie | label: Str    | axles: Int | wheelbase: Int | weight: Int {
   three_axle    | "Three axles" | 3          | 2_800          | 7_000
 }
 
+// Where each axle is, measured from the pivot.
+pub fn Bogie.axle_positions(self) -> List<Int> {
+  List.filled_by(@axles, index => index * @wheelbase / (@axles - 1) - @wheelbase / 2)
+}
+
 pub table Wheels | diameter: Int | axle_rating: Int {
   small          | 730           | 16_000
   medium         | 840           | 20_000

@@ -6,6 +6,9 @@ pub type AxleLimit = Int where 14_000 <= it <= 25_000
 
 pub type Curve = straight | left(Radius) | right(Radius)
 
+// On straight track, the left counts as the inside.
+pub type Side = inside | outside
+
 // A wall, a girder or a platform. It's solid from its distance outward, and up to its height.
 // Distances are from the middle of the track, and heights are from the top of the rails.
 pub data Wall { distance: Distance, height: Distance }
@@ -13,8 +16,11 @@ pub data Wall { distance: Distance, height: Distance }
 // A tunnel has upright walls as high as its shoulder, and then a half circle.
 pub data Arch { radius: Distance, shoulder: Distance }
 
-// On straight track, the left counts as the inside.
 pub data Walls { inside: Wall, outside: Wall, roof: Distance? = none }
+
+pub fn Walls.on(self, side: Side) -> Wall {
+  if side == :inside { @inside } else { @outside }
+}
 
 pub type Structure = tunnel(Arch) | walls(Walls)
 

@@ -2,7 +2,7 @@
 // track, so it cuts the inside of the curve at its middle, and sticks out at its ends.
 import ./container { Container }
 import ./frame { Frame, deck_width }
-import ./route { Curve, Radius }
+import ./route { Curve, Radius, Side }
 import ./wagon { Wagon }
 
 // The deck or a container, as a box that's centered on the wagon's axis.
@@ -13,6 +13,10 @@ pub data Part { rear: Int, front: Int, half_width: Int, bottom: Int, top: Int }
 
 // How far a part gets from the middle of the track, toward the inside and the outside of the curve.
 pub data Reach { inside: Int, outside: Int }
+
+pub fn Reach.on(self, side: Side) -> Int {
+  if side == :inside { @inside } else { @outside }
+}
 
 // The deck's box goes down to the rails, to cover all that hangs under it.
 pub fn deck_part(frame: Frame) -> Part {

@@ -1,0 +1,32 @@
+// How figures are written for people.
+import ./rules/route { Curve }
+
+// For a weight that isn't a whole tenth of a tonne, the caller chooses which way to round first.
+pub fn tonnes(kilograms: Int) -> Text { "{tenths(kilograms / 100)} t" }
+
+// A load is rounded up, so that one which is over a limit never seems to be at it.
+pub fn load(kilograms: Int) -> Text { tonnes(kilograms.round_up(100)) }
+
+// A limit is rounded down.
+pub fn limit(kilograms: Int) -> Text { tonnes(kilograms.round_down(100)) }
+
+pub fn meters(millimeters: Int) -> Text { "{tenths(millimeters / 100)} m" }
+
+pub fn millimeters(length: Int) -> Text { "{minus(length)}{length.abs().with_commas()} mm" }
+
+pub fn curve(curve: Curve) -> Text {
+  match curve {
+    :straight => "Straight"
+    :left(radius) => "{radius / 1_000} m left"
+    :right(radius) => "{radius / 1_000} m right"
+  }
+}
+
+fn tenths(count: Int) -> Text { "{minus(count)}{count.abs() / 10}.{count.abs() % 10}" }
+
+fn minus(number: Int) -> Str {
+  if number < 0 { "−" } else { "" }
+}
+
+expect load(20_001) == "20.1 t" and limit(20_099) == "20.0 t" and load(-450) == "−0.4 t"
+expect millimeters(-1_078) == "−1,078 mm" and meters(24_600) == "24.6 m"

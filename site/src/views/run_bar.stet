@@ -1,0 +1,62 @@
+// The controls of the trial run: play, scrub, and a button for each section.
+import icons { Icon }
+import ../design
+import ../format
+import ../rules/offer { Finding }
+import ../trial
+
+pub view RunBar() {
+  <div class="run-bar">
+    <button class="primary" on.click={trial.toggle()}>
+      if trial.is_running {
+        <Icon name={icons.pause}/>"Pause"
+      } else {
+        <Icon name={icons.play}/>"Run the line"
+      }
+    </button>
+    <input
+      type="range"
+      aria-label="Meters along the line"
+      min="0"
+      max={(trial.ground.length() / 1_000.0).to_int_clamped()}
+      value={(trial.distance / 1_000.0).round().to_int_clamped()}
+      on.input={trial.stop_at(F64(value) * 1_000.0)}
+    />
+    <span class="milepost">"km {(trial.distance / 1_000_000.0).to_fixed(3)}"</span>
+  </div>
+}
+
+pub view SectionStrip() {
+  <ol class="section-strip" aria-label="Sections">
+    for index, finding in design.quote.findings key index {
+      <li>
+        <button
+          class="plain"
+          class.fails={not finding.is_cleared()}
+          aria-label="Go to {finding.section.name}"
+          aria-describedby="verdict-{index}"
+          aria-current={index == trial.stretch.index}
+          on.click={trial.visit(index)}
+        >
+          <span class="name">{finding.section.name}</span>
+          <span class="verdict" id="verdict-{index}">
+            <Icon name={if finding.is_cleared() { icons.check } else { icons.x }}/>
+            <span class="sr-only">
+              if finding.is_cleared() { "Cleared, " } else { "Excluded, " }
+            </span>
+            {deciding_figure(finding)}
+          </span>
+        </button>
+      </li>
+    }
+  </ol>
+}
+
+// A section that only fails by weight says so, since its clearance would look fine.
+fn deciding_figure(finding: Finding) -> Text {
+  match finding.faults.first() {
+    some(:axle) => "Too heavy"
+    some(:lopsided) => "Lopsided"
+    else => format.millimeters(finding.clearance.least())
+  }
+}

@@ -1,0 +1,46 @@
+/* The drawings. Their unit is a millimeter, so a stroke of 50 is 5 cm wide. */
+
+.patterns { position: absolute; width: 0; height: 0 }
+.drawing { display: block; width: 100%; user-select: none }
+.drawing text { text-anchor: middle; font-weight: 600 }
+
+.scenery-tunnel { --beyond: light-dark(#a39787, #4a443d); --face: light-dark(#5b5148, #867a6d); --floor: light-dark(#6f685f, #24221f); --grain: url(#hatch) }
+.scenery-cutting { --beyond: light-dark(#c9bc9c, #4f4937); --face: light-dark(#7d7465, #8f8675); --floor: light-dark(#e4dccb, #2e2c27); --grain: url(#hatch) }
+.scenery-platform { --beyond: light-dark(#d8d5ce, #494a4a); --face: #e5bd45; --floor: light-dark(#b5ad9e, #2e2c27); --grain: url(#paving) }
+.scenery-overbridge { --beyond: light-dark(#b9aca2, #4b4441); --face: #96604d; --floor: light-dark(#8b847a, #24221f); --grain: url(#paving) }
+.scenery-viaduct { --beyond: light-dark(#8fbfd3, #24495c); --face: light-dark(#3f6158, #6f998d); --floor: light-dark(#8d8577, #2e2c27); --grain: url(#ripples) }
+.scenery-shed { --beyond: light-dark(#c7a08c, #553c31); --face: light-dark(#80483a, #a56a59); --floor: light-dark(#cfc9be, #2e2c27); --grain: url(#paving) }
+
+.drawing .beyond { fill: var(--beyond) }
+.drawing .grain { fill: var(--grain) }
+.drawing .floor { fill: var(--floor) }
+.drawing .face { fill: var(--face) }
+.drawing .shadow { fill: #00000024 }
+.drawing .deck { fill: #44525b }
+.drawing .ribs { fill: url(#ribs) }
+.drawing .container { fill: var(--paint); stroke: #00000059; stroke-width: 24 }
+.drawing .corrugation { fill: url(#corrugation) }
+
+/* From above */
+
+.top-view { aspect-ratio: 4; background: light-dark(#c5d3a6, #26332a) }
+.top-view .shade-0 { fill: light-dark(#7fa168, #33503a) }
+.top-view .shade-1 { fill: light-dark(#6a9161, #2d4636) }
+.top-view .shade-2 { fill: light-dark(#97b273, #3e5b3d) }
+.top-view :is(.ballast, .sleepers, .rail, .center-line) { fill: none }
+.top-view .ballast { stroke: light-dark(#c2baa9, #45423c); stroke-width: 2900 }
+.top-view .sleepers { stroke: light-dark(#9d8f79, #5f574b); stroke-width: 250 }
+.top-view .rail { stroke: light-dark(#4a4f54, #a3aab0); stroke-width: 80 }
+.top-view .center-line { stroke: #ffe07a; stroke-width: 60; stroke-dasharray: 420 260 }
+.top-view .axis { stroke: white; stroke-width: 45 }
+.bogie-plan { fill: #10202a66; stroke: #ffffffcc; stroke-width: 40 }
+.bogie-plan .wheel { stroke: white; stroke-width: 150; stroke-linecap: round }
+.bogie-plan circle { fill: white; stroke: none }
+
+.callouts { transition: opacity 0.25s }
+.callouts.away { opacity: 0 }
+.callout { color-scheme: light; fill: var(--tone) }
+.callout path { stroke: var(--tone); stroke-width: 60 }
+.callout circle { stroke: white; stroke-width: 50 }
+.callout .halo { opacity: 0.35; stroke: none }
+.callout text { fill: white; font-size: 540px }

@@ -1,0 +1,36 @@
+/* The frame of the page, and the controls of the trial run. */
+
+:root, body { background: var(--paper); font-variant-numeric: tabular-nums }
+
+.top-bar {
+  display: flex; flex-wrap: wrap; align-items: center; gap: 8px 24px;
+  padding: 10px 20px; background: var(--bar); color: white;
+}
+.top-bar h1 { display: flex; align-items: center; gap: 10px; margin: 0; font-size: 1.15rem; color: inherit }
+.top-bar h1 svg { color: #f2b544 }
+.top-bar .segmented { background: #ffffff1a; border-color: transparent }
+.top-bar button { color: #dbe7ec }
+.top-bar button[aria-pressed=true] { background: white; color: var(--bar) }
+
+.app main { display: grid; gap: 12px; align-content: start; min-width: 0; padding: 14px 20px 32px }
+
+.panel { min-width: 0; background: var(--panel); border: 1px solid var(--border); border-radius: 10px; overflow: hidden }
+
+.section-strip {
+  display: grid; grid-template-columns: repeat(auto-fit, minmax(104px, 1fr)); gap: 6px;
+  margin: 0; padding: 0; list-style: none;
+}
+.section-strip li { display: grid; margin: 0 }
+.section-strip button {
+  display: grid; align-content: space-between; justify-content: start; gap: 1px; padding: 6px 8px; text-align: start;
+  background: var(--panel); border: 1px solid var(--border); border-top: 3px solid var(--tone); border-radius: 6px;
+}
+.section-strip button:hover, .section-strip button.fails { background: var(--wash) }
+.section-strip button[aria-current=true] { box-shadow: 0 0 0 2px var(--ink) }
+.section-strip .name { font-size: 0.82rem; line-height: 1.25 }
+.section-strip .verdict { display: flex; align-items: center; gap: 3px; font-weight: 650; color: var(--tone) }
+
+.run-bar { display: flex; align-items: center; gap: 14px; padding: 8px 12px }
+.run-bar button { min-width: 9.2em }
+.run-bar input { flex: 1; min-width: 0 }
+.milepost { color: var(--muted-foreground); white-space: nowrap }
