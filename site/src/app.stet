@@ -1,10 +1,13 @@
 // A configurator that runs a freight wagon along a line, to see whether it can be leased for it.
 import icons { Icon }
 import ./design
+import ./drawing/end_view { EndView }
 import ./drawing/patterns { Patterns }
 import ./drawing/top_view { TopView }
 import ./lines { Line }
+import ./trial
 import ./views/run_bar { RunBar, SectionStrip }
+import ./views/section_card { SectionCard }
 
 view Page() {
   <div class="app">
@@ -16,6 +19,11 @@ view Page() {
         <TopView/>
         <RunBar/>
       </section>
+      <div class="close-ups">
+        <EndView side={:inside} title="At the middle" room={trial.finding.clearance.middle}/>
+        <EndView side={:outside} title="At the ends" room={trial.finding.clearance.ends}/>
+        <SectionCard/>
+      </div>
     </main>
   </div>
 }

@@ -38,3 +38,35 @@ test "choosing a shorter line during a run stops at that line's tightest spot" {
   tab.click("Saltmarsh Docks")
   expect tab.texts(css(here)) == ["Granary Shed"] and tab.is_visible("Run the line")
 }
+
+// The curve is to the right. Its middle swings (20.4² + 1.8²) / 8R = 478 mm right, and the corner
+// at its ends 203 mm left.
+test "the end views show the deck where it swings, against the section's own walls" {
+  tab = open_tab("/")
+  expect tab.texts(css(".end-view figcaption strong")) == ["−78 mm", "146 mm"]
+  expect tab.attribute(css("[data-side=inside] svg > .slice:has(.deck)"), "transform")
+    == "translate(478 -1150)"
+  expect tab.attribute(css("[data-side=outside] svg > .slice:has(.deck)"), "transform")
+    == "translate(-203 -1150)"
+  expect tab.attribute(css("[data-side=inside] svg > .works .solid"), "d")
+    == "M1800 9000V-3400H9000V9000ZM-1750 9000V-3400H-9000V9000Z"
+}
+
+test "the card and the map follow the wagon" {
+  tab = open_tab("/")
+  expect tab.texts(css(".route-map .fails text")) == ["5", "6"]
+  expect tab.texts(css(".section-card header > *")) == ["5. Horseshoe Cut", "Excluded"]
+  expect tab.texts(css(".section-card dd"))
+    == ["110 m right", "Open sky", "18.7 t of 22.5 t", "67.2 t"]
+  tab.click(css(".route-map text", text: "7"))
+  expect tab.texts(css(".section-card header > *")) == ["7. Kiln Lane Bridge", "Cleared"]
+  expect tab.texts(css(".section-card dd"))
+    == ["300 m left", "254 mm", "18.7 t of 21.0 t", "61.2 t"]
+}
+
+test "figures fade on the open line, where there's nothing to measure to" {
+  tab = open_tab("/")
+  expect tab.count(css(".away")) == 0
+  tab.type("Meters along the line", "116")
+  expect tab.count(css(".away")) == 3
+}

@@ -44,3 +44,33 @@
 .callout circle { stroke: white; stroke-width: 50 }
 .callout .halo { opacity: 0.35; stroke: none }
 .callout text { fill: white; font-size: 540px }
+
+/* End on */
+
+.end-view .drawing { height: 100% }
+.end-view .sky { fill: light-dark(#e6f0f3, #202c34) }
+.end-view .solid { fill: var(--beyond); stroke: var(--face); stroke-width: 14 }
+.end-view .scenery-viaduct { --beyond: light-dark(#7fa196, #3f6158); --grain: url(#hatch) }
+.end-view .ground { fill: light-dark(#b3aa98, #45423c) }
+.end-view .sleeper { fill: #85765f }
+.end-view .steel { fill: light-dark(#2b3338, #77828a) }
+.end-view .wheel { fill: light-dark(#626d75, #a3aab0) }
+.end-view .buffer { fill: #8b979e }
+.end-view .container { stroke: none }
+.end-view .seam { fill: none; stroke: #0000002e; stroke-width: 30 }
+.end-view .limit { fill: none; stroke: var(--tone); stroke-width: 14; stroke-dasharray: 56 34 }
+.end-view .plumb { stroke: #c9a227; stroke-width: 22; stroke-dasharray: 160 100 }
+.end-view :is(.rim, .leader) { fill: none; stroke: var(--tone); stroke-width: 44 }
+.end-view :is(.works, .limit, .lens, strong) { transition: opacity 0.25s }
+.end-view.away :is(.works, strong) { opacity: 0.3 }
+.end-view.away :is(.limit, .lens) { opacity: 0 }
+
+/* The map */
+
+.route-map { height: 100%; min-height: 120px; contain: size; background: light-dark(#edf0e0, #1f2922) }
+.route-map path { fill: none; stroke: var(--tone); stroke-width: 4.5 }
+.route-map .bed { stroke: var(--panel); stroke-width: 10; stroke-linecap: round }
+.route-map .stop { cursor: pointer }
+.route-map .stop circle { fill: var(--panel); stroke: var(--tone) }
+.route-map text { fill: var(--tone); font-size: 10px }
+.route-map .here { fill: #f2b544; stroke: #16303d; stroke-width: 2; pointer-events: none }

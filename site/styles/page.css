@@ -27,10 +27,26 @@
 }
 .section-strip button:hover, .section-strip button.fails { background: var(--wash) }
 .section-strip button[aria-current=true] { box-shadow: 0 0 0 2px var(--ink) }
-.section-strip .name { font-size: 0.82rem; line-height: 1.25 }
+.section-strip button > :first-child { font-size: 0.82rem; line-height: 1.25 }
 .section-strip .verdict { display: flex; align-items: center; gap: 3px; font-weight: 650; color: var(--tone) }
 
 .run-bar { display: flex; align-items: center; gap: 14px; padding: 8px 12px }
 .run-bar button { min-width: 9.2em }
 .run-bar input { flex: 1; min-width: 0 }
 .milepost { color: var(--muted-foreground); white-space: nowrap }
+
+.close-ups { display: grid; grid-template-columns: 1fr 1fr 1.1fr; gap: 12px }
+.end-view { display: grid; grid-template-rows: auto 1fr; margin: 0 }
+.end-view figcaption, .section-card header {
+  display: flex; align-items: baseline; justify-content: space-between; gap: 8px; margin: 0; padding: 7px 12px;
+  font-size: 1rem; font-weight: 600; color: var(--foreground);
+}
+.end-view figcaption strong, .section-card header strong { color: var(--tone); white-space: nowrap }
+.section-card { display: grid; grid-template-rows: auto 1fr auto }
+.section-card h2 { margin: 0; font-size: 1rem }
+
+.facts { display: grid; gap: 3px; margin: 0; padding: 8px 12px; font-size: 0.9rem }
+.facts > div { display: flex; justify-content: space-between; gap: 12px }
+.facts dt { color: var(--muted-foreground); font-weight: normal }
+.facts dd { margin: 0; font-weight: 600; text-align: end }
+.facts dd.fails { color: var(--bad) }

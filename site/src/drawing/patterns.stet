@@ -1,8 +1,11 @@
-// Textures that all the drawings share. Their sizes are in millimeters.
+// Textures and shapes that all the drawings share. Their sizes are in millimeters.
+
+pub const lens_radius = 900.0
 
 pub view Patterns() {
   <svg class="patterns" aria-hidden="true">
     <defs>
+      <clipPath id="lens"><circle r={lens_radius}/></clipPath>
       <pattern id="corrugation" width="280" height="10" patternUnits="userSpaceOnUse">
         <rect width="110" height="10" fill="black" opacity="0.13"/>
       </pattern>

@@ -1,8 +1,8 @@
 // Text for the attributes of SVG elements.
 import ./track { Point, Pose }
 
-pub fn line_through(points: [Point]) -> Text {
-  "M" + points.map(it => "{it.x.to_fixed(0)} {it.y.to_fixed(0)}").join("L")
+pub fn line_through(points: [Point], places: Int = 0) -> Text {
+  "M" + points.map(it => "{it.x.to_fixed(places)} {it.y.to_fixed(places)}").join("L")
 }
 
 // A transform that puts a drawing, which faces right, at this pose.

@@ -115,7 +115,7 @@ view Callout(side: Side, label: Str, room: Int) {
   live section = trial.finding.section
   live part = clearance.tightest_part(design.wagon, @section, side)
   live sign = toward(@section.curve, side)
-  live along = if side == :inside { @part.innermost() } else { @part.outermost() }
+  live along = @part.extreme(side)
 
   <g
     class="callout"

@@ -57,6 +57,10 @@ pub fn Part.outermost(self) -> Int {
   if @front >= -@rear { @front } else { @rear }
 }
 
+pub fn Part.extreme(self, side: Side) -> Int {
+  if side == :inside { @innermost() } else { @outermost() }
+}
+
 // The distance from the curve's center to the wagon's middle, rounded down. It comes from two right
 // triangles: a bogie's end axles are on the track, and its pivot is on the wagon's axis.
 pub fn axis_distance(frame: Frame, radius: Radius) -> Int {

@@ -38,7 +38,10 @@ pub view SectionStrip() {
           aria-current={index == trial.stretch.index}
           on.click={trial.visit(index)}
         >
-          <span class="name">{finding.section.name}</span>
+          <span>
+            <span class="muted">"{index + 1} "</span>
+            <span class="name">{finding.section.name}</span>
+          </span>
           <span class="verdict" id="verdict-{index}">
             <Icon name={if finding.is_cleared() { icons.check } else { icons.x }}/>
             <span class="sr-only">
