@@ -1,5 +1,6 @@
 @import "stet/look";
 @import "./styles/page.css";
+@import "./styles/controls.css";
 @import "./styles/drawings.css";
 
 @palette { color: #1c5d7a; gray: warm }

@@ -1,30 +1,46 @@
 // A configurator that runs a freight wagon along a line, to see whether it can be leased for it.
 import icons { Icon }
+import widgets/shortcuts { Command }
+import widgets/toasts
+import widgets/tooltips
 import ./design
-import ./drawing/end_view { EndView }
 import ./drawing/patterns { Patterns }
-import ./drawing/top_view { TopView }
 import ./lines { Line }
-import ./trial
-import ./views/run_bar { RunBar, SectionStrip }
-import ./views/section_card { SectionCard }
+import ./views/frame_controls { BogieControls, DeckControls }
+import ./views/summary { Summary }
+import ./views/trial_run { TrialRun }
+
+type Shortcut = undo | redo
+
+const commands = [
+  Command { id: Shortcut.undo, label: "Undo", keys: "mod+z" },
+  Command { id: Shortcut.redo, label: "Redo", keys: "mod+shift+z" },
+]
 
 view Page() {
-  <div class="app">
+  var listener = shortcuts.Listener()
+
+  fn hear(key: KeyEvent) {
+    shortcut = @listener.press(key, commands) else return
+    match shortcut {
+      :undo => design.go_back()
+      :redo => design.go_forward()
+    }
+  }
+
+  <div class="app" on.keydown={hear(event)}>
     <Patterns/>
     <Header/>
+    <aside aria-label="The wagon">
+      <DeckControls/>
+      <BogieControls/>
+    </aside>
     <main>
-      <SectionStrip/>
-      <section class="panel stage">
-        <TopView/>
-        <RunBar/>
-      </section>
-      <div class="close-ups">
-        <EndView side={:inside} title="At the middle" room={trial.finding.clearance.middle}/>
-        <EndView side={:outside} title="At the ends" room={trial.finding.clearance.ends}/>
-        <SectionCard/>
-      </div>
+      <div class="main-bar"><Summary/></div>
+      <TrialRun/>
     </main>
+    <toasts.ToastList/>
+    <tooltips.Tooltips/>
   </div>
 }
 
@@ -33,10 +49,34 @@ view Header() {
     <h1><Icon name={icons.train_track}/>"Freight Wagon for a Route"</h1>
     <div class="segmented" role="group" aria-label="Line">
       for line in Line.all {
-        <button aria-pressed={line == design.line} on.click={design.choose_line(line)}>
+        <button
+          aria-pressed={line == design.line}
+          data-tip={line.route().summary}
+          on.click={design.choose_line(line)}
+        >
           {line.route().name}
         </button>
       }
+    </div>
+    <div class="history">
+      <button
+        class="ghost icon"
+        aria-label="Undo"
+        data-tip="Undo"
+        disabled={not design.can_undo}
+        on.click={design.go_back()}
+      >
+        <Icon name={icons.undo_2}/>
+      </button>
+      <button
+        class="ghost icon"
+        aria-label="Redo"
+        data-tip="Redo"
+        disabled={not design.can_redo}
+        on.click={design.go_forward()}
+      >
+        <Icon name={icons.redo_2}/>
+      </button>
     </div>
   </header>
 }

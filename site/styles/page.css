@@ -2,7 +2,10 @@
 
 :root, body { background: var(--paper); font-variant-numeric: tabular-nums }
 
+.app { display: grid; grid-template: auto 1fr / 330px minmax(0, 1fr); min-height: 100dvh }
+
 .top-bar {
+  grid-column: 1 / -1;
   display: flex; flex-wrap: wrap; align-items: center; gap: 8px 24px;
   padding: 10px 20px; background: var(--bar); color: white;
 }
@@ -11,6 +14,24 @@
 .top-bar .segmented { background: #ffffff1a; border-color: transparent }
 .top-bar button { color: #dbe7ec }
 .top-bar button[aria-pressed=true] { background: white; color: var(--bar) }
+
+.top-bar .history { display: flex; margin-inline-start: auto }
+.top-bar .history button:hover { background: #ffffff26 }
+
+.main-bar { display: flex; flex-wrap: wrap; align-items: center; gap: 8px 24px }
+.summary { display: flex; flex: 1; flex-wrap: wrap; align-items: center; gap: 4px 24px }
+.summary .headline { display: flex; align-items: center; gap: 8px; min-width: 14.5em; margin: 0; font-size: 1.3rem; font-weight: 700; color: var(--tone) }
+.summary dl { display: flex; gap: 24px; margin: 0 }
+.summary dt { font-size: 0.78rem; font-weight: normal; line-height: 1.2; color: var(--muted-foreground) }
+.summary dd { margin: 0; font-size: 1.3rem; font-weight: 700; line-height: 1.15 }
+.summary dd.fails { color: var(--bad) }
+
+.hint { margin: 0; font-size: 0.85rem; line-height: 1.35; color: var(--muted-foreground) }
+
+.stage { position: relative }
+.signpost { position: absolute; top: 8px; left: 8px; display: flex; flex-wrap: wrap; gap: 4px; margin: 0; font-size: 0.85rem }
+.signpost > * { padding: 2px 9px; border-radius: 5px; background: var(--bar); color: white }
+.signpost .fault { background: #c22f22 }
 
 .app main { display: grid; gap: 12px; align-content: start; min-width: 0; padding: 14px 20px 32px }
 

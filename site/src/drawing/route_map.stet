@@ -43,6 +43,8 @@ fn Projection.line(self, ground: Track, from: F64, to: F64) -> Text {
   svg.line_through(ground.points(from, to, step: 8_000.0).map(it => @apply(it)), places: 1)
 }
 
+// Clicking a section is a shortcut for the mouse. The strip of sections has buttons that do the
+// same.
 pub view RouteMap() {
   live projection = Projection(trial.ground)
   live wagon = @projection.apply(trial.stance.body.point())
@@ -59,6 +61,7 @@ pub view RouteMap() {
       label = @projection.apply(trial.ground.pose_at(stretch.middle()).point(0.0, aside))
       <g
         class="stop"
+        role="presentation"
         class.fails={not design.quote.findings[stretch.index].is_cleared()}
         on.click={trial.visit(stretch.index)}
       >

@@ -1,11 +1,35 @@
-// The controls of the trial run: play, scrub, and a button for each section.
+// The trial run: the wagon on the line, from above and end on, and the controls that move it.
 import icons { Icon }
 import ../design
+import ../drawing/end_view { EndView }
+import ../drawing/top_view { TopView }
 import ../format
+import ../rules/clearance
 import ../rules/offer { Finding }
 import ../trial
+import ./section_card { SectionCard }
 
-pub view RunBar() {
+pub view TrialRun() {
+  <SectionStrip/>
+  <section class="panel stage" aria-label="From above">
+    <TopView/>
+    <p class="signpost">
+      <strong>{trial.finding.section.name}</strong>
+      for fault in trial.finding.faults { <span class="fault">{fault.label}</span> }
+    </p>
+    <RunBar/>
+  </section>
+  <div class="close-ups">
+    <EndView side={:inside} title="At the middle" room={trial.finding.clearance.middle}/>
+    <EndView side={:outside} title="At the ends" room={trial.finding.clearance.ends}/>
+    <SectionCard/>
+  </div>
+  <p class="hint">
+    "Each figure is the room that's left after {clearance.sway_margin} mm is kept free for sway, which is the dashed line in the end views. One below zero says how much is missing."
+  </p>
+}
+
+view RunBar() {
   <div class="run-bar">
     <button class="primary" on.click={trial.toggle()}>
       if trial.is_running {
@@ -26,7 +50,7 @@ pub view RunBar() {
   </div>
 }
 
-pub view SectionStrip() {
+view SectionStrip() {
   <ol class="section-strip" aria-label="Sections">
     for index, finding in design.quote.findings key index {
       <li>

@@ -1,0 +1,66 @@
+import test_tabs { css, open_tab }
+import ./steps { reading, slide }
+
+with test_tabs
+
+test "narrowing the bogies clears the middle, until the ends swing out too far" {
+  tab = open_tab("/")
+  expect tab.texts(css(".headline")) == ["2 of 8 sections excluded"]
+  slide(tab, "Bogie spacing", 17_800)
+  expect tab.texts(css(".headline")) == ["Cleared for the whole line"]
+  expect tab.texts(css(".top-view text")) == ["Middle 35 mm", "Ends 34 mm"]
+  slide(tab, "Bogie spacing", 16_000)
+  expect tab.texts(css(".section-strip .fails .name")) == ["Horseshoe Cut"]
+  expect tab.texts(css(".end-view.fails figcaption span")) == ["At the ends"]
+}
+
+// The wagon weighs 22.73 t on four axles and 27.53 t on six, and the viaduct takes 20 t an axle.
+test "the quote follows the wheels and the axles" {
+  tab = open_tab("/")
+  expect tab.texts(css(".summary dd")) == ["57.2 t", "52.0 t"]
+  slide(tab, "Deck height", 900)
+  expect tab.texts(css(".wheels")) == ["Room for 730 mm wheels, rated 16.0 t an axle."]
+  expect tab.texts(css(".summary dd")) == ["41.2 t", "52.0 t"]
+  expect tab.texts(css(".headline")) == ["8 of 8 sections excluded"]
+  expect tab.count(css(".summary dd.fails")) == 1
+  tab.click("Three axles")
+  expect tab.texts(css(".summary dd")) == ["68.4 t", "52.0 t"]
+  expect tab.count(css(".summary dd.fails")) == 0
+}
+
+test "a container that comes off a shorter deck is reported, and Undo puts it back" {
+  tab = open_tab("/")
+  expect tab.is_disabled("Undo")
+  slide(tab, "Deck length", 18_000)
+  expect tab.is_visible("1 container came off the shorter deck. Undo reverses that.")
+  expect reading(tab, "Bogie spacing") == "14.2 m" and tab.texts(css(".summary dd"))[1] == "26.0 t"
+  tab.click("Undo")
+  expect reading(tab, "Bogie spacing") == "20.4 m" and tab.texts(css(".summary dd"))[1] == "52.0 t"
+  expect tab.is_disabled("Undo")
+  tab.press("ctrl+shift+z")
+  expect reading(tab, "Deck length") == "18.0 m"
+  tab.press("ctrl+z")
+  expect reading(tab, "Deck length") == "24.6 m"
+}
+
+test "dragging the length down and up again loses nothing, and is one step to undo" {
+  tab = open_tab("/")
+  slider = css("input[aria-label='Deck length']")
+  box = tab.bounding_box(slider)
+  tab.point_at(slider, box.width * 0.88, box.height / 2.0)
+  tab.pointer_down()
+  tab.point_at(slider, 0.0, box.height / 2.0)
+  expect tab.texts(css(".summary dd"))[1] == "26.0 t"
+  tab.point_at(slider, box.width, box.height / 2.0)
+  tab.pointer_up()
+  expect reading(tab, "Deck length") == "26.0 m" and reading(tab, "Bogie spacing") == "20.4 m"
+  expect tab.texts(css(".summary dd"))[1] == "52.0 t"
+  tab.click("Undo")
+  expect reading(tab, "Deck length") == "24.6 m" and tab.is_disabled("Undo")
+}
+
+test "choosing what's already chosen isn't a step to undo" {
+  tab = open_tab("/")
+  tab.click("Two axles")
+  expect tab.is_disabled("Undo")
+}

@@ -1,0 +1,92 @@
+// The controls for the deck and the bogies.
+import widgets/toasts
+import ../design
+import ../format
+import ../rules/frame { Bogie, Frame, Height, Length }
+import ../rules/loading
+import ../rules/spacing
+import ../rules/wagon { Wagon }
+import ./slider { Slider }
+
+fn with_length(length: Length) -> Wagon {
+  loading.reframe(design.settled, design.settled.frame.with_length(length))
+}
+
+fn with_height(height: Height) -> Wagon {
+  loading.reframe(design.settled, Frame { ..design.settled.frame, height })
+}
+
+fn set_length(length: Length) {
+  next = with_length(length)
+  lost = design.settled.containers.size - next.containers.size
+  design.change(next)
+  if lost > 0 {
+    toasts.show(
+      "{lost.with_noun("container")} came off the shorter deck. Undo reverses that.",
+      kind: :warning,
+    )
+  }
+}
+
+fn set_bogie(bogie: Bogie) {
+  design.change(loading.reframe(design.wagon, Frame { ..design.wagon.frame, bogie }))
+}
+
+pub view DeckControls() {
+  live current = design.wagon.frame
+  live wheels = @current.wheels()
+
+  <section aria-labelledby="deck-title">
+    <h2 id="deck-title">"Deck"</h2>
+    <Slider
+      label="Deck length"
+      reading={format.meters(@current.length)}
+      position={@current.length}
+      low={frame.min_length}
+      high={frame.max_length}
+      step={100}
+      on.move={design.preview(with_length(value))}
+      on.settle={set_length(value)}
+    />
+    <Slider
+      label="Deck height"
+      reading={format.millimeters(@current.height)}
+      position={@current.height}
+      low={frame.min_height}
+      high={frame.max_height}
+      step={10}
+      on.move={design.preview(with_height(value))}
+      on.settle={design.change(with_height(value))}
+    />
+    <p class="hint wheels">
+      "Room for {@wheels.diameter} mm wheels, rated {format.limit(@wheels.axle_rating)} an axle."
+    </p>
+  </section>
+}
+
+pub view BogieControls() {
+  live current = design.wagon.frame
+
+  <section aria-labelledby="bogies-title">
+    <header>
+      <h2 id="bogies-title">"Bogies"</h2>
+      <div class="segmented" role="group" aria-label="Axles in each bogie">
+        for bogie in Bogie.all {
+          <button class="small" aria-pressed={bogie == @current.bogie} on.click={set_bogie(bogie)}>
+            {bogie.label}
+          </button>
+        }
+      </div>
+    </header>
+    <Slider
+      label="Bogie spacing"
+      reading={format.meters(@current.spacing)}
+      position={@current.spacing}
+      low={frame.min_spacing(@current.length)}
+      high={frame.max_spacing(@current.length)}
+      step={spacing.step}
+      on.move={design.preview(spacing.respace(design.settled, value))}
+      on.settle={design.change(spacing.respace(design.settled, value))}
+    />
+  </section>
+}
