@@ -64,3 +64,32 @@ test "choosing what's already chosen isn't a step to undo" {
   tab.click("Two axles")
   expect tab.is_disabled("Undo")
 }
+
+test "the advice names just the spacings that clear the line, and the best one can be used" {
+  tab = open_tab("/")
+  expect tab.texts(css(".advice p")) == ["The line is clear from 17.0 m to 18.6 m."]
+  for (spacing, is_clear) in [(16_900, false), (17_000, true), (18_600, true), (18_700, false)] {
+    slide(tab, "Bogie spacing", spacing)
+    expect tab.is_visible("Cleared for the whole line") == is_clear
+  }
+
+  tab.click("Use best spacing")
+  expect reading(tab, "Bogie spacing") == "17.8 m" and tab.is_disabled("Use best spacing")
+  tab.click("Saltmarsh Docks")
+  expect tab.texts(css(".advice p")) == ["No spacing clears the whole line."]
+  expect tab.count(css(".spacing-chart .window")) == 0
+}
+
+// The slider runs from 12.3 m to 20.8 m, over a chart that's 274 wide.
+test "the chart's cursor is at the spacing, and its lines cross" {
+  tab = open_tab("/")
+  slide(tab, "Bogie spacing", 20_800)
+  expect tab.attribute(css(".spacing-chart .cursor"), "d") == "M274 -6V84"
+  (middle, ends) = (heights(tab, ".spacing-chart .middle"), heights(tab, ".spacing-chart .ends"))
+  expect middle.size == 86 and middle[0] < ends[0] and middle[85] > ends[85]
+}
+
+fn heights(tab: test_tabs.BrowserTab, selector: Str) -> List<F64> {
+  path = tab.attribute(css(selector), "d") else panic("that isn't a path")
+  path.split('L').list().filter_map(point => point.cut(' ').1?.to_float())
+}

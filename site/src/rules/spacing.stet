@@ -46,3 +46,18 @@ pub fn best(trials: [Trial]) -> Trial {
   trials.max_by(it => (it.cleared, min(it.middle, it.ends), it.payload, it.spacing))
     else panic("there's a trial")
 }
+
+// The narrowest and the widest spacing of each unbroken run that clears this many sections.
+pub fn windows(trials: [Trial], sections: Int) -> List<(Int, Int)> {
+  var found = List<(Int, Int)>()
+  for trial in trials {
+    if trial.cleared < sections { continue }
+    if edit found.last() is some(window) and window.1 + step == trial.spacing {
+      window.1 = trial.spacing
+    } else {
+      found.push((trial.spacing, trial.spacing))
+    }
+  }
+
+  found
+}

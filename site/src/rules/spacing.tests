@@ -22,3 +22,9 @@ test "the best spacing leans away from the nearer wall" {
   expect best(survey(carrying([]), route_between(1_450, 2_000))).spacing == 12_000
   expect best(survey(carrying([]), route_between(2_000, 1_450))).spacing == 20_200
 }
+
+// The middle has 300 mm to swing in and needs (a² + 1.8²) / 8R, so a can't pass 18.88 m.
+test "a window is the run of spacings that clear everything" {
+  expect windows(survey(carrying([]), route_between(1_700, 1_700)), 1) == [(14_500, 18_800)]
+  expect windows(survey(carrying([]), route_between(1_500, 1_500)), 1) == []
+}

@@ -1,6 +1,7 @@
 // The controls for the deck and the bogies.
 import widgets/toasts
 import ../design
+import ../drawing/spacing_chart { SpacingChart }
 import ../format
 import ../rules/frame { Bogie, Frame, Height, Length }
 import ../rules/loading
@@ -88,5 +89,45 @@ pub view BogieControls() {
       on.move={design.preview(spacing.respace(design.settled, value))}
       on.settle={design.change(spacing.respace(design.settled, value))}
     />
+    <SpacingAdvice/>
   </section>
+}
+
+view SpacingAdvice() {
+  // The survey is the same at any spacing, so it isn't made again as that slider moves.
+  live narrowest = spacing.respace(design.wagon, 0)
+  live trials = spacing.survey(@narrowest, design.route)
+  live windows = spacing.windows(@trials, design.route.sections.size)
+  live best = spacing.best(@trials).spacing
+  live current = design.wagon.frame.spacing
+
+  <SpacingChart trials={@trials} windows={@windows} current={@current}/>
+  <p class="hint legend">
+    "Least room at the"
+    <span class="middle">"middle"</span>
+    <span class="ends">"ends"</span>
+  </p>
+  <div class="advice">
+    <p class="hint">{describe(@windows)}</p>
+    <button
+      class="small"
+      disabled={@best == @current}
+      on.click={design.change(spacing.respace(design.wagon, @best))}
+    >
+      "Use best spacing"
+    </button>
+  </div>
+}
+
+fn describe(windows: [(Int, Int)]) -> Text {
+  if windows.is_empty() { return "No spacing clears the whole line." }
+  spans = windows.map(((from, to)) => {
+    if from == to {
+      "at {format.meters(from)}"
+    } else {
+      "from {format.meters(from)} to {format.meters(to)}"
+    }
+  })
+
+  "The line is clear {spans.join(" and ")}."
 }
