@@ -7,6 +7,7 @@ import ./design
 import ./drawing/patterns { Patterns }
 import ./lines { Line }
 import ./views/frame_controls { BogieControls, DeckControls }
+import ./views/load_controls { LoadControls }
 import ./views/summary { Summary }
 import ./views/trial_run { TrialRun }
 
@@ -34,6 +35,7 @@ view Page() {
     <aside aria-label="The wagon">
       <DeckControls/>
       <BogieControls/>
+      <LoadControls/>
     </aside>
     <main>
       <div class="main-bar"><Summary/></div>

@@ -93,3 +93,38 @@ fn heights(tab: test_tabs.BrowserTab, selector: Str) -> List<F64> {
   path = tab.attribute(css(selector), "d") else panic("that isn't a path")
   path.split('L').list().filter_map(point => point.cut(' ').1?.to_float())
 }
+
+test "containers are added until the deck is full, and can be weighed and taken off" {
+  tab = open_tab("/")
+  expect tab.is_disabled("Add 20 ft box")
+    and tab.is_visible("The deck is full. Take one off, or lengthen it.")
+  tab.click("Take off A")
+  expect not tab.is_visible("The deck is full. Take one off, or lengthen it.")
+  tab.click("Add 20 ft tank")
+  expect tab.is_disabled("Add 30 ft bulk")
+  tab.click("Add 20 ft box")
+  slide(tab, "Weight of B", 12_300)
+  expect tab.texts(css(".container-row .slider > span > *"))
+    == ["40 ft high cube", "26.0 t", "20 ft tank", "12.3 t", "20 ft box", "20.0 t"]
+  expect tab.texts(css(".summary dd"))[1] == "58.3 t"
+}
+
+// With one box 6.136 m from the middle, its bogie takes 1/2 + 6.136/20.4 of the load. The viaduct
+// leaves that bogie 40 - 11.365 t, so the quote is 35.758 t.
+test "a load that's off center lowers the quote, and moving it to the middle restores that" {
+  tab = open_tab("/")
+  tab.click("Take off A")
+  expect tab.texts(css(".summary dd")) == ["35.7 t", "26.0 t"] and tab.is_disabled("Move A forward")
+  tab.click("Move A rearward")
+  tab.click("Move A rearward")
+  expect tab.texts(css(".summary dd")) == ["57.2 t", "26.0 t"]
+}
+
+test "an empty deck passes a tunnel that its containers didn't" {
+  tab = open_tab("/")
+  tab.click("Take off B")
+  tab.click("Take off A")
+  expect tab.has_text(css("aside"), "The deck is empty")
+  expect tab.texts(css(".section-strip .fails .name")) == ["Horseshoe Cut"]
+  expect tab.texts(css(".summary dd")) == ["57.2 t", "0.0 t"]
+}

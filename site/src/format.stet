@@ -14,6 +14,9 @@ pub fn meters(millimeters: Int) -> Text { "{tenths(millimeters / 100)} m" }
 
 pub fn millimeters(length: Int) -> Text { "{minus(length)}{length.abs().with_commas()} mm" }
 
+// Containers are lettered in the order that they were loaded.
+pub fn letter(index: Int) -> Text { "{Char(u8(Int('A') + index))}" }
+
 pub fn curve(curve: Curve) -> Text {
   match curve {
     :straight => "Straight"

@@ -27,3 +27,13 @@
 .advice { display: flex; align-items: center; justify-content: space-between; gap: 10px }
 .advice .hint { color: var(--foreground) }
 .advice button { flex: none }
+
+.swatch {
+  display: grid; flex: none; place-items: center; width: 20px; height: 20px; border-radius: 4px;
+  background: var(--paint); box-shadow: inset 0 0 0 1px #00000033; color: #0d161b; font-size: 0.8rem; font-weight: 700;
+}
+.container-row { display: grid; grid-template-columns: auto 1fr auto auto auto; align-items: center }
+.container-row .slider { margin: 0 6px 0 8px; font-size: 0.9rem }
+.container-row button { width: 26px; min-width: 0; padding: 0 }
+.palette { display: grid; grid-template-columns: 1fr 1fr; gap: 5px }
+.palette button { justify-content: start; padding-inline: 6px 2px; white-space: nowrap }

@@ -1,7 +1,9 @@
-// A slider that reports each move of a gesture, and then its end.
+// A slider that reports each move of a gesture, and then its end. It shows its label, unless it's
+// given a shorter caption.
 
 pub view Slider(
   label: Str,
+  caption: Str = "",
   reading: Str,
   position: Int,
   low: Int,
@@ -11,7 +13,12 @@ pub view Slider(
   on.settle: Int,
 ) {
   <label class="slider">
-    <span aria-hidden="true"><span>{label}</span><strong>{reading}</strong></span>
+    <span aria-hidden="true">
+      <span>
+        {if caption.is_empty() { label } else { caption }}
+      </span>
+      <strong>{reading}</strong>
+    </span>
     <input
       type="range"
       aria-label={label}
