@@ -27,5 +27,5 @@
 .kind-tank_20 { --paint: #7fb2a6 }
 .kind-bulk_30 { --paint: #9a7bb5 }
 .kind-box_40 { --paint: #d9784a }
-.kind-high_cube_40 { --paint: #3f88bd }
+.kind-high_cube_40 { --paint: #529bd0 }
 .kind-reefer_45 { --paint: #e9edee }

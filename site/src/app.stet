@@ -1,6 +1,7 @@
 // A configurator that runs a freight wagon along a line, to see whether it can be leased for it.
 import icons { Icon }
 import widgets/shortcuts { Command }
+import widgets/tabs
 import widgets/toasts
 import widgets/tooltips
 import ./design
@@ -8,8 +9,22 @@ import ./drawing/patterns { Patterns }
 import ./lines { Line }
 import ./views/frame_controls { BogieControls, DeckControls }
 import ./views/load_controls { LoadControls }
+import ./views/load_page { LoadPage }
 import ./views/summary { Summary }
 import ./views/trial_run { TrialRun }
+
+table Screen | label: Str {
+  trial_run  | "Trial run"
+  loading    | "Loading"
+}
+
+var screen = Screen.trial_run
+
+// A gesture can't outlast the screen that it began on.
+fn show(next: Screen) {
+  design.drop_preview()
+  @screen = next
+}
 
 type Shortcut = undo | redo
 
@@ -38,8 +53,24 @@ view Page() {
       <LoadControls/>
     </aside>
     <main>
-      <div class="main-bar"><Summary/></div>
-      <TrialRun/>
+      <div class="main-bar">
+        <Summary/>
+        <tabs.Tabs
+          id="screens"
+          aria-label="Screens"
+          items={Screen.all}
+          selected={@screen}
+          on.select={show(value)}
+        >
+          view label(item) { {item.label} }
+        </tabs.Tabs>
+      </div>
+      <tabs.Panel id="screens" class="screen">
+        match @screen {
+          :trial_run => <TrialRun/>
+          :loading => <LoadPage/>
+        }
+      </tabs.Panel>
     </main>
     <toasts.ToastList/>
     <tooltips.Tooltips/>

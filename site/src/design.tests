@@ -97,9 +97,9 @@ fn heights(tab: test_tabs.BrowserTab, selector: Str) -> List<F64> {
 test "containers are added until the deck is full, and can be weighed and taken off" {
   tab = open_tab("/")
   expect tab.is_disabled("Add 20 ft box")
-    and tab.is_visible("The deck is full. Take one off, or lengthen it.")
+    and tab.is_visible("The deck is full. Take one off to add another.")
   tab.click("Take off A")
-  expect not tab.is_visible("The deck is full. Take one off, or lengthen it.")
+  expect not tab.is_visible("The deck is full. Take one off to add another.")
   tab.click("Add 20 ft tank")
   expect tab.is_disabled("Add 30 ft bulk")
   tab.click("Add 20 ft box")

@@ -16,7 +16,7 @@
 .drawing .floor { fill: var(--floor) }
 .drawing .face { fill: var(--face) }
 .drawing .shadow { fill: #00000024 }
-.drawing .deck { fill: #44525b }
+.drawing .deck { fill: light-dark(#44525b, #5d6d78) }
 .drawing .ribs { fill: url(#ribs) }
 .drawing .container { fill: var(--paint); stroke: #00000059; stroke-width: 24 }
 .drawing .corrugation { fill: url(#corrugation) }
@@ -74,3 +74,25 @@
 .route-map .stop circle { fill: var(--panel); stroke: var(--tone) }
 .route-map text { fill: var(--tone); font-size: 10px }
 .route-map .here { fill: #f2b544; stroke: #16303d; stroke-width: 2; pointer-events: none }
+
+/* From the side */
+
+.side-view .track { fill: light-dark(#8d8577, #5f574b) }
+.side-view .steel { fill: light-dark(#2b3338, #77828a) }
+.side-view .wheel { fill: light-dark(#a9b2b8, #3d474d); stroke: #626d75; stroke-width: 60 }
+.side-view .hub { fill: #f2b544 }
+.side-view .cage { fill: none; stroke: #44525b; stroke-width: 120 }
+.side-view .load text { fill: #0d161b; font-size: 480px }
+.side-view .load .weight { font-size: 600px; font-weight: 700 }
+
+.loading-plan { background: linear-gradient(light-dark(#e6f0f3, #202c34) 54.2%, transparent 0); touch-action: pan-y }
+.loading-plan .load { cursor: grab }
+.loading-plan:has(.held) :is(.load, .in-use) { transition: transform 0.15s }
+.loading-plan .held { cursor: grabbing }
+.loading-plan .held .container { stroke: var(--ink); stroke-width: 90 }
+.loading-plan .axle-load { fill: var(--tone); font-size: 400px }
+.mounts text { fill: var(--muted-foreground); font-size: 350px; font-weight: normal; text-anchor: start }
+.mounts .lane { stroke: var(--border); stroke-width: 30 }
+.mounts .mount { fill: var(--panel); stroke: var(--muted-foreground); stroke-width: 45 }
+.mounts .in-use path { fill: none; stroke: color-mix(in oklab, var(--paint) 80%, black); stroke-width: 90 }
+.mounts .in-use circle { fill: var(--paint); stroke: #00000059; stroke-width: 40 }

@@ -37,6 +37,11 @@
 
 .panel { min-width: 0; background: var(--panel); border: 1px solid var(--border); border-radius: 10px; overflow: hidden }
 
+.panel > header { display: flex; flex-wrap: wrap; align-items: center; justify-content: space-between; gap: 8px; padding: 10px 14px }
+.panel h2 { margin: 0; font-size: 1rem }
+.panel .alert { margin: 10px 14px }
+.screen { display: grid; grid-template-columns: minmax(0, 1fr); gap: 12px; padding: 0 }
+
 .section-strip {
   display: grid; grid-template-columns: repeat(auto-fit, minmax(104px, 1fr)); gap: 6px;
   margin: 0; padding: 0; list-style: none;
@@ -58,16 +63,22 @@
 
 .close-ups { display: grid; grid-template-columns: 1fr 1fr 1.1fr; gap: 12px }
 .end-view { display: grid; grid-template-rows: auto 1fr; margin: 0 }
-.end-view figcaption, .section-card header {
+.end-view figcaption, .panel.section-card header {
   display: flex; align-items: baseline; justify-content: space-between; gap: 8px; margin: 0; padding: 7px 12px;
   font-size: 1rem; font-weight: 600; color: var(--foreground);
 }
 .end-view figcaption strong, .section-card header strong { color: var(--tone); white-space: nowrap }
 .section-card { display: grid; grid-template-rows: auto 1fr auto }
-.section-card h2 { margin: 0; font-size: 1rem }
 
 .facts { display: grid; gap: 3px; margin: 0; padding: 8px 12px; font-size: 0.9rem }
 .facts > div { display: flex; justify-content: space-between; gap: 12px }
 .facts dt { color: var(--muted-foreground); font-weight: normal }
 .facts dd { margin: 0; font-weight: 600; text-align: end }
 .facts dd.fails { color: var(--bad) }
+
+.bars { display: grid; grid-template-columns: auto auto 1fr auto; gap: 0 16px; margin: 0; padding: 0 14px 14px; list-style: none }
+.bars li { display: grid; grid-column: 1 / -1; grid-template-columns: subgrid; align-items: center; margin: 0 }
+.bars strong { text-align: end; color: var(--tone) }
+.bars .bar { position: relative; height: 30px }
+.bars .allowed { position: absolute; inset-block: 6px; border-radius: 3px; background: var(--tone); opacity: 0.55 }
+.bars .on-board { position: absolute; inset-block: 0; border-left: 2px solid var(--ink) }

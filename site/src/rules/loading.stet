@@ -1,8 +1,21 @@
 // Changes to a wagon's load. A deck has few mounts, so each change looks at every way to place the
 // containers, and picks the one that disturbs them least.
-import ./container { Container, Kind, Station }
+import ./container { Container, Kind, Mount }
 import ./frame { Frame }
 import ./wagon { Wagon }
+
+// The stations where this deck has a mount of this size, with room for a container on it.
+pub fn stations(frame: Frame, mount: Mount) -> List<Int> {
+  kinds = Kind.all.filter(it => it.mount == mount)
+  var found = List<Int>()
+  for station in -6..=6 {
+    if kinds.any(kind => wagon.is_seated(Container { kind, station, weight: kind.empty }, frame)) {
+      found.push(station)
+    }
+  }
+
+  found
+}
 
 // Every way to stand these containers on the frame. They keep their order in the list.
 fn layouts(frame: Frame, containers: [Container]) -> List<Wagon> {

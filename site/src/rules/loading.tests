@@ -9,12 +9,12 @@ fn loaded(kinds: [Kind]) -> Wagon {
   wagon
 }
 
-fn stations(wagon: Wagon) -> List<Int> { wagon.containers.map(it => Int(it.station)) }
+fn places(wagon: Wagon) -> List<Int> { wagon.containers.map(it => Int(it.station)) }
 
 test "the first container goes in the middle, and makes way for the second if it has to" {
-  expect stations(loaded([:box_40])) == [0]
-  expect stations(loaded([:box_40, :box_20])) == [-2, 4]
-  expect stations(loaded([:box_20, :box_20, :box_20])) == [0, -4, 4]
+  expect places(loaded([:box_40])) == [0]
+  expect places(loaded([:box_40, :box_20])) == [-2, 4]
+  expect places(loaded([:box_20, :box_20, :box_20])) == [0, -4, 4]
 }
 
 test "a container is refused when no rearranging makes room" {
@@ -24,15 +24,15 @@ test "a container is refused when no rearranging makes room" {
 
 test "a container snaps to the nearest mount of its size" {
   bulk = loaded([:bulk_30])
-  expect stations(move(bulk, 0, 2_200)) == [0]
-  expect stations(move(bulk, 0, 2_400)) == [3]
-  expect stations(move(bulk, 0, -90_000)) == [-3]
+  expect places(move(bulk, 0, 2_200)) == [0]
+  expect places(move(bulk, 0, 2_400)) == [3]
+  expect places(move(bulk, 0, -90_000)) == [-3]
 }
 
 test "containers on a full deck change places" {
   wagon = loaded([:box_40, :box_20])
-  expect stations(move(wagon, 1, -6_000)) == [2, -4]
-  expect nudge(wagon, 1, :rearward).map(stations) == [2, -4]
+  expect places(move(wagon, 1, -6_000)) == [2, -4]
+  expect nudge(wagon, 1, :rearward).map(places) == [2, -4]
   expect nudge(wagon, 1, :forward) is none
 }
 
@@ -51,7 +51,7 @@ test "a shorter deck keeps as many of the first containers as it can" {
   wagon = loaded([:box_20, :tank_20, :box_20])
   shorter = reframe(wagon, sixty_foot.with_length(12_500))
   expect shorter.containers.map(it => it.kind) == [:box_20, :tank_20]
-  expect stations(shorter) == [2, -2]
+  expect places(shorter) == [2, -2]
   expect reframe(loaded([:reefer_45]), sixty_foot.with_length(13_700)).containers.is_empty()
 }
 

@@ -23,7 +23,7 @@ pub view LoadControls() {
       for kind in Kind.all { <AddButton kind={kind}/> }
     </div>
     if Kind.all.all(kind => loading.add(design.wagon, kind) is none) {
-      <p class="hint">"The deck is full. Take one off, or lengthen it."</p>
+      <p class="hint">"The deck is full. Take one off to add another."</p>
     }
   </section>
 }
