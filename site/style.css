@@ -2,6 +2,7 @@
 @import "./styles/page.css";
 @import "./styles/controls.css";
 @import "./styles/drawings.css";
+@import "./styles/sheet.css";
 
 @palette { color: #1c5d7a; gray: warm }
 

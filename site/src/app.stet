@@ -10,12 +10,14 @@ import ./lines { Line }
 import ./views/frame_controls { BogieControls, DeckControls }
 import ./views/load_controls { LoadControls }
 import ./views/load_page { LoadPage }
+import ./views/offer_sheet { OfferSheet }
 import ./views/summary { Summary }
 import ./views/trial_run { TrialRun }
 
 table Screen | label: Str {
   trial_run  | "Trial run"
   loading    | "Loading"
+  offer      | "Offer sheet"
 }
 
 var screen = Screen.trial_run
@@ -69,6 +71,7 @@ view Page() {
         match @screen {
           :trial_run => <TrialRun/>
           :loading => <LoadPage/>
+          :offer => <OfferSheet/>
         }
       </tabs.Panel>
     </main>

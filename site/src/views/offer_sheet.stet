@@ -1,0 +1,101 @@
+// The offer, laid out to be printed.
+import icons { Icon }
+import ../design
+import ../drawing/side_view { Portrait }
+import ../format
+import ../rules/clearance
+import ../rules/offer { Fault, Finding }
+import ../rules/wagon { Wagon }
+import ../rules/weight
+import ./section_table { SectionTable }
+import ./summary
+
+pub view OfferSheet() {
+  live quote = design.quote
+
+  <article class="panel sheet" aria-labelledby="sheet-title">
+    <header>
+      <hgroup>
+        <h2 id="sheet-title">"Lease offer for {design.route.name}"</h2>
+        <p class="standing" class.fails={not @quote.is_cleared()}>{summary.headline(@quote)}</p>
+      </hgroup>
+      <div class="row sheet-buttons">
+        <button class="primary" on.click={Window.print()}>
+          <Icon name={icons.printer}/>"Print"
+        </button>
+      </div>
+    </header>
+    <Portrait wagon={design.wagon} label="The wagon on offer"/>
+    <div class="sheet-columns">
+      <Payload/>
+      <Exclusions/>
+      <Particulars wagon={design.wagon}/>
+    </div>
+    <SectionTable quote={@quote}/>
+    <p class="hint">
+      "Clearances are what's left after {clearance.sway_margin} mm is kept for sway, and hold for the containers shown. Payloads count the containers' own weight, and hold for a load that's spread as shown. No container may pass its own rating. The lines and the wagons are made up."
+    </p>
+  </article>
+}
+
+view Payload() {
+  live load = design.wagon.payload()
+  live spare = design.quote.payload - @load
+
+  <section class="payload">
+    <h3>"Allowed payload"</h3>
+    <p class="figure">{format.limit(design.quote.payload)}</p>
+    <p>"The lowest on the line, at {design.quote.weakest().section.name}, rounded down."</p>
+    if @spare >= 0 {
+      <p>"The {format.load(@load)} on board leaves {format.limit(@spare)} to spare."</p>
+    } else {
+      <p class="fails">"The {format.load(@load)} on board is {format.load(-@spare)} too much."</p>
+    }
+  </section>
+}
+
+view Exclusions() {
+  <section class="exclusions">
+    <h3>"Excluded sections"</h3>
+    if design.quote.is_cleared() { <p>"None. The wagon may run the whole line."</p> }
+    <ul>
+      for finding in design.quote.excluded() key finding.section.name {
+        <li>
+          <strong>{finding.section.name}</strong>
+          ": {finding.faults.map(it => explain(it, finding, design.wagon)).join("; ")}."
+        </li>
+      }
+    </ul>
+  </section>
+}
+
+fn explain(fault: Fault, finding: Finding, wagon: Wagon) -> Text {
+  room = finding.clearance
+  match fault {
+    :middle => "the middle needs {format.millimeters(-room.middle)} more"
+    :ends => "the ends need {format.millimeters(-room.ends)} more"
+    :roof => "it's {format.millimeters(-(room.roof else panic("a roof is too low")))} too tall"
+    :axle =>
+      "an axle is {format.load(weight.heaviest_axle(wagon) - finding.axle_limit)} over the limit"
+    :lopsided => "the load is lopsided"
+  }
+}
+
+view Particulars(wagon: Wagon) {
+  live frame = wagon.frame
+
+  <section>
+    <h3>"The wagon"</h3>
+    <dl class="facts">
+      <div><dt>"Deck length"</dt><dd>{format.meters(@frame.length)}</dd></div>
+      <div><dt>"Deck height"</dt><dd>{format.millimeters(@frame.height)}</dd></div>
+      <div><dt>"Overall height"</dt><dd>{format.millimeters(clearance.height(wagon))}</dd></div>
+      <div><dt>"Bogie spacing"</dt><dd>{format.meters(@frame.spacing)}</dd></div>
+      <div>
+        <dt>"Empty weight"</dt>
+        <dd>"{format.load(@frame.tare())} on {2 * @frame.bogie.axles} axles"</dd>
+      </div>
+      <div><dt>"Heaviest axle"</dt><dd>{format.load(weight.heaviest_axle(wagon))}</dd></div>
+    </dl>
+  </section>
+}

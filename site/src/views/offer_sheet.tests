@@ -1,0 +1,72 @@
+import test_tabs { BrowserTab, css, open_tab }
+import ../steps { slide }
+
+with test_tabs
+
+fn open_sheet() -> BrowserTab {
+  tab = open_tab("/")
+  tab.click("Offer sheet")
+  tab
+}
+
+fn row(tab: BrowserTab, name: Str) -> Text {
+  cells = tab.texts(css(".sheet tbody td"))
+  start = cells.find(name) else panic("there's no such row")
+  cells[start..start + 8].join(" | ")
+}
+
+test "the sheet gives the payload, the excluded sections and the clearance at each" {
+  tab = open_sheet()
+  expect tab.texts(css(".payload p")) == [
+    "57.2 t",
+    "The lowest on the line, at Alder Viaduct, rounded down.",
+    "The 52.0 t on board leaves 5.2 t to spare.",
+  ]
+  expect tab.texts(css(".exclusions li")) == [
+    "Horseshoe Cut: the middle needs 78 mm more.",
+    "Corkscrew Tunnel: the middle needs 35 mm more.",
+  ]
+  expect tab.texts(css(".sheet .facts dd"))
+    == ["24.6 m", "1,150 mm", "4,046 mm", "20.4 m", "22.8 t on 4 axles", "18.7 t"]
+  expect row(tab, "3. Drovers Bridge")
+    == "3. Drovers Bridge | Straight | 500 mm | 500 mm | 84 mm | 22.5 t | 67.2 t | Cleared"
+  expect row(tab, "4. Alder Viaduct")
+    == "4. Alder Viaduct | 250 m right | 150 mm | 267 mm | Open sky | 20.0 t | 57.2 t | Cleared"
+  expect row(tab, "5. Horseshoe Cut")
+    == "5. Horseshoe Cut | 110 m right | −78 mm | 146 mm | Open sky | 22.5 t | 67.2 t | Excluded"
+}
+
+test "each kind of fault is explained" {
+  tab = open_sheet()
+  tab.click("Greyfell Pass")
+  expect tab.texts(css(".exclusions li"))[..3] == [
+    "Raven Tunnel: the middle needs 142 mm more; the ends need 39 mm more.",
+    "Timber Trestle: an axle is 2.7 t over the limit.",
+    "Snow Gallery: it's 146 mm too tall.",
+  ]
+  expect tab.texts(css(".payload .fails")) == ["The 52.0 t on board is 10.8 t too much."]
+}
+
+test "a wagon that fits has no exclusions" {
+  tab = open_sheet()
+  slide(tab, "Bogie spacing", 17_800)
+  expect tab.texts(css(".exclusions p")) == ["None. The wagon may run the whole line."]
+  expect tab.count(css(".exclusions li")) == 0 and tab.count(css(".sheet .badge.success")) == 8
+}
+
+test "the sections can be sorted by the room that's left" {
+  tab = open_sheet()
+  tab.click(css("th button", text: "Middle"))
+  expect tab.texts(css(".section-name"))[..3]
+    == ["5. Horseshoe Cut", "6. Corkscrew Tunnel", "1. Millbrook Halt"]
+}
+
+test "a printout has the sheet and none of the controls" {
+  tab = open_sheet()
+  expect tab.is_visible(css("aside")) and tab.is_visible("Print") and tab.is_visible("Undo")
+  tab.set_printing(true)
+  expect tab.is_visible("Lease offer for Alder Valley")
+  expect not tab.is_visible(css("aside"))
+    and not tab.is_visible("Print")
+    and not tab.is_visible("Undo")
+}

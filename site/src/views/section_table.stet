@@ -1,0 +1,80 @@
+// The offer's findings, with a row for each section.
+import fields
+import extra/data_table { column }
+import ../format
+import ../rules/offer { Finding, Offer }
+
+// The table sorts by these fields, so the figures stay numbers until they're drawn.
+data SectionRow {
+  number: Int,
+  name: Text,
+  curve: Text,
+  middle: Int,
+  ends: Int,
+  roof: Int?,
+  axle_limit: Int,
+  payload: Int,
+  is_cleared: Bool,
+}
+
+pub SectionRow is fields.Fields
+
+fn SectionRow.new(index: Int, finding: Finding) -> SectionRow {
+  SectionRow {
+    number: index + 1,
+    name: finding.section.name,
+    curve: format.curve(finding.section.curve),
+    middle: finding.clearance.middle,
+    ends: finding.clearance.ends,
+    roof: finding.clearance.roof,
+    axle_limit: finding.axle_limit,
+    payload: finding.allowed_payload,
+    is_cleared: finding.is_cleared(),
+  }
+}
+
+pub view SectionTable(quote: Offer) {
+  live rows = List.filled_by(quote.findings.size, it => SectionRow(it, quote.findings[it]))
+  live columns = [
+    column("number", "Section", numeric: false),
+    column("curve", "Curve", sortable: false),
+    column("middle", "Middle"),
+    column("ends", "Ends"),
+    column("roof", "Headroom"),
+    column("axle_limit", "Axle limit"),
+    column("payload", "Payload"),
+    column("is_cleared", "Verdict"),
+  ]
+  live table = data_table.table(@rows, row => row.name, @columns, default_sort: "number")
+
+  <data_table.Table table={@table} label="Clearance left in each section">
+    view cell(row, field) {
+      match field {
+        "number" => <span class="section-name">"{row.number}. {row.name}"</span>
+        "curve" => "{row.curve}"
+        "middle" => <Room left={row.middle}/>
+        "ends" => <Room left={row.ends}/>
+        "roof" => if row.roof is some(roof) {
+          <Room left={roof}/>
+        } else {
+          <span class="muted">"Open sky"</span>
+        }
+        "axle_limit" => "{format.limit(row.axle_limit)}"
+        "payload" => "{format.limit(row.payload)}"
+        else => <Verdict is_cleared={row.is_cleared}/>
+      }
+    }
+  </data_table.Table>
+}
+
+view Room(left: Int) {
+  <span class.fails={left < 0}>{format.millimeters(left)}</span>
+}
+
+view Verdict(is_cleared: Bool) {
+  if is_cleared {
+    <span class="badge success">"Cleared"</span>
+  } else {
+    <span class="badge danger">"Excluded"</span>
+  }
+}

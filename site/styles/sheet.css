@@ -1,0 +1,30 @@
+/* The offer sheet, on the screen and on paper. */
+
+.sheet { display: grid; grid-template-columns: minmax(0, 1fr); gap: 16px; padding: 22px 28px; border-top: 5px solid var(--primary) }
+.sheet.panel > header { padding: 0 }
+.sheet.panel h2 { font-size: 1.5rem }
+.sheet h3 { margin: 0 0 4px; font-size: 0.8rem; letter-spacing: 0.08em; text-transform: uppercase; color: var(--primary-text) }
+.sheet p { margin: 0 }
+.sheet .standing { font-weight: 600; color: var(--tone) }
+.sheet .fails { font-weight: 600; color: var(--bad) }
+.sheet .side-view { max-width: 760px; margin-inline: auto }
+
+.sheet-columns { display: grid; grid-template-columns: repeat(auto-fit, minmax(200px, 1fr)); gap: 16px 32px }
+.sheet-columns section { font-size: 0.93rem }
+.sheet-columns .facts { gap: 0; padding: 0 }
+.sheet .figure { font-size: 2.6rem; font-weight: 700; line-height: 1.15 }
+.exclusions ul { margin: 0; padding: 0; list-style: none }
+.exclusions li { margin: 0 0 4px }
+.exclusions strong { color: var(--bad) }
+
+.sheet :is(th, td) { padding-block: 5px }
+.sheet :is(th, td):first-child { text-align: start }
+
+@media print {
+  :root, body { background: white }
+  .app { display: block; min-height: 0 }
+  .app :is(.top-bar, aside, .main-bar, .sheet-buttons) { display: none }
+  .app main { padding: 0 }
+  .sheet { padding: 0; border: none; overflow: visible; font-size: 12px }
+  .sheet .side-view { print-color-adjust: exact }
+}
