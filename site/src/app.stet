@@ -6,7 +6,10 @@ import widgets/toasts
 import widgets/tooltips
 import ./design
 import ./drawing/patterns { Patterns }
+import ./fleet { Model }
 import ./lines { Line }
+import ./trial
+import ./views/fleet_page { FleetPage }
 import ./views/frame_controls { BogieControls, DeckControls }
 import ./views/load_controls { LoadControls }
 import ./views/load_page { LoadPage }
@@ -17,6 +20,7 @@ import ./views/trial_run { TrialRun }
 table Screen | label: Str {
   trial_run  | "Trial run"
   loading    | "Loading"
+  fleet      | "Fleet"
   offer      | "Offer sheet"
 }
 
@@ -26,6 +30,13 @@ var screen = Screen.trial_run
 fn show(next: Screen) {
   design.drop_preview()
   @screen = next
+}
+
+fn try_model(model: Model) {
+  design.change(model.wagon())
+  trial.visit_tightest()
+  show(:trial_run)
+  Window.focus("run")
 }
 
 type Shortcut = undo | redo
@@ -71,6 +82,7 @@ view Page() {
         match @screen {
           :trial_run => <TrialRun/>
           :loading => <LoadPage/>
+          :fleet => <FleetPage on.choose={try_model(value)}/>
           :offer => <OfferSheet/>
         }
       </tabs.Panel>

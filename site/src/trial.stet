@@ -23,8 +23,7 @@ pub live is_at_structure = {
 task open_line {
   restart on design.line
 
-  tightest = design.quote.tightest()
-  visit(design.quote.findings.find(tightest) else panic("the tightest finding is one of them"))
+  visit_tightest()
 }
 
 task roll {
@@ -49,6 +48,11 @@ pub fn stop_at(wanted: F64) {
 }
 
 pub fn visit(index: Int) { stop_at(@ground.stretches[index].middle()) }
+
+pub fn visit_tightest() {
+  tightest = design.quote.tightest()
+  visit(design.quote.findings.find(tightest) else panic("the tightest finding is one of them"))
+}
 
 // At the end of the line, the run starts over.
 pub fn toggle() {

@@ -82,3 +82,12 @@
 .bars .bar { position: relative; height: 30px }
 .bars .allowed { position: absolute; inset-block: 6px; border-radius: 3px; background: var(--tone); opacity: 0.55 }
 .bars .on-board { position: absolute; inset-block: 0; border-left: 2px solid var(--ink) }
+
+.fleet-title h2 { margin: 4px 0 0; font-size: 1.1rem }
+.fleet { display: grid; grid-template-columns: repeat(auto-fill, minmax(min(100%, 420px), 1fr)); gap: 12px; margin: 0; padding: 0; list-style: none }
+.fleet li { margin: 0 }
+.fleet h3 { margin: 0; font-size: 1.1rem }
+.fleet .ticks { display: flex; gap: 3px; padding: 10px 14px 0 }
+.fleet .ticks span { flex: 1; height: 8px; border-radius: 2px; background: var(--tone) }
+.fleet .outcome { display: flex; justify-content: space-between; gap: 8px; margin: 0; padding: 6px 14px 12px }
+.fleet .outcome strong { color: var(--tone) }

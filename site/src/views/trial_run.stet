@@ -31,7 +31,7 @@ pub view TrialRun() {
 
 view RunBar() {
   <div class="run-bar">
-    <button class="primary" on.click={trial.toggle()}>
+    <button id="run" class="primary" on.click={trial.toggle()}>
       if trial.is_running {
         <Icon name={icons.pause}/>"Pause"
       } else {
