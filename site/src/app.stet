@@ -8,6 +8,7 @@ import ./design
 import ./drawing/patterns { Patterns }
 import ./fleet { Model }
 import ./lines { Line }
+import ./sharing
 import ./trial
 import ./views/fleet_page { FleetPage }
 import ./views/frame_controls { BogieControls, DeckControls }
@@ -30,6 +31,12 @@ var screen = Screen.trial_run
 fn show(next: Screen) {
   design.drop_preview()
   @screen = next
+}
+
+task open_link {
+  if not sharing.follow_link() { return }
+  trial.visit_tightest()
+  show(:offer)
 }
 
 fn try_model(model: Model) {

@@ -1,4 +1,5 @@
 // A frame with its containers. Only this file can make a Wagon, so none breaks the loading rules.
+import json { Json }
 import ./container { Container, is_mount_at }
 import ./frame { Frame }
 
@@ -9,9 +10,12 @@ pub type Wagon { pub readonly frame: Frame, pub readonly containers: List<Contai
     -@frame.length <= 2 * it.rear() and 2 * it.front() <= @frame.length
   }
   // No two containers overlap.
+  // allow(slow-guard): a longer list than a deck can hold has an overlap among its first five.
   claim every later in 0..@containers.size {
     every earlier in 0..later { are_apart(@containers[earlier], @containers[later]) }
   }
+
+pub Wagon is Json
 
 fn are_apart(a: Container, b: Container) -> Bool { a.front() <= b.rear() or b.front() <= a.rear() }
 

@@ -7,6 +7,7 @@ import ../rules/clearance
 import ../rules/offer { Fault, Finding }
 import ../rules/wagon { Wagon }
 import ../rules/weight
+import ../sharing
 import ./section_table { SectionTable }
 import ./summary
 
@@ -20,6 +21,7 @@ pub view OfferSheet() {
         <p class="standing" class.fails={not @quote.is_cleared()}>{summary.headline(@quote)}</p>
       </hgroup>
       <div class="row sheet-buttons">
+        <button on.click={sharing.copy_link()}><Icon name={icons.link}/>"Copy link"</button>
         <button class="primary" on.click={Window.print()}>
           <Icon name={icons.printer}/>"Print"
         </button>
