@@ -113,6 +113,9 @@ view Header() {
         </button>
       }
     </div>
+    <p class="pitch">
+      "A long wagon cuts in at its middle and swings out at its ends. Change it until every section is green."
+    </p>
     <div class="history">
       <button
         class="ghost icon"

@@ -29,7 +29,7 @@ const alder_valley = Route {
     ),
     section("Alder Viaduct", :viaduct, right(250), 90, 20_000, walls(1_760, 1_760, height: 1_500)),
     section("Horseshoe Cut", :cutting, right(110), 80, 22_500, walls(1_800, 1_750, height: 3_400)),
-    section("Corkscrew Tunnel", :tunnel, left(140), 120, 22_500, arch(2_070, shoulder: 2_750)),
+    section("Spiral Tunnel", :tunnel, left(140), 120, 22_500, arch(2_070, shoulder: 2_750)),
     section(
       "Kiln Lane Bridge",
       :overbridge,

@@ -8,7 +8,7 @@ test "the page opens at the tightest spot, with a figure for each section" {
   tab = open_tab("/")
   expect tab.texts(css(here)) == ["Horseshoe Cut"]
   expect tab.texts(css(".top-view text")) == ["Middle −78 mm", "Ends 146 mm"]
-  expect tab.texts(css(".section-strip .fails .name")) == ["Horseshoe Cut", "Corkscrew Tunnel"]
+  expect tab.texts(css(".section-strip .fails .name")) == ["Horseshoe Cut", "Spiral Tunnel"]
 }
 
 test "the wagon runs until it's paused, and starts over from the end of the line" {
@@ -69,4 +69,15 @@ test "figures fade on the open line, where there's nothing to measure to" {
   expect tab.count(css(".away")) == 0
   tab.type("Meters along the line", "116")
   expect tab.count(css(".away")) == 3
+}
+
+test "a load that's too tall is marked, though its middle and its ends fit" {
+  tab = open_tab("/")
+  expect tab.count(css(".too-tall")) == 0
+  tab.click("Greyfell Pass")
+  tab.click("Go to Snow Gallery")
+  expect tab.texts(css(".signpost > *")) == ["Snow Gallery", "Too tall"]
+  expect tab.texts(css(".too-tall text")) == ["146 mm too tall", "146 mm too tall"]
+  expect tab.texts(css(".section-strip .verdict"))[..4].map(it => it.cut(',').1?.trim() else "")
+    == ["75 mm", "−142 mm", "Too heavy", "−146 mm"]
 }

@@ -4,7 +4,7 @@
 .drawing { display: block; width: 100%; user-select: none }
 .drawing text { text-anchor: middle; font-weight: 600 }
 
-.scenery-tunnel { --beyond: light-dark(#a39787, #4a443d); --face: light-dark(#5b5148, #867a6d); --floor: light-dark(#6f685f, #24221f); --grain: url(#hatch) }
+.scenery-tunnel { --beyond: light-dark(#a39787, #4a443d); --face: light-dark(#5b5148, #867a6d); --floor: light-dark(#e4dccb, #24221f); --grain: url(#hatch) }
 .scenery-cutting { --beyond: light-dark(#c9bc9c, #4f4937); --face: light-dark(#7d7465, #8f8675); --floor: light-dark(#e4dccb, #2e2c27); --grain: url(#hatch) }
 .scenery-platform { --beyond: light-dark(#d8d5ce, #494a4a); --face: #e5bd45; --floor: light-dark(#b5ad9e, #2e2c27); --grain: url(#paving) }
 .scenery-overbridge { --beyond: light-dark(#b9aca2, #4b4441); --face: #96604d; --floor: light-dark(#8b847a, #24221f); --grain: url(#paving) }
@@ -31,6 +31,7 @@
 .top-view .ballast { stroke: light-dark(#c2baa9, #45423c); stroke-width: 2900 }
 .top-view .sleepers { stroke: light-dark(#9d8f79, #5f574b); stroke-width: 250 }
 .top-view .rail { stroke: light-dark(#4a4f54, #a3aab0); stroke-width: 80 }
+.top-view .overhang { fill: light-dark(#5b5148, #867a6d); opacity: 0.8 }
 .top-view .center-line { stroke: #ffe07a; stroke-width: 60; stroke-dasharray: 420 260 }
 .top-view .axis { stroke: white; stroke-width: 45 }
 .bogie-plan { fill: #10202a66; stroke: #ffffffcc; stroke-width: 40 }
@@ -61,9 +62,12 @@
 .end-view .limit { fill: none; stroke: var(--tone); stroke-width: 14; stroke-dasharray: 56 34 }
 .end-view .plumb { stroke: #c9a227; stroke-width: 22; stroke-dasharray: 160 100 }
 .end-view :is(.rim, .leader) { fill: none; stroke: var(--tone); stroke-width: 44 }
-.end-view :is(.works, .limit, .lens, strong) { transition: opacity 0.25s }
+.too-tall { fill: var(--tone) }
+.too-tall rect { opacity: 0.75 }
+.too-tall text { font-size: 360px; stroke: var(--panel); stroke-width: 110; stroke-linejoin: round; paint-order: stroke }
+.end-view :is(.works, .limit, .lens, .too-tall, strong) { transition: opacity 0.25s }
 .end-view.away :is(.works, strong) { opacity: 0.3 }
-.end-view.away :is(.limit, .lens) { opacity: 0 }
+.end-view.away :is(.limit, .lens, .too-tall) { opacity: 0 }
 
 /* The map */
 

@@ -15,6 +15,7 @@
 .top-bar button { color: #dbe7ec }
 .top-bar button[aria-pressed=true] { background: white; color: var(--bar) }
 
+.top-bar .pitch { flex: 1 1 300px; margin: 0; font-size: 0.85rem; line-height: 1.25; color: #c3d5dd }
 .top-bar .history { display: flex; margin-inline-start: auto }
 .top-bar .history button:hover { background: #ffffff26 }
 

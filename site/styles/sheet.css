@@ -17,14 +17,15 @@
 .exclusions li { margin: 0 0 4px }
 .exclusions strong { color: var(--bad) }
 
-.sheet :is(th, td) { padding-block: 5px }
+.sheet tr { --row-background: var(--panel) }
+.sheet :is(th, td) { white-space: nowrap }
 .sheet :is(th, td):first-child { text-align: start }
 
 @media print {
-  :root, body { background: white }
+  :root, body { color-scheme: light; background: white }
   .app { display: block; min-height: 0 }
   .app :is(.top-bar, aside, .main-bar, .sheet-buttons) { display: none }
   .app main { padding: 0 }
-  .sheet { padding: 0; border: none; overflow: visible; font-size: 12px }
+  .sheet.panel { padding: 0; border: none; background: none; overflow: visible; font-size: 12px }
   .sheet .side-view { print-color-adjust: exact }
 }

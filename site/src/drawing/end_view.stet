@@ -62,11 +62,24 @@ pub view EndView(side: Side, title: Str, room: Int) {
       aria-label="{title}, seen end on"
     >
       <Scene section={@section} slices={@cut} side={side}/>
+      if trial.finding.clearance.roof is some(headroom) and headroom < 0 {
+        <TooTall excess={-headroom}/>
+      }
       <Lens target={pinch_point(@cut, @section, side)}>
         <Scene section={@section} slices={@cut} side={side}/>
       </Lens>
     </svg>
   </figure>
+}
+
+// Marks the top of the load, as far down as it's over the limit.
+view TooTall(excess: Int) {
+  live top = -clearance.height(design.wagon)
+
+  <g class="too-tall fails">
+    <rect x="-1800" y={@top} width="3600" height={excess}/>
+    <text y={@top - 220}>"{format.millimeters(excess)} too tall"</text>
+  </g>
 }
 
 // A few millimeters can't be seen at this scale, so the spot that matters is magnified.

@@ -29,12 +29,12 @@ data Tree { at: Point, radius: F64, shade: Int }
 // A section always gets the same trees, and they keep to the open line at its two ends.
 fn trees(ground: Track, stretch: Stretch) -> List<Tree> {
   var dice = random.new(u64(stretch.index + 7))
-  List.filled_by(22, count => {
+  List.filled_by(36, count => {
     inward = dice.float() * (F64(route.approach) - 3_000.0)
     distance = if count % 2 == 0 { stretch.start + inward } else { stretch.end() - inward }
-    aside = (4_600.0 + dice.float() * 4_000.0) * if dice.below(2) == 0 { -1.0 } else { 1.0 }
+    aside = (3_700.0 + dice.float() * 3_200.0) * if dice.below(2) == 0 { -1.0 } else { 1.0 }
     at = ground.pose_at(distance).point(0.0, aside)
-    Tree { at, radius: 700.0 + dice.float() * 900.0, shade: dice.below(3) }
+    Tree { at, radius: 500.0 + dice.float() * 800.0, shade: dice.below(3) }
   })
 }
 
@@ -68,4 +68,14 @@ pub view Rails(ground: Track, from: F64, to: F64) {
   <path class="sleepers" d={sleepers(ground, from, to)}/>
   <path class="rail" d={svg.line_through(ground.points(from, to, right: -half_gauge))}/>
   <path class="rail" d={svg.line_through(ground.points(from, to, right: half_gauge))}/>
+}
+
+// At the height of a tall load, a tunnel is narrower than at its floor. This shades the difference.
+pub view ArchOverhang(ground: Track, stretch: Stretch, height: Int) {
+  if stretch.section.structure is :tunnel(arch) and height > arch.shoulder {
+    (radius, rise) = (F64(arch.radius), F64(min(height - arch.shoulder, arch.radius)))
+    half_width = (radius * radius - rise * rise).sqrt()
+    <path class="overhang" d={band(ground, stretch, half_width, radius)}/>
+    <path class="overhang" d={band(ground, stretch, -half_width, -radius)}/>
+  }
 }

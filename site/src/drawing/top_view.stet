@@ -6,17 +6,21 @@ import ../rules/frame { Bogie, deck_width }
 import ../rules/route { Side }
 import ../rules/wagon { Wagon }
 import ../trial
-import ./landscape { Rails, Surroundings, half_gauge }
+import ./landscape { ArchOverhang, Rails, Surroundings, half_gauge }
 import ./svg
 import ./track { Pose, toward }
 
 // The track is drawn this far beyond each end of the line.
 const run_off = 30_000.0
 
+// A label stays this near to the middle, so that a narrow screen doesn't cut it off.
+const label_limit = 11_000
+
 pub view TopView() {
   // Only the sections next to this one can be in sight.
   live index = trial.stretch.index
   live nearby = trial.ground.stretches.filter(it => (it.index - @index).abs() <= 1)
+  live height = clearance.height(design.wagon)
 
   <svg
     class="drawing top-view"
@@ -35,6 +39,9 @@ pub view TopView() {
       />
       for stretch in @nearby {
         <Rails ground={trial.ground} from={stretch.start} to={stretch.end()}/>
+      }
+      for stretch in @nearby {
+        <ArchOverhang ground={trial.ground} stretch={stretch} height={@height}/>
       }
       <g class="body" transform={svg.place(trial.stance.body)}><Body wagon={design.wagon}/></g>
       <BogiePlan bogie={design.wagon.frame.bogie} pose={trial.stance.rear_bogie}/>
@@ -125,7 +132,7 @@ view Callout(side: Side, label: Str, room: Int) {
     <path d="M0 0V{@sign * 1_700.0}"/>
     <circle class="halo" r="520"/>
     <circle r="150"/>
-    <g transform="translate(0 {@sign * 2_100.0})">
+    <g transform="translate({@along.clamp(-label_limit, label_limit) - @along} {@sign * 2_100.0})">
       <rect x="-2700" y="-540" width="5400" height="1080" rx="540"/>
       <text y="190">"{label} {format.millimeters(room)}"</text>
     </g>

@@ -24,7 +24,7 @@ test "the sheet gives the payload, the excluded sections and the clearance at ea
   ]
   expect tab.texts(css(".exclusions li")) == [
     "Horseshoe Cut: the middle needs 78 mm more.",
-    "Corkscrew Tunnel: the middle needs 35 mm more.",
+    "Spiral Tunnel: the middle needs 35 mm more.",
   ]
   expect tab.texts(css(".sheet .facts dd"))
     == ["24.6 m", "1,150 mm", "4,046 mm", "20.4 m", "22.8 t on 4 axles", "18.7 t"]
@@ -58,7 +58,7 @@ test "the sections can be sorted by the room that's left" {
   tab = open_sheet()
   tab.click(css("th button", text: "Middle"))
   expect tab.texts(css(".section-name"))[..3]
-    == ["5. Horseshoe Cut", "6. Corkscrew Tunnel", "1. Millbrook Halt"]
+    == ["5. Horseshoe Cut", "6. Spiral Tunnel", "1. Millbrook Halt"]
 }
 
 test "a printout has the sheet and none of the controls" {
