@@ -128,3 +128,16 @@ test "an empty deck passes a tunnel that its containers didn't" {
   expect tab.texts(css(".section-strip .fails .name")) == ["Horseshoe Cut"]
   expect tab.texts(css(".summary dd")) == ["57.2 t", "0.0 t"]
 }
+
+// A browser clamps a slider's value to its limits, so those have to change first.
+test "a slider whose limits change still shows its value" {
+  test_tabs.browser_only()
+  tab = open_tab("/")
+  slide(tab, "Deck length", 13_000)
+  expect tab.value("Bogie spacing") == "9200"
+  tab.click("Undo")
+  expect tab.value("Bogie spacing") == "20400"
+  tab.click("Fleet")
+  tab.click("Try Bulk 60")
+  expect tab.value("Weight of A") == "34000"
+}

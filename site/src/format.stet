@@ -1,8 +1,7 @@
 // How figures are written for people.
 import ./rules/route { Curve }
 
-// For a weight that isn't a whole tenth of a tonne, the caller chooses which way to round first.
-pub fn tonnes(kilograms: Int) -> Text { "{tenths(kilograms / 100)} t" }
+fn tonnes(kilograms: Int) -> Text { "{tenths(kilograms / 100)} t" }
 
 // A load is rounded up, so that one which is over a limit never seems to be at it.
 pub fn load(kilograms: Int) -> Text { tonnes(kilograms.round_up(100)) }

@@ -81,3 +81,36 @@ test "a load that's too tall is marked, though its middle and its ends fit" {
   expect tab.texts(css(".section-strip .verdict"))[..4].map(it => it.cut(',').1?.trim() else "")
     == ["75 mm", "−142 mm", "Too heavy", "−146 mm"]
 }
+
+// The view from above is 40 m wide, and is centered on the track beside the wagon's middle.
+fn seen_from_above(tab: test_tabs.BrowserTab, selector: Str) -> List<(Int, Int)> {
+  picture = tab.bounding_box(css(".top-view"))
+  tab.bounding_boxes(css(selector)).map(box => {
+    x = box.x + box.width / 2.0 - picture.x - picture.width / 2.0
+    y = box.y + box.height / 2.0 - picture.y - picture.height / 2.0
+    (decimeters(x / picture.width), decimeters(y / picture.width))
+  })
+}
+
+fn decimeters(share: F64) -> Int { (share * 400.0).round().to_int_clamped() }
+
+// The wagon's axis is 478 mm inside the track on this right curve, which is down the screen.
+test "the view from above has the bogies, the containers and the tight spots in their places" {
+  tab = open_tab("/")
+  tab.click("Take off A")
+  expect seen_from_above(tab, ".bogie-plan circle") == [(-102, 5), (102, 5)]
+  expect seen_from_above(tab, ".top-view .container") == [(61, 5)]
+  expect seen_from_above(tab, ".halo") == [(0, 18), (123, -9)]
+  tab.click("Go to Heron Tunnel")
+  expect seen_from_above(tab, ".top-view .container") == [(61, -3)]
+}
+
+test "the view from above has each wall on its own side" {
+  tab = open_tab("/")
+  tab.click("Go to Millbrook Halt")
+  floor =
+    tab.attribute(css(".top-view .scenery-platform .floor"), "d") else panic("there's a floor")
+
+  // The platforms start 28 m round a right curve of 220 m, 1.68 m inside it and 2 m outside it.
+  expect floor.starts_with("M27711 3446L") and floor.ends_with("L28178 -204Z")
+}

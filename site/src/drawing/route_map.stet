@@ -47,7 +47,6 @@ fn Projection.line(self, ground: Track, from: F64, to: F64) -> Text {
 // same.
 pub view RouteMap() {
   live projection = Projection(trial.ground)
-  live wagon = @projection.apply(trial.stance.body.point())
 
   <svg
     class="drawing route-map"
@@ -70,6 +69,13 @@ pub view RouteMap() {
         <text x={label.x} y={label.y + 3.5}>{stretch.index + 1}</text>
       </g>
     }
-    <circle class="here" cx={@wagon.x} cy={@wagon.y} r="5.5"/>
+    <WagonDot projection={@projection}/>
   </svg>
+}
+
+// It's a view of its own so that the rest of the map isn't redrawn at every frame.
+view WagonDot(projection: Projection) {
+  live spot = projection.apply(trial.stance.body.point())
+
+  <circle class="here" cx={@spot.x} cy={@spot.y} r="5.5"/>
 }

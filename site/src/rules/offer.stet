@@ -63,10 +63,8 @@ pub fn Offer.new(wagon: Wagon, route: Route) -> Offer {
 
   findings = route.sections.map(section => examine(wagon, section))
   weakest = findings.min_by(it => it.allowed_payload) else panic("a route has a section")
-  Offer { payload: round_down(weakest.allowed_payload), findings }
+  Offer { payload: weakest.allowed_payload.round_down(quote_step), findings }
 }
-
-pub fn round_down(payload: Int) -> Int { payload.round_down(quote_step) }
 
 pub fn Offer.excluded(self) -> List<Finding> { @findings.filter(it => not it.is_cleared()) }
 

@@ -1,5 +1,7 @@
 import ./container { Container }
 import ./examples { between_walls, carrying, section }
+import ./frame { Frame }
+import ./route { AxleLimit }
 
 fn route_of(sections: List<Section>) -> Route { Route { name: "Test", summary: "", sections } }
 
@@ -36,4 +38,41 @@ test "the quote is the lowest on the route, rounded down, even where that sectio
   expect offer.excluded().map(it => it.section) == [weak]
   expect offer.weakest().section == weak and offer.tightest().section == weak
   expect offer.cleared_count() == 2 and not offer.is_cleared()
+}
+
+// This model shares no arithmetic with the rules. It scales the containers' weights up to a
+// payload, and finds each bogie's load by taking moments about the other one.
+fn is_overloaded(wagon: Wagon, payload: F64, track_limit: Int) -> Bool {
+  (spacing, tare) = (F64(wagon.frame.spacing), F64(wagon.frame.tare()))
+  scale = payload / F64(wagon.containers.sum(it => it.weight))
+  var front = tare / 2.0
+  for it in wagon.containers {
+    front += scale * F64(it.weight) * (F64(it.station) * 1_534.0 + spacing / 2.0) / spacing
+  }
+
+  rear = tare + payload - front
+  limit = F64(min(track_limit, wagon.frame.wheels().axle_rating) * wagon.frame.bogie.axles)
+  max(front, rear) > min(limit, 3.0 * min(front, rear)) + 0.001
+}
+
+test "the quote overloads nothing, and another 100 kg would" (
+  frame: Frame,
+  first: Container,
+  others: List<Container>,
+  limits: (AxleLimit, AxleLimit),
+) {
+  var wagon = Wagon.empty(frame)
+  for container in [first] + others { _ = wagon.place(container) }
+  if wagon.containers.is_empty() {
+    _ = wagon.place(Container { kind: :box_20, station: 2, weight: 9_000 })
+  }
+
+  offer = Offer(wagon, route_of([
+    section(roomy, axle_limit: limits.0),
+    section(roomy, axle_limit: limits.1),
+  ]))
+  weakest = min(limits.0, limits.1)
+  expect not is_overloaded(wagon, F64(offer.payload), weakest)
+  expect is_overloaded(wagon, F64(offer.payload + 100), weakest)
+  expect offer.is_cleared() == not is_overloaded(wagon, F64(wagon.payload()), weakest)
 }

@@ -20,6 +20,9 @@ pub fn Reach.on(self, side: Side) -> Int {
 
 // The deck's box goes down to the rails, to cover all that hangs under it.
 pub fn deck_part(frame: Frame) -> Part {
+  claim 2 * result.rear <= -frame.length and frame.length <= 2 * result.front
+  claim 2 * result.half_width == deck_width and result.bottom == 0 and result.top == frame.height
+
   half = frame.length.ceil_div(2)
   Part { rear: -half, front: half, half_width: deck_width / 2, bottom: 0, top: frame.height }
 }
