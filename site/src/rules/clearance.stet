@@ -127,8 +127,4 @@ proof fn stays_in_circle(reach: Int, rise: Int, corner: Int, x: Int, y: Int, rad
   claim x * x + y * y <= radius * radius
 
   prove reach <= corner
-
-  swing.squares_keep_order(x, reach + sway_margin)
-  swing.squares_keep_order(y, rise)
-  swing.squares_keep_order(corner + sway_margin, radius)
 }

@@ -44,9 +44,7 @@ pub fn Wagon.of(frame: Frame, containers: [Container]) -> Wagon? {
   claim if result is some(it) { it.frame == frame and it.containers == containers }
 
   var wagon = Wagon.empty(frame)
-  for done, container in containers {
-    invariant wagon.frame == frame and wagon.containers == containers[..done]
-
+  for container in containers {
     if not wagon.place(container) { return none }
   }
 

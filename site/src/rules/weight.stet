@@ -124,12 +124,4 @@ proof fn is_safe_as_loaded(
   spec tilt = max(spread.offset, -spread.offset)
   claim is_safe(tare, bogie_limit, spread, payload)
     == (lever + 2 * tilt <= 2 * spacing * bogie_limit and 4 * tilt <= lever)
-
-  scaling_keeps_order(payload, lever + 2 * tilt, 2 * spacing * bogie_limit)
-  scaling_keeps_order(payload, 4 * tilt, lever)
-}
-
-proof fn scaling_keeps_order(factor: Int, a: Int, b: Int) {
-  require factor > 0
-  claim (factor * a <= factor * b) == (a <= b)
 }
