@@ -131,8 +131,8 @@ test "an empty deck passes a tunnel that its containers didn't" {
 
 // A browser clamps a slider's value to its limits, so those have to change first.
 test "a slider whose limits change still shows its value" {
-  test_tabs.browser_only()
   tab = open_tab("/")
+  _ = tab.bounding_box("Bogie spacing")  // Asking for layout moves the test to a real browser.
   slide(tab, "Deck length", 13_000)
   expect tab.value("Bogie spacing") == "9200"
   tab.click("Undo")
