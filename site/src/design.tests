@@ -1,5 +1,5 @@
 import test_tabs { css, open_tab }
-import ./steps { reading, slide }
+import ./steps { number, reading, slide }
 
 with test_tabs
 
@@ -85,6 +85,9 @@ test "the chart's cursor is at the spacing, and its lines cross" {
   tab = open_tab("/")
   slide(tab, "Bogie spacing", 20_800)
   expect tab.attribute(css(".spacing-chart .cursor"), "d") == "M274 -6V84"
+
+  // The window is from 17.0 m to 18.6 m, with one more unit at each side.
+  expect (number(tab, ".window", "x"), number(tab, ".window", "width")) == (151, 54)
   (middle, ends) = (heights(tab, ".spacing-chart .middle"), heights(tab, ".spacing-chart .ends"))
   expect middle.size == 86 and middle[0] < ends[0] and middle[85] > ends[85]
 }

@@ -1,5 +1,5 @@
 // Steps that several files' page tests take.
-import test_tabs { BrowserTab }
+import test_tabs { BrowserTab, css }
 
 pub fn slide(tab: BrowserTab, label: Str, value: Int) {
   tab.type(label, "{value}")
@@ -8,4 +8,10 @@ pub fn slide(tab: BrowserTab, label: Str, value: Int) {
 
 pub fn reading(tab: BrowserTab, label: Str) -> Text {
   tab.attribute(label, "aria-valuetext") else panic("that isn't a slider")
+}
+
+// An attribute of a drawing, to the nearest whole number.
+pub fn number(tab: BrowserTab, selector: Str, name: Str) -> Int {
+  value = tab.attribute(css(selector), name)?.to_float() else panic("that isn't a number")
+  value.round().to_int_clamped()
 }

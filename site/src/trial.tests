@@ -1,4 +1,5 @@
 import test_tabs { css, open_tab, wait }
+import ./steps { number }
 
 with test_tabs
 
@@ -113,4 +114,24 @@ test "the view from above has each wall on its own side" {
 
   // The platforms start 28 m round a right curve of 220 m, 1.68 m inside it and 2 m outside it.
   expect floor.starts_with("M27711 3446L") and floor.ends_with("L28178 -204Z")
+}
+
+// On this left curve of 140 m, the container's side is 375 + 1,219 mm to the left at the middle.
+test "in a tunnel, the magnifier is on the container's top corner, and the limit is inside the arch" {
+  tab = open_tab("/")
+  tab.click("Go to Spiral Tunnel")
+  ring = "[data-side=inside] .lens > .rim"
+  expect (number(tab, ring, "cx"), number(tab, ring, "cy")) == (-1_594, -4_046)
+  limit = tab.attribute(css("[data-side=inside] svg > .limit"), "d") else panic("there's a limit")
+  expect limit.starts_with("M-2020 9000V-2750A2020 2020 0 0 1 2020 -2750V")
+}
+
+test "the dot on the map is on the section that the wagon is in" {
+  tab = open_tab("/")
+  sections = tab.bounding_boxes(css(".route-map .stop path"))
+  for (name, index) in [("Heron Tunnel", 1), ("Highfell Depot", 7)] {
+    tab.click("Go to {name}")
+    dot = tab.bounding_box(css(".route-map .here"))
+    expect sections.find_where(it => it.overlaps(dot)) == index
+  }
 }

@@ -8,6 +8,8 @@ test "the fleet is judged against the chosen line" {
   tab = open_tab("/")
   tab.click("Fleet")
   expect tab.is_visible("5 of 6 wagons in stock can run all of Alder Valley")
+  expect tab.count(css(".ticks .fails")) == 2
+  expect tab.attribute(css(".ticks :nth-child(5).fails"), "data-tip") == "Horseshoe Cut"
   tab.click("Greyfell Pass")
   expect tab.is_visible("3 of 6 wagons in stock can run all of Greyfell Pass")
   expect tab.texts(css(".outcome .fails"))

@@ -85,3 +85,24 @@ test "Escape or Undo in the middle of a drag ends it" {
   tab.pointer_up()
   expect tab.count(css(".loading-plan .load")) == 2 and tab.is_disabled("Undo")
 }
+
+test "a drag that the browser takes over leaves the container where it was" {
+  tab = open_plan()
+  tab.finger_down(css(".loading-plan"), 7_000.0, -3_000.0)
+  tab.finger_move(css(".loading-plan"), 1_000.0, -3_000.0)
+  expect place(tab) == "translate(0 -4046)"
+  tab.cancel_touch()
+  expect place(tab) == "translate(6136 -4046)" and tab.count(css(".held")) == 0
+}
+
+// The longest bar is 42.0 t, the viaduct's is 35.76 t, and 26 t is on board.
+test "the bogies and the bars are drawn to scale" {
+  tab = open_plan()
+  expect tab.attribute(css(".loading-plan > .bogie:nth-of-type(1)"), "transform")
+    == "translate(-10200 -460)"
+  expect tab.attribute(css(".loading-plan > .bogie:nth-of-type(2)"), "transform")
+    == "translate(10200 -460)"
+  expect tab.attribute(css(".bars li:nth-child(1) .allowed"), "style") == "width: 100%;"
+  expect tab.attribute(css(".bars li:nth-child(4) .allowed"), "style") == "width: 85.1%;"
+  expect tab.attribute(css(".bars li:nth-child(4) .on-board"), "style") == "left: 61.9%;"
+}
