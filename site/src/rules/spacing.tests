@@ -13,7 +13,7 @@ test "wider bogies take room from the middle, and give it to the ends" {
   }
 }
 
-// The two swings are equal when the spacing is the length over √2, less a little for the wheelbase.
+// The two swings are equal when the spacing is a little under the length over √2.
 test "between even walls, the best spacing is about 70% of the length" {
   expect best(survey(carrying([]), route_between(1_700, 1_700))).spacing == 16_800
 }

@@ -1,7 +1,8 @@
 const long = Frame { length: 24_000, height: 1_150, spacing: 16_000 }
 
-// The engineer's rule of thumb gives (16² + 1.8²) / 8R = 216 mm inward, and (24² - 16² - 1.8²) / 8R
-// = 264 mm outward. The exact figure for the corner is 4 mm less, since it's on a wider circle.
+// The engineer's rule of thumb gives (16² + 1.8²) / 8R = 216 mm inward, and
+// (24² - 16² - 1.8²) / 8R = 264 mm outward. The exact figure for the corner is 4 mm less, since
+// it's on a wider circle.
 test "a long deck cuts in at its middle and swings out at its ends" {
   expect reach(long, deck_part(long), :left(150_000)) == Reach { inside: 1_567, outside: 1_610 }
   expect reach(long, deck_part(long), :right(150_000)) == Reach { inside: 1_567, outside: 1_610 }

@@ -20,6 +20,9 @@ pub Wagon is Json
 fn are_apart(a: Container, b: Container) -> Bool { a.front() <= b.rear() or b.front() <= a.rear() }
 
 pub fn is_seated(container: Container, frame: Frame) -> Bool {
+  spec is_on_deck = -frame.length <= 2 * container.rear() and 2 * container.front() <= frame.length
+  claim result == (is_mount_at(container.kind.mount, container.station) and is_on_deck)
+
   is_mount_at(container.kind.mount, container.station)
     and 2 * container.center().abs() + container.kind.length <= frame.length
 }
