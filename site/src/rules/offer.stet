@@ -23,7 +23,26 @@ pub data Finding {
   faults: List<Fault>,
 }
 
-pub fn Finding.is_cleared(self) -> Bool { @faults.is_empty() }
+pub fn Finding.is_cleared(self) -> Bool {
+  claim result == (@faults.size == 0)
+
+  @faults.is_empty()
+}
+
+// What each fault means, for a wagon in a section.
+pub spec fn has_fault(wagon: Wagon, section: Section, fault: Fault) -> Bool {
+  room = clearance.measure(wagon, section)
+  match fault {
+    :middle => room.middle < 0
+    :ends => room.ends < 0
+    :roof => room.roof is some(roof) and roof < 0
+    :axle => any end: End {
+      weight.axle_load(wagon, end) > section.axle_limit
+        or weight.axle_load(wagon, end) > wagon.frame.wheels().axle_rating
+    }
+    :lopsided => not weight.is_balanced(wagon)
+  }
+}
 
 pub fn examine(wagon: Wagon, section: Section) -> Finding {
   spec room = clearance.measure(wagon, section)
@@ -31,8 +50,14 @@ pub fn examine(wagon: Wagon, section: Section) -> Finding {
   spec limit = min(section.axle_limit, wagon.frame.wheels().axle_rating)
   spec axles_hold = every end: End { weight.axle_load(wagon, end) <= limit }
   claim result.is_cleared() == (fits and axles_hold and weight.is_balanced(wagon))
-  claim result.section == section and result.clearance == room
+  claim result.section == section and result.clearance == room and result.axle_limit == limit
   claim result.allowed_payload == weight.allowed_payload(wagon, section)
+
+  // It lists just the faults that the wagon has, once each, in the order of their table.
+  claim every fault: Fault { result.faults.has(fault) == has_fault(wagon, section, fault) }
+  claim every later in 1..result.faults.size {
+    Int(result.faults[later - 1]) < Int(result.faults[later])
+  }
 
   found = clearance.measure(wagon, section)
   axle_limit = weight.axle_limit(wagon, section)
@@ -57,6 +82,11 @@ pub fn Offer.new(wagon: Wagon, route: Route) -> Offer {
   claim result.findings.size == route.sections.size
   claim every index, section in route.sections { result.findings[index] == examine(wagon, section) }
 
+  // The line is cleared exactly when the wagon has no fault anywhere on it.
+  claim result.is_cleared() == every section in route.sections {
+    every fault: Fault { not has_fault(wagon, section, fault) }
+  }
+
   // The harm that must never happen: someone loads what was quoted, and overloads an axle.
   claim result.payload >= 0
   claim every section in route.sections { weight.can_carry(wagon, section, result.payload) }
@@ -66,17 +96,40 @@ pub fn Offer.new(wagon: Wagon, route: Route) -> Offer {
   Offer { payload: weakest.allowed_payload.round_down(quote_step), findings }
 }
 
-pub fn Offer.excluded(self) -> List<Finding> { @findings.filter(it => not it.is_cleared()) }
+// Every section that has a fault, and no other, in the order of the route.
+pub fn Offer.excluded(self) -> List<Finding> {
+  claim result == @findings.filter(it => it.faults.size > 0)
 
-pub fn Offer.cleared_count(self) -> Int { @findings.count(it => it.is_cleared()) }
+  @findings.filter(it => not it.is_cleared())
+}
 
-pub fn Offer.is_cleared(self) -> Bool { @findings.all(it => it.is_cleared()) }
+pub fn Offer.cleared_count(self) -> Int {
+  claim result == @findings.count(it => it.faults.size == 0)
+  claim result + @excluded().size == @findings.size
+
+  @findings.count(it => it.is_cleared())
+}
+
+pub fn Offer.is_cleared(self) -> Bool {
+  claim result == every finding in @findings { finding.faults.size == 0 }
+  claim result == @excluded().is_empty() and result == (@cleared_count() == @findings.size)
+
+  @findings.all(it => it.is_cleared())
+}
 
 // The section that sets the payload. Of several, it's the first along the route.
 pub fn Offer.weakest(self) -> Finding {
+  claim @payload <= result.allowed_payload < @payload + quote_step
+  claim every finding in @findings { result.allowed_payload <= finding.allowed_payload }
+  claim @findings.first_where(it => it.allowed_payload == result.allowed_payload) == result
+
   @findings.min_by(it => it.allowed_payload) else panic("an offer has a finding")
 }
 
+// The section that leaves the least room. Of several, it's the first along the route.
 pub fn Offer.tightest(self) -> Finding {
+  claim every finding in @findings { result.clearance.least() <= finding.clearance.least() }
+  claim @findings.first_where(it => it.clearance.least() == result.clearance.least()) == result
+
   @findings.min_by(it => it.clearance.least()) else panic("an offer has a finding")
 }
