@@ -31,6 +31,8 @@ fn gap_to_arch(arch: Arch, part: Part, reach: Int) -> Int {
 
 // What one part leaves on one side.
 pub fn room(wagon: Wagon, part: Part, section: Section, side: Side) -> Int {
+  claim never panics
+
   reach = swing.reach(wagon.frame, part, section.curve).on(side)
   gap = match section.structure {
     :tunnel(arch) => gap_to_arch(arch, part, reach)
@@ -60,6 +62,8 @@ pub fn height(wagon: Wagon) -> Int {
 }
 
 pub fn measure(wagon: Wagon, section: Section) -> Clearance {
+  claim never panics
+
   // Each figure is the least that any part leaves.
   claim every part in swing.parts(wagon) { result.middle <= room(wagon, part, section, :inside) }
   claim any part in swing.parts(wagon) { result.middle == room(wagon, part, section, :inside) }

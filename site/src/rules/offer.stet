@@ -45,6 +45,7 @@ pub spec fn has_fault(wagon: Wagon, section: Section, fault: Fault) -> Bool {
 }
 
 pub fn examine(wagon: Wagon, section: Section) -> Finding {
+  claim never panics
   spec room = clearance.measure(wagon, section)
   spec fits = room.middle >= 0 and room.ends >= 0 and (room.roof else 0) >= 0
   spec limit = min(section.axle_limit, wagon.frame.wheels().axle_rating)
@@ -79,6 +80,7 @@ pub type Offer { pub readonly findings: List<Finding>, pub readonly payload: Int
   claim @payload % quote_step == 0
 
 pub fn Offer.new(wagon: Wagon, route: Route) -> Offer {
+  claim never panics
   claim result.findings.size == route.sections.size
   claim every index, section in route.sections { result.findings[index] == examine(wagon, section) }
 
@@ -93,7 +95,27 @@ pub fn Offer.new(wagon: Wagon, route: Route) -> Offer {
 
   findings = route.sections.map(section => examine(wagon, section))
   weakest = findings.min_by(it => it.allowed_payload) else panic("a route has a section")
+  prove weakest.allowed_payload >= 0
   Offer { payload: weakest.allowed_payload.round_down(quote_step), findings }
+}
+
+// The quote and the verdicts never contradict each other. A load within the quote is too heavy or
+// lopsided nowhere, and a load that's a whole step over it is so somewhere.
+pub proof fn quote_matches_verdicts(wagon: Wagon, route: Route) {
+  spec quote = Offer(wagon, route).payload
+  spec is_too_heavy = any section in route.sections {
+    has_fault(wagon, section, :axle) or has_fault(wagon, section, :lopsided)
+  }
+
+  claim if wagon.payload() <= quote { not is_too_heavy }
+  claim if wagon.payload() >= quote + quote_step { is_too_heavy }
+
+  prove every section in route.sections {
+    (has_fault(wagon, section, :axle) or has_fault(wagon, section, :lopsided))
+      == (wagon.payload() > weight.allowed_payload(wagon, section))
+  } by {
+    weight.allowance_decides(wagon, section)
+  }
 }
 
 // Every section that has a fault, and no other, in the order of the route.

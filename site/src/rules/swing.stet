@@ -78,6 +78,8 @@ pub fn axis_distance(frame: Frame, radius: Radius) -> Int {
 
 // Every rounding goes against the wagon, so a reach may be 2 mm too long, but is never too short.
 pub fn reach(frame: Frame, part: Part, curve: Curve) -> Reach {
+  claim never panics
+
   radius = curve.radius() else return Reach { inside: part.half_width, outside: part.half_width }
   axis = axis_distance(frame, radius)
   Reach {

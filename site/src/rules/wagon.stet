@@ -55,10 +55,29 @@ pub fn Wagon.of(frame: Frame, containers: [Container]) -> Wagon? {
 }
 
 // What's on the deck, counting the containers themselves.
-pub fn Wagon.payload(self) -> Int { @containers.sum(it => it.weight) }
+pub fn Wagon.payload(self) -> Int {
+  claim never panics
+  claim 0 <= result <= 500_000 and (result == 0) == @containers.is_empty()
+
+  proof holds_few_containers(self)
+  @containers.sum(it => it.weight)
+}
 
 // How much the load tips the wagon forward, in kilogram-millimeters.
-pub fn Wagon.moment(self) -> Int { @containers.sum(it => it.weight * it.center()) }
+pub fn Wagon.moment(self) -> Int {
+  claim never panics
+  claim -5_000_000_000 <= result <= 5_000_000_000
+
+  proof holds_few_containers(self)
+  @containers.sum(it => it.weight * it.center())
+}
+
+// No two containers share a station. This loose bound is enough to keep sums from overflowing.
+pub proof fn holds_few_containers(wagon: Wagon) {
+  claim wagon.containers.size <= 13
+
+  pigeonhole_in_range(wagon.containers, it => it.station, -6, 7)
+}
 
 // The rule again, in terms of the harm: no spot along the deck is inside two containers.
 pub proof fn no_spot_is_shared(wagon: Wagon, first: Int, second: Int, spot: Int) {

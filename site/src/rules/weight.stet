@@ -1,5 +1,6 @@
 // What the axles carry. The deck is a lever on its two pivots, and a bogie shares its part equally
 // among its axles.
+import ./container { Container }
 import ./route { Section }
 import ./wagon { Wagon }
 
@@ -8,16 +9,41 @@ pub table End | label: Str | sign: Int {
   front       | "Front"    | 1
 }
 
+// A container bears on a bogie in proportion to its distance from the other one.
+pub spec fn share(container: Container, spacing: Int, end: End) -> Int {
+  if end == :front {
+    container.weight * (spacing + 2 * container.center())
+  } else {
+    container.weight * (spacing - 2 * container.center())
+  }
+}
+
+// What one bogie carries, times twice the spacing: half the wagon, and its share of each container.
+pub spec fn bogie_moment(wagon: Wagon, end: End) -> Int {
+  spacing = wagon.frame.spacing
+  wagon.frame.tare() * spacing + wagon.containers.sum(it => share(it, spacing, end))
+}
+
 // The load on each axle at one end, rounded up. It's below zero if that end would lift.
 pub fn axle_load(wagon: Wagon, end: End) -> Int {
+  claim never panics
+  spec per_kilogram = 2 * wagon.frame.spacing * wagon.frame.bogie.axles
+  claim (result - 1) * per_kilogram < bogie_moment(wagon, end) <= result * per_kilogram
+
   frame = wagon.frame
   total = frame.tare() + wagon.payload()
+  proof shares_add_up(wagon.containers, frame.spacing, end)
   (total * frame.spacing + 2 * end.sign * wagon.moment()).ceil_div(
     2 * frame.spacing * frame.bogie.axles
   )
 }
 
-pub fn heaviest_axle(wagon: Wagon) -> Int { max(axle_load(wagon, :rear), axle_load(wagon, :front)) }
+pub fn heaviest_axle(wagon: Wagon) -> Int {
+  claim every end: End { axle_load(wagon, end) <= result }
+  claim result == axle_load(wagon, :rear) or result == axle_load(wagon, :front)
+
+  max(axle_load(wagon, :rear), axle_load(wagon, :front))
+}
 
 // An axle may carry no more than its wheels can, and no more than the track can.
 pub fn axle_limit(wagon: Wagon, section: Section) -> Int {
@@ -29,6 +55,12 @@ pub fn axle_limit(wagon: Wagon, section: Section) -> Int {
 
 // A light bogie can climb off the rails, so neither may carry more than three times the other.
 pub fn is_balanced(wagon: Wagon) -> Bool {
+  spec rear = bogie_moment(wagon, :rear)
+  spec front = bogie_moment(wagon, :front)
+  claim result == (rear <= 3 * front and front <= 3 * rear)
+
+  proof shares_add_up(wagon.containers, wagon.frame.spacing, :rear)
+  proof shares_add_up(wagon.containers, wagon.frame.spacing, :front)
   4 * wagon.moment().abs() <= (wagon.frame.tare() + wagon.payload()) * wagon.frame.spacing
 }
 
@@ -37,6 +69,9 @@ pub fn is_balanced(wagon: Wagon) -> Bool {
 pub data Spread { offset: Int, whole: Int } where whole > 0
 
 pub fn spread(wagon: Wagon) -> Spread {
+  claim result.offset * wagon.payload() * wagon.frame.spacing == result.whole * wagon.moment()
+  claim if wagon.containers.is_empty() { result.offset == 0 }
+
   if wagon.payload() <= 0 { return Spread { offset: 0, whole: 1 } }
   Spread { offset: wagon.moment(), whole: wagon.payload() * wagon.frame.spacing }
 }
@@ -58,6 +93,9 @@ fn greatest_payload(tare: Int, bogie_limit: Int, spread: Spread) -> Int {
   claim result >= 0
   claim every payload in 0..=result { is_safe(tare, bogie_limit, spread, payload) }
   claim not is_safe(tare, bogie_limit, spread, result + 1)
+  claim every payload: Int {
+    if payload > result { not is_safe(tare, bogie_limit, spread, payload) }
+  }
 
   offset = spread.offset.abs()
   by_axles = (2 * bogie_limit - tare) * spread.whole / (spread.whole + 2 * offset)
@@ -75,9 +113,13 @@ pub spec fn can_carry(wagon: Wagon, section: Section, payload: Int) -> Bool {
 
 // The most that the wagon can take through the section, to the kilogram.
 pub fn allowed_payload(wagon: Wagon, section: Section) -> Int {
+  claim never panics
   claim result >= 0
   claim every payload in 0..=result { can_carry(wagon, section, payload) }
   claim not can_carry(wagon, section, result + 1)
+  claim every payload: Int {
+    if payload > result { not can_carry(wagon, section, payload) }
+  }
 
   bogie_limit = wagon.frame.bogie.axles * axle_limit(wagon, section)
   greatest_payload(wagon.frame.tare(), bogie_limit, spread(wagon))
@@ -103,6 +145,25 @@ pub proof fn weights_agree(wagon: Wagon, section: Section) {
     wagon.payload(),
     spread(wagon),
   )
+}
+
+// So the axles hold and the load is balanced exactly when what's on board is within the allowance.
+pub proof fn allowance_decides(wagon: Wagon, section: Section) {
+  spec holds = heaviest_axle(wagon) <= axle_limit(wagon, section) and is_balanced(wagon)
+  claim holds == (wagon.payload() <= allowed_payload(wagon, section))
+
+  if wagon.payload() > 0 { weights_agree(wagon, section) }
+}
+
+proof fn shares_add_up(containers: [Container], spacing: Int, end: End) {
+  spec payload = containers.sum(it => it.weight)
+  spec moment = containers.sum(it => it.weight * it.center())
+  claim containers.sum(it => share(it, spacing, end))
+    == payload * spacing + if end == :front { 2 * moment } else { -2 * moment }
+
+  if containers.size > 0 {
+    shares_add_up(containers[..containers.size - 1], spacing, end)
+  }
 }
 
 proof fn rounds_up_to_limit(amount: Int, divisor: Int, limit: Int) {
