@@ -70,6 +70,13 @@ pub fn measure(wagon: Wagon, section: Section) -> Clearance {
   claim every part in swing.parts(wagon) { result.ends <= room(wagon, part, section, :outside) }
   claim any part in swing.parts(wagon) { result.ends == room(wagon, part, section, :outside) }
 
+  // The headroom is from the highest part to the crown of an arch or a roof, if there's one.
+  spec needed = height(wagon) + sway_margin
+  claim result.roof == match section.structure {
+    :tunnel(arch) => some(arch.shoulder + arch.radius - needed)
+    :walls(walls) => if walls.roof is some(roof) { some(roof - needed) } else { none }
+  }
+
   Clearance {
     middle: room(wagon, tightest_part(wagon, section, :inside), section, :inside),
     ends: room(wagon, tightest_part(wagon, section, :outside), section, :outside),
@@ -78,7 +85,7 @@ pub fn measure(wagon: Wagon, section: Section) -> Clearance {
 }
 
 // Whether there's rock, brick or steel at this distance to one side, and this height.
-spec fn is_solid(structure: Structure, side: Side, distance: Int, level: Int) -> Bool {
+pub spec fn is_solid(structure: Structure, side: Side, distance: Int, level: Int) -> Bool {
   match structure {
     :tunnel(arch) => {
       rise = max(level - arch.shoulder, 0)

@@ -79,6 +79,12 @@ pub fn axis_distance(frame: Frame, radius: Radius) -> Int {
 // Every rounding goes against the wagon, so a reach may be 2 mm too long, but is never too short.
 pub fn reach(frame: Frame, part: Part, curve: Curve) -> Reach {
   claim never panics
+  claim if curve == :straight {
+    result.inside == part.half_width and result.outside == part.half_width
+  }
+
+  // This loose bound is enough to keep a reach's square from overflowing.
+  claim result.inside.abs() <= 3_000_000 and result.outside.abs() <= 3_000_000
 
   radius = curve.radius() else return Reach { inside: part.half_width, outside: part.half_width }
   axis = axis_distance(frame, radius)
