@@ -1,15 +1,34 @@
 // Changes to a wagon's load. A deck has few mounts, so each change looks at every way to place the
 // containers, and picks the one that disturbs them least.
-import ./container { Container, Kind, Mount }
+import ./container { Container, Kind, Mount, Station }
 import ./frame { Frame }
-import ./wagon { Wagon }
+import ./wagon { Wagon, is_seated }
+
+// Whether two loads are the same containers with the same weights, wherever each stands.
+pub spec fn is_same_cargo(a: [Container], b: [Container]) -> Bool {
+  a.size == b.size and every index in 0..a.size {
+    a[index].kind == b[index].kind and a[index].weight == b[index].weight
+  }
+}
+
+// Whether the wagon is this frame with these containers, on any mounts. A Wagon is any load that
+// keeps the loading rules, so `every other: Wagon` goes over every legal way to stand them.
+pub spec fn is_layout(wagon: Wagon, frame: Frame, containers: [Container]) -> Bool {
+  wagon.frame == frame and is_same_cargo(wagon.containers, containers)
+}
 
 // The stations where this deck has a mount of this size, with room for a container on it.
 pub fn stations(frame: Frame, mount: Mount) -> List<Int> {
+  claim every station: Station {
+    result.has(station) == any kind: Kind {
+      kind.mount == mount and is_seated(Container { kind, station, weight: kind.empty }, frame)
+    }
+  }
+
   kinds = Kind.all.filter(it => it.mount == mount)
   var found = List<Int>()
   for station in -6..=6 {
-    if kinds.any(kind => wagon.is_seated(Container { kind, station, weight: kind.empty }, frame)) {
+    if kinds.any(kind => is_seated(Container { kind, station, weight: kind.empty }, frame)) {
       found.push(station)
     }
   }
@@ -19,24 +38,70 @@ pub fn stations(frame: Frame, mount: Mount) -> List<Int> {
 
 // Every way to stand these containers on the frame. They keep their order in the list.
 fn layouts(frame: Frame, containers: [Container]) -> List<Wagon> {
+  claim every wagon in result { is_layout(wagon, frame, containers) }
+  claim every other: Wagon {
+    if is_layout(other, frame, containers) { result.has(other) }
+  }
+
   var found = [Wagon.empty(frame)].list()
-  for container in containers {
-    var longer = List<Wagon>()
-    for wagon in found {
-      for station in -6..=6 {
-        var next = wagon
-        if next.place(Container { ..container, station }) { longer.push(next) }
+  for done, container in containers {
+    invariant every wagon in found { is_layout(wagon, frame, containers[..done]) }
+    invariant every other: Wagon {
+      if is_layout(other, frame, containers) {
+        any wagon in found { wagon.containers == other.containers[..done] }
       }
     }
 
-    found = longer
+    found = found.flat_map(wagon => placements(wagon, container))
   }
 
   found
 }
 
+// Every way to add the container without moving the others.
+fn placements(wagon: Wagon, container: Container) -> List<Wagon> {
+  spec count = wagon.containers.size
+  claim every it in result {
+    it.containers.size == count + 1 and goes_on_with(it, wagon, container)
+  }
+
+  claim every other: Wagon {
+    if goes_on_with(other, wagon, container) {
+      any it in result { it.containers == other.containers[..count + 1] }
+    }
+  }
+
+  var found = List<Wagon>()
+  for station in -6..=6 {
+    invariant every other: Wagon {
+      if goes_on_with(other, wagon, container) and other.containers[count].station < station {
+        any it in found { it.containers == other.containers[..count + 1] }
+      }
+    }
+
+    var next = wagon
+    if next.place(Container { ..container, station }) { found.push(next) }
+  }
+
+  found
+}
+
+// Whether `longer` starts with the wagon's load just as it stands, and has this container next.
+spec fn goes_on_with(longer: Wagon, wagon: Wagon, container: Container) -> Bool {
+  count = wagon.containers.size
+  longer.frame == wagon.frame
+    and longer.containers.size > count
+    and longer.containers[..count] == wagon.containers
+    and longer.containers[count].kind == container.kind
+    and longer.containers[count].weight == container.weight
+}
+
 // How many stations the containers of `before` have moved, in all.
 fn movement(before: [Container], after: Wagon) -> Int {
+  require before.size <= after.containers.size
+  claim 0 <= result <= 12 * before.size
+  claim (result == 0) == every index, it in before { after.containers[index].station == it.station }
+
   var stations = 0
   for index, container in before {
     stations += (after.containers[index].station - container.station).abs()
@@ -45,21 +110,62 @@ fn movement(before: [Container], after: Wagon) -> Int {
   stations
 }
 
+// Whether `larger` has the wagon's frame and cargo, on any mounts, and then a container of this
+// kind.
+pub spec fn has_one_more(larger: Wagon, wagon: Wagon, kind: Kind) -> Bool {
+  count = wagon.containers.size
+  larger.frame == wagon.frame
+    and larger.containers.size == count + 1
+    and is_same_cargo(larger.containers[..count], wagon.containers)
+    and larger.containers[count].kind == kind
+}
+
 // Adds a container that's loaded to two thirds of its rating, and moves the others if it has to.
 // Returns none if there's no way to fit it in.
 pub fn add(wagon: Wagon, kind: Kind) -> Wagon? {
+  claim if result is some(it) { has_one_more(it, wagon, kind) }
+  claim if result is none {
+    every other: Wagon { not has_one_more(other, wagon, kind) }
+  }
+
+  claim if result is some(it) { it.containers[wagon.containers.size].weight % 1_000 == 0 }
+
   added = Container { kind, station: 0, weight: (kind.full * 2 / 3).round_down(1_000) }
+
+  // A weight never decides where a container can stand.
+  prove every other: Wagon {
+    if has_one_more(other, wagon, kind) {
+      is_layout(
+        reweigh(other, wagon.containers.size, added.weight),
+        wagon.frame,
+        wagon.containers + [added],
+      )
+    }
+  }
+
   layouts(wagon.frame, wagon.containers + [added])
     .min_by(it => (movement(wagon.containers, it), it.moment().abs()))
 }
 
 pub fn remove(wagon: Wagon, index: Int) -> Wagon {
+  require 0 <= index < wagon.containers.size
+  claim never panics
+  claim result.frame == wagon.frame and result.containers == wagon.containers.without(index)
+
   var rest = wagon.containers
   rest.remove(index)
   Wagon.of(wagon.frame, rest) else panic("taking a container off can't unseat another")
 }
 
 pub fn reweigh(wagon: Wagon, index: Int, weight: Int) -> Wagon {
+  require 0 <= index < wagon.containers.size
+
+  spec before = wagon.containers[index]
+  spec after = Container { ..before, weight: weight.clamp(before.kind.empty, before.kind.full) }
+  claim never panics
+  claim result.frame == wagon.frame
+    and result.containers == wagon.containers.with_item_at(index, after)
+
   var containers = wagon.containers
   kind = containers[index].kind
   containers[index].weight = weight.clamp(kind.empty, kind.full)
@@ -68,6 +174,15 @@ pub fn reweigh(wagon: Wagon, index: Int, weight: Int) -> Wagon {
 
 // Puts a container on the mount that's nearest to `center`. The others make way if they can.
 pub fn move(wagon: Wagon, index: Int, center: Int) -> Wagon {
+  require 0 <= index < wagon.containers.size
+  claim is_layout(result, wagon.frame, wagon.containers)
+  claim every other: Wagon {
+    if is_layout(other, wagon.frame, wagon.containers) {
+      (result.containers[index].center() - center).abs()
+        <= (other.containers[index].center() - center).abs()
+    }
+  }
+
   layouts(wagon.frame, wagon.containers).min_by(it => {
     ((it.containers[index].center() - center).abs(), movement(wagon.containers, it))
   }) else panic("the wagon's own layout is always among them")
@@ -78,8 +193,29 @@ pub table Direction | sign: Int {
   forward           | 1
 }
 
+// How many stations a container has gone in this direction.
+pub spec fn progress(before: Wagon, after: Wagon, index: Int, direction: Direction) -> Int {
+  require 0 <= index < before.containers.size and index < after.containers.size
+
+  (from, to) = (before.containers[index].station, after.containers[index].station)
+  if direction == :forward { to - from } else { from - to }
+}
+
 // Moves a container to the next mount that it can have, or returns none if there's none that way.
 pub fn nudge(wagon: Wagon, index: Int, direction: Direction) -> Wagon? {
+  require 0 <= index < wagon.containers.size
+  claim if result is some(it) {
+    is_layout(it, wagon.frame, wagon.containers) and progress(wagon, it, index, direction) > 0
+  }
+
+  claim every other: Wagon {
+    if is_layout(other, wagon.frame, wagon.containers)
+        and progress(wagon, other, index, direction) > 0 {
+      result is some(it)
+        and progress(wagon, it, index, direction) <= progress(wagon, other, index, direction)
+    }
+  }
+
   from = wagon.containers[index].station
   layouts(wagon.frame, wagon.containers)
     .filter(it => (it.containers[index].station - from) * direction.sign > 0)
@@ -88,6 +224,13 @@ pub fn nudge(wagon: Wagon, index: Int, direction: Direction) -> Wagon? {
 
 // Places the containers so that the two bogies share their weight as evenly as they can.
 pub fn balance(wagon: Wagon) -> Wagon {
+  claim is_layout(result, wagon.frame, wagon.containers)
+  claim every other: Wagon {
+    if is_layout(other, wagon.frame, wagon.containers) {
+      result.moment().abs() <= other.moment().abs()
+    }
+  }
+
   layouts(wagon.frame, wagon.containers)
       .min_by(it => { (it.moment().abs(), movement(wagon.containers, it)) })
     else panic("the wagon's own layout is always among them")
@@ -95,7 +238,34 @@ pub fn balance(wagon: Wagon) -> Wagon {
 
 // Carries the load over to another frame. If it can't all fit, the last loaded come off first.
 pub fn reframe(wagon: Wagon, frame: Frame) -> Wagon {
+  spec kept_count = result.containers.size
+  claim kept_count <= wagon.containers.size
+    and is_layout(result, frame, wagon.containers[..kept_count])
+
+  // No layout keeps more of them, and if they can all stay where they are, they do.
+  claim every other: Wagon {
+    every count in 0..=wagon.containers.size {
+      if is_layout(other, frame, wagon.containers[..count]) { count <= kept_count }
+    }
+  }
+
+  claim if every it in wagon.containers { is_seated(it, frame) } {
+    result.containers == wagon.containers
+  }
+
+  prove if every it in wagon.containers { is_seated(it, frame) } {
+    Wagon.of(frame, wagon.containers) is some(unmoved)
+      and is_layout(unmoved, frame, wagon.containers)
+      and unmoved.containers == wagon.containers
+  }
+
   for count in reverse 1..=wagon.containers.size {
+    invariant every other: Wagon {
+      every more in count + 1..=wagon.containers.size {
+        not is_layout(other, frame, wagon.containers[..more])
+      }
+    }
+
     kept = wagon.containers[..count]
     if layouts(frame, kept).min_by(it => movement(kept, it)) is some(best) { return best }
   }

@@ -44,6 +44,11 @@ pub fn Wagon.place(edit self, container: Container) -> Bool {
 
 // Returns none unless every container can stand just where it says.
 pub fn Wagon.of(frame: Frame, containers: [Container]) -> Wagon? {
+  spec are_all_apart = every later in 0..containers.size {
+    every earlier in 0..later { are_apart(containers[earlier], containers[later]) }
+  }
+
+  claim (result is not none) == (are_all_apart and every it in containers { is_seated(it, frame) })
   claim if result is some(it) { it.frame == frame and it.containers == containers }
 
   var wagon = Wagon.empty(frame)
