@@ -1,6 +1,6 @@
 // Wide bogies tuck the ends in and push the middle out, and narrow ones do the opposite. This tries
 // every spacing, to show that trade and to find the best.
-import ./frame
+import ./frame { Frame }
 import ./offer { Offer }
 import ./route { Route }
 import ./wagon { Wagon }
@@ -11,11 +11,31 @@ pub const step = 100
 pub data Trial { spacing: Int, cleared: Int, middle: Int, ends: Int, payload: Int }
 
 pub fn respace(wagon: Wagon, spacing: Int) -> Wagon {
+  spec length = wagon.frame.length
+  spec nearest = spacing.clamp(frame.min_spacing(length), frame.max_spacing(length))
+  claim never panics
+  claim result.frame == Frame { ..wagon.frame, spacing: nearest }
+  claim result.containers == wagon.containers
+
   Wagon.of(wagon.frame.with_spacing(spacing), wagon.containers)
     else panic("mounts don't depend on the bogies")
 }
 
+// Whether the trial reports what the offer for that spacing says.
+pub spec fn is_true_trial(trial: Trial, wagon: Wagon, route: Route) -> Bool {
+  tried = Offer(respace(wagon, trial.spacing), route)
+  trial.cleared == tried.cleared_count()
+    and trial.payload == tried.payload
+    and (every it in tried.findings {
+      trial.middle <= it.clearance.middle and trial.ends <= it.clearance.ends
+    })
+    and (any it in tried.findings { trial.middle == it.clearance.middle })
+    and (any it in tried.findings { trial.ends == it.clearance.ends })
+}
+
 fn try_spacing(wagon: Wagon, route: Route, spacing: Int) -> Trial {
+  claim result.spacing == spacing and is_true_trial(result, wagon, route)
+
   tried = Offer(respace(wagon, spacing), route)
   Trial {
     spacing,
@@ -28,6 +48,13 @@ fn try_spacing(wagon: Wagon, route: Route, spacing: Int) -> Trial {
 
 // From the narrowest spacing to the widest.
 pub fn survey(wagon: Wagon, route: Route) -> List<Trial> {
+  spec narrowest = frame.min_spacing(wagon.frame.length)
+  claim result.size == (frame.max_spacing(wagon.frame.length) - narrowest) / step + 1
+  claim is_survey(result)
+  claim every index, trial in result {
+    trial.spacing == narrowest + index * step and is_true_trial(trial, wagon, route)
+  }
+
   var trials = List<Trial>()
   length = wagon.frame.length
   for spacing in frame.min_spacing(length)..=frame.max_spacing(length) by step {
@@ -39,18 +66,49 @@ pub fn survey(wagon: Wagon, route: Route) -> List<Trial> {
 
 // Clearing sections matters most, then room at the tightest spot, and then payload. Of equals, the
 // widest is chosen, since it rides most steadily.
+pub spec fn is_better(a: Trial, b: Trial) -> Bool {
+  if a.cleared != b.cleared { return a.cleared > b.cleared }
+  (room_a, room_b) = (min(a.middle, a.ends), min(b.middle, b.ends))
+  if room_a != room_b { return room_a > room_b }
+  if a.payload != b.payload { return a.payload > b.payload }
+  a.spacing > b.spacing
+}
+
 pub fn best(trials: [Trial]) -> Trial {
   require not trials.is_empty()
   claim trials.has(result) and every trial in trials { trial.cleared <= result.cleared }
+  claim every trial in trials { not is_better(trial, result) }
 
   trials.max_by(it => (it.cleared, min(it.middle, it.ends), it.payload, it.spacing))
     else panic("there's a trial")
 }
 
+// Whether the trials are a step apart, from the narrowest to the widest, as a survey's are.
+pub spec fn is_survey(trials: [Trial]) -> Bool {
+  every index, trial in trials { trial.spacing == trials[0].spacing + index * step }
+}
+
+// Whether the windows hold just the trials that clear this many sections, and end at such trials.
+pub spec fn are_windows(found: [(Int, Int)], trials: [Trial], sections: Int) -> Bool {
+  covers = every trial in trials {
+    (trial.cleared >= sections) == any window in found { window.0 <= trial.spacing <= window.1 }
+  }
+
+  covers and every window in found {
+    window.0 <= window.1
+      and (any trial in trials { trial.spacing == window.0 })
+      and (any trial in trials { trial.spacing == window.1 })
+  }
+}
+
 // The narrowest and the widest spacing of each unbroken run that clears this many sections.
 pub fn windows(trials: [Trial], sections: Int) -> List<(Int, Int)> {
+  claim if is_survey(trials) { are_windows(result, trials, sections) }
+
   var found = List<(Int, Int)>()
-  for trial in trials {
+  for done, trial in trials {
+    invariant if is_survey(trials) { are_windows(found, trials[..done], sections) }
+
     if trial.cleared < sections { continue }
     if edit found.last() is some(window) and window.1 + step == trial.spacing {
       window.1 = trial.spacing

@@ -28,3 +28,31 @@ test "a window is the run of spacings that clear everything" {
   expect windows(survey(carrying([]), route_between(1_700, 1_700)), 1) == [(14_500, 18_800)]
   expect windows(survey(carrying([]), route_between(1_500, 1_500)), 1) == []
 }
+
+const plain = Trial { spacing: 15_000, cleared: 3, middle: 40, ends: 90, payload: 50_000 }
+
+// Each winner is worse in everything that matters less.
+test "the best clears most, then has most room, then carries most, and then is widest" {
+  winners = [
+    Trial { spacing: 14_000, cleared: 4, middle: 10, ends: 10, payload: 40_000 },
+    Trial { ..plain, spacing: 14_000, middle: 41, ends: 41, payload: 40_000 },
+    Trial { ..plain, spacing: 14_000, ends: 40, payload: 50_100 },
+    Trial { ..plain, spacing: 15_100, ends: 40 },
+  ]
+  for winner in winners {
+    expect best([plain, winner]) == winner and best([winner, plain]) == winner
+  }
+}
+
+test "on straight track, where every spacing is as good, the widest is best" {
+  straight = section(between_walls(1_700, 1_700), curve: :straight)
+  route = Route { name: "Test", summary: "", sections: [straight] }
+  expect best(survey(carrying([]), route)).spacing == 20_200
+}
+
+test "a spacing that clears too few sections splits a window" {
+  counts = [3, 3, 2, 3, 2, 2, 3, 3, 3]
+  trials =
+    List.filled_by(9, it => Trial { ..plain, spacing: 12_000 + it * 100, cleared: counts[it] })
+  expect windows(trials, 3) == [(12_000, 12_100), (12_300, 12_300), (12_600, 12_800)]
+}
