@@ -1,12 +1,25 @@
-import test_tabs { css, open_tab }
+import test_tabs { BrowserTab, css, open_blank_tab, open_tab }
 import ./steps { reading, slide }
 
 with test_tabs
 
-fn link_with(length: Int = 18_400, containers: Str) -> Text {
-  frame = `{"length":LENGTH,"height":1150,"spacing":13000}`.replace("LENGTH", "{length}")
-  value = `{"line":"docks","wagon":{"frame":` + frame + `,"containers":[` + containers + "]}}"
-  "/?" + url.build_query([url.Param { name: "offer", value }])
+fn written(
+  length: Int = 18_400,
+  height: Int = 1_150,
+  spacing: Int = 13_000,
+  containers: Str = "",
+) -> Text {
+  frame = "\{\"length\":{length},\"height\":{height},\"spacing\":{spacing}}"
+  `{"line":"docks","wagon":{"frame":` + frame + `,"containers":[` + containers + "]}}"
+}
+
+fn link_to(value: Str) -> Text { "/?" + url.build_query([url.Param { name: "offer", value }]) }
+
+fn open_saved(value: Str) -> BrowserTab {
+  tab = open_blank_tab()
+  tab.store(:local, "proposal", value)
+  tab.visit("/")
+  tab
 }
 
 fn box_at(station: Int, weight: Int = 9_000) -> Text {
@@ -56,27 +69,108 @@ test "a copied link opens the same offer for someone else, who can go on from it
 }
 
 test "Undo brings back the wagon that a link replaced" {
-  tab = open_tab(link_with(containers: box_at(0)))
+  tab = open_tab(link_to(written(containers: box_at(0))))
   expect reading(tab, "Deck length") == "18.4 m"
     and tab.is_visible("Lease offer for Saltmarsh Docks")
   tab.click("Undo")
   expect reading(tab, "Deck length") == "24.6 m"
 }
 
+// Each of these breaks one rule, and no other.
+const broken: List<Text> = [
+  written(containers: "{box_at(0)},{box_at(2)}"),
+  written(containers: "{box_at(0)},{box_at(4)},{box_at(0)}"),
+  written(containers: box_at(1)),
+  written(containers: box_at(6)),
+  written(containers: box_at(-6)),
+  written(containers: box_at(0, weight: 90_000)),
+  written(containers: box_at(0, weight: 2_100)),
+  written(containers: box_at(0, weight: 9_050)),
+  written(containers: "{box_at(0)},{box_at(4, weight: 9_050)}"),
+  written(length: 18_399),
+  written(length: 18_450),
+  written(length: 26_100, spacing: 14_000),
+  written(length: 12_400, spacing: 8_000),
+  written(height: 1_155),
+  written(height: 790),
+  written(height: 1_310),
+  written(spacing: 13_050),
+  written(spacing: 9_100),
+  written(spacing: 14_700),
+  written().replace("docks", "moon"),
+  "nonsense",
+]
+
+// These are at the limits, or on the finest steps.
+const sound: List<(Text, Text)> = [
+  (written(length: 12_500, height: 800, spacing: 6_300), "12.5 m, 800 mm, 6.3 m"),
+  (written(length: 26_000, height: 1_300, spacing: 22_200), "26.0 m, 1,300 mm, 22.2 m"),
+  (
+    written(
+      length: 18_500,
+      height: 1_010,
+      spacing: 13_100,
+      containers: "{box_at(-4, weight: 2_200)},{box_at(0, weight: 9_100)},{box_at(4, weight: 30_400)}",
+    ),
+    "18.5 m, 1,010 mm, 13.1 m, 2.2 t, 9.1 t, 30.4 t",
+  ),
+]
+
+const first_wagon = "24.6 m, 1,150 mm, 20.4 m, 26.0 t, 26.0 t"
+const refusal = "That link doesn't hold a wagon that can be built."
+
+fn readings(tab: BrowserTab) -> Text { tab.texts(css("aside .slider strong")).join(", ") }
+
+fn chosen_line(tab: BrowserTab) -> List<Text> { tab.texts(css(".top-bar [aria-pressed=true]")) }
+
 test "a link that breaks a rule is refused" {
-  links = [
-    link_with(containers: "{box_at(0)},{box_at(2)}"),
-    link_with(containers: box_at(1)),
-    link_with(containers: box_at(6)),
-    link_with(containers: box_at(0, weight: 90_000)),
-    link_with(length: 18_399, containers: ""),
-    link_with(length: 26_100, containers: ""),
-    "/?offer=nonsense",
-  ]
-  for link in links {
-    tab = open_tab(link)
-    expect tab.is_visible("That link doesn't hold a wagon that can be built.")
-    expect reading(tab, "Deck length") == "24.6 m"
+  set_time_limit(2m)
+  for value in broken {
+    tab = open_tab(link_to(value))
+    expect tab.is_visible(refusal)
+    expect readings(tab) == first_wagon and chosen_line(tab) == ["Alder Valley"]
     tab.close()
   }
+}
+
+test "a link that keeps the rules opens just as it's written" {
+  for (value, expected) in sound {
+    tab = open_tab(link_to(value))
+    expect not tab.is_visible(refusal)
+    expect readings(tab) == expected and chosen_line(tab) == ["Saltmarsh Docks"]
+    tab.close()
+  }
+}
+
+test "a refused link leaves the saved wagon alone" {
+  (value, expected) = sound[2]
+  tab = open_saved(value)
+  tab.visit(link_to(written(height: 1_155)))
+  expect tab.is_visible(refusal) and readings(tab) == expected
+  tab.reload()
+  expect not tab.is_visible(refusal) and readings(tab) == expected
+}
+
+test "a saved wagon that breaks a rule isn't used" {
+  set_time_limit(2m)
+  for value in broken {
+    tab = open_saved(value)
+    expect readings(tab) == first_wagon and chosen_line(tab) == ["Alder Valley"]
+    tab.close()
+  }
+}
+
+test "a saved wagon that keeps the rules opens just as it's written" {
+  for (value, expected) in sound {
+    tab = open_saved(value)
+    expect readings(tab) == expected and chosen_line(tab) == ["Saltmarsh Docks"]
+    tab.close()
+  }
+}
+
+test "a change is saved over a wagon that couldn't be used" {
+  tab = open_saved(written(containers: box_at(1)))
+  slide(tab, "Deck height", 980)
+  tab.reload()
+  expect readings(tab) == "24.6 m, 980 mm, 20.4 m, 26.0 t, 26.0 t"
 }
