@@ -1,4 +1,6 @@
+import json
 import ./lines { Line }
+import ./proposal { Proposal }
 import ./rules/frame
 import ./rules/offer { Offer }
 import ./rules/route
@@ -15,3 +17,18 @@ test "each line takes some of the fleet, and turns some away" {
 
 // No wagon is ever beside a structure while one of its bogies is on another section's curve.
 expect route.approach > frame.max_length
+
+test "every wagon in stock can be saved and shared" {
+  for model in Model.all {
+    chosen = Proposal { line: :pass, wagon: model.wagon() }
+    expect json.try_decode<Proposal>(json.encode(chosen)) == chosen
+  }
+}
+
+// The offer sheet tells its rows apart by name, so a section with another's name could go missing.
+test "no two sections of a line have the same name" {
+  for line in Line.all {
+    names = line.route().sections.map(it => it.name)
+    expect Set.of(names).size == names.size
+  }
+}

@@ -1,6 +1,10 @@
 // A wagon and a line, as they're kept in the browser and sent in a link.
 import json { Json }
 import ./lines { Line }
+import ./rules/container { Kind }
+import ./rules/frame { Bogie, Frame, Height, Length }
+import ./rules/loading { Direction }
+import ./rules/spacing
 import ./rules/wagon { Wagon }
 
 // Reading one tests every rule of the wagon, so a link that was edited by hand can't break them.
@@ -21,4 +25,38 @@ fn is_in_steps(wagon: Wagon) -> Bool {
     and frame.spacing % 100 == 0
     and frame.height % 10 == 0
     and wagon.containers.all(it => it.weight % 100 == 0)
+}
+
+// A Proposal is made after every change, so one that left the steps would stop the page. None does,
+// as long as the sliders move in those steps.
+pub proof fn frame_changes_stay_in_steps(
+  wagon: Wagon,
+  length: Length,
+  height: Height,
+  wanted: Int,
+  bogie: Bogie,
+) {
+  require is_in_steps(wagon) and length % 100 == 0 and height % 10 == 0 and wanted % 100 == 0
+  claim is_in_steps(loading.reframe(wagon, wagon.frame.with_length(length)))
+  claim is_in_steps(loading.reframe(wagon, Frame { ..wagon.frame, height, bogie }))
+  claim is_in_steps(spacing.respace(wagon, wanted))
+}
+
+pub proof fn load_changes_stay_in_steps(
+  wagon: Wagon,
+  kind: Kind,
+  index: Int,
+  weight: Int,
+  center: Int,
+  direction: Direction,
+) {
+  require is_in_steps(wagon) and weight % 100 == 0 and center.abs() <= 1_000_000
+  claim if loading.add(wagon, kind) is some(it) { is_in_steps(it) }
+  claim is_in_steps(loading.balance(wagon))
+  claim if 0 <= index < wagon.containers.size {
+    is_in_steps(loading.remove(wagon, index))
+      and is_in_steps(loading.reweigh(wagon, index, weight))
+      and is_in_steps(loading.move(wagon, index, center))
+      and if loading.nudge(wagon, index, direction) is some(it) { is_in_steps(it) }
+  }
 }

@@ -123,6 +123,7 @@ pub spec fn has_one_more(larger: Wagon, wagon: Wagon, kind: Kind) -> Bool {
 // Adds a container that's loaded to two thirds of its rating, and moves the others if it has to.
 // Returns none if there's no way to fit it in.
 pub fn add(wagon: Wagon, kind: Kind) -> Wagon? {
+  claim never panics
   claim if result is some(it) { has_one_more(it, wagon, kind) }
   claim if result is none {
     every other: Wagon { not has_one_more(other, wagon, kind) }
@@ -175,6 +176,8 @@ pub fn reweigh(wagon: Wagon, index: Int, weight: Int) -> Wagon {
 // Puts a container on the mount that's nearest to `center`. The others make way if they can.
 pub fn move(wagon: Wagon, index: Int, center: Int) -> Wagon {
   require 0 <= index < wagon.containers.size
+  require -1_000_000 <= center <= 1_000_000  // A drag stays well within this kilometer.
+  claim never panics
   claim is_layout(result, wagon.frame, wagon.containers)
   claim every other: Wagon {
     if is_layout(other, wagon.frame, wagon.containers) {
@@ -204,6 +207,7 @@ pub spec fn progress(before: Wagon, after: Wagon, index: Int, direction: Directi
 // Moves a container to the next mount that it can have, or returns none if there's none that way.
 pub fn nudge(wagon: Wagon, index: Int, direction: Direction) -> Wagon? {
   require 0 <= index < wagon.containers.size
+  claim never panics
   claim if result is some(it) {
     is_layout(it, wagon.frame, wagon.containers) and progress(wagon, it, index, direction) > 0
   }
@@ -224,6 +228,7 @@ pub fn nudge(wagon: Wagon, index: Int, direction: Direction) -> Wagon? {
 
 // Places the containers so that the two bogies share their weight as evenly as they can.
 pub fn balance(wagon: Wagon) -> Wagon {
+  claim never panics
   claim is_layout(result, wagon.frame, wagon.containers)
   claim every other: Wagon {
     if is_layout(other, wagon.frame, wagon.containers) {
@@ -239,6 +244,7 @@ pub fn balance(wagon: Wagon) -> Wagon {
 // Carries the load over to another frame. If it can't all fit, the last loaded come off first.
 pub fn reframe(wagon: Wagon, frame: Frame) -> Wagon {
   spec kept_count = result.containers.size
+  claim never panics
   claim kept_count <= wagon.containers.size
     and is_layout(result, frame, wagon.containers[..kept_count])
 

@@ -49,6 +49,7 @@ fn try_spacing(wagon: Wagon, route: Route, spacing: Int) -> Trial {
 // From the narrowest spacing to the widest.
 pub fn survey(wagon: Wagon, route: Route) -> List<Trial> {
   spec narrowest = frame.min_spacing(wagon.frame.length)
+  claim never panics
   claim result.size == (frame.max_spacing(wagon.frame.length) - narrowest) / step + 1
   claim is_survey(result)
   claim every index, trial in result {
