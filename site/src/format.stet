@@ -3,15 +3,33 @@ import ./rules/route { Curve }
 
 fn tonnes(kilograms: Int) -> Text { "{tenths(kilograms / 100)} t" }
 
+// A figure that isn't negative, cut off after its tenths. There are a thousand of it to the unit.
+pub spec fn in_tenths(figure: Int, unit: Str) -> [u8] {
+  signed_decimal(figure / 1_000) + "." + signed_decimal(figure % 1_000 / 100) + " " + unit
+}
+
 // A load is rounded up, so that one which is over a limit never seems to be at it.
-pub fn load(kilograms: Int) -> Text { tonnes(kilograms.round_up(100)) }
+pub fn load(kilograms: Int) -> Text {
+  claim if kilograms >= 0 { result == in_tenths(kilograms + 99, "t") }
+
+  tonnes(kilograms.round_up(100))
+}
 
 // A limit is rounded down.
-pub fn limit(kilograms: Int) -> Text { tonnes(kilograms.round_down(100)) }
+pub fn limit(kilograms: Int) -> Text {
+  claim if kilograms >= 0 { result == in_tenths(kilograms, "t") }
+
+  tonnes(kilograms.round_down(100))
+}
 
 pub fn meters(millimeters: Int) -> Text { "{tenths(millimeters / 100)} m" }
 
-pub fn millimeters(length: Int) -> Text { "{minus(length)}{length.abs().with_commas()} mm" }
+pub fn millimeters(length: Int) -> Text {
+  claim if length >= 0 { result == decimal_with_commas(length) + " mm" }
+  claim if length < 0 { result == "−" + decimal_with_commas(-length) + " mm" }
+
+  "{minus(length)}{length.abs().with_commas()} mm"
+}
 
 // Containers are lettered in the order that they were loaded.
 pub fn letter(index: Int) -> Text { "{Char(u8(Int('A') + index))}" }

@@ -47,6 +47,29 @@ test "each kind of fault is explained" {
   expect tab.texts(css(".payload .fails")) == ["The 52.0 t on board is 10.8 t too much."]
 }
 
+// The front bogie takes 1/2 + 6.136/12.3 of the load, and reaches three quarters of the total at
+// 22.73 / 0.9954 t. That's the same in every section, so the first is named.
+test "a lopsided load is explained in every section, and caps the payload" {
+  tab = open_sheet()
+  tab.click("Take off A")
+  slide(tab, "Bogie spacing", 12_300)
+  expect tab.texts(css(".exclusions li")) == [
+    "Millbrook Halt: the load is lopsided.",
+    "Heron Tunnel: the load is lopsided.",
+    "Drovers Bridge: the load is lopsided.",
+    "Alder Viaduct: the load is lopsided.",
+    "Horseshoe Cut: the ends need 154 mm more; the load is lopsided.",
+    "Spiral Tunnel: the ends need 48 mm more; the load is lopsided.",
+    "Kiln Lane Bridge: the load is lopsided.",
+    "Highfell Depot: the ends need 68 mm more; the load is lopsided.",
+  ]
+  expect tab.texts(css(".payload p")) == [
+    "22.8 t",
+    "The lowest on the line, at Millbrook Halt, rounded down.",
+    "The 26.0 t on board is 3.2 t too much.",
+  ]
+}
+
 test "a wagon that fits has no exclusions" {
   tab = open_sheet()
   slide(tab, "Bogie spacing", 17_800)
