@@ -132,6 +132,28 @@ test "an empty deck passes a tunnel that its containers didn't" {
   expect tab.texts(css(".summary dd")) == ["57.2 t", "0.0 t"]
 }
 
+// That every change can be saved is proved for values in these steps.
+test "each slider moves in the steps that can be saved, between the rules' limits" {
+  tab = open_tab("/")
+  ranges = ["Deck length", "Deck height", "Bogie spacing", "Weight of A"].map(label => {
+    ["min", "max", "step"].map(name => tab.attribute(label, name) else "").join(" ")
+  })
+
+  expect ranges == ["12500 26000 100", "800 1300 10", "12300 20800 100", "3900 32500 100"]
+}
+
+test "the verdict and the quote follow a slider that hasn't been let go" {
+  tab = open_tab("/")
+  slider = css("input[aria-label='Deck height']")
+  box = tab.bounding_box(slider)
+  tab.point_at(slider, box.width * 0.7, box.height / 2.0)
+  tab.pointer_down()
+  tab.point_at(slider, 0.0, box.height / 2.0)
+  expect reading(tab, "Deck height") == "800 mm" and tab.is_disabled("Undo")
+  expect tab.texts(css(".headline")) == ["8 of 8 sections excluded"]
+  expect tab.texts(css(".summary dd")) == ["41.2 t", "52.0 t"]
+}
+
 // A browser clamps a slider's value to its limits, so those have to change first.
 test "a slider whose limits change still shows its value" {
   tab = open_tab("/")

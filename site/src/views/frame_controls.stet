@@ -131,3 +131,6 @@ fn describe(windows: [(Int, Int)]) -> Text {
 
   "The line is clear {spans.join(" and ")}."
 }
+
+expect describe([(12_000, 12_000), (12_600, 12_800)])
+  == "The line is clear at 12.0 m and from 12.6 m to 12.8 m."
