@@ -1,5 +1,7 @@
 import ./container { Container }
 import ./examples { between_walls, carrying, section }
+import ./frame { Frame }
+import ./route { Curve }
 
 const high_cube = Container { kind: :high_cube_40, station: 0, weight: 20_000 }
 
@@ -33,4 +35,82 @@ test "a container passes over a low wall, but not one that's as high as the deck
   part = swing.parts(wagon)[1]
   expect room(wagon, part, section(between_walls(1_400, 1_400, height: 760)), :inside) == 390 - 50
   expect room(wagon, part, section(between_walls(1_400, 1_400, height: 1_150)), :inside) == -36 - 50
+}
+
+test "a container that's just above a low wall, and well short of it, has the room beside it" {
+  wagon = carrying([high_cube])
+  wall = section(between_walls(2_000, 2_000, height: 1_140))
+  expect room(wagon, swing.parts(wagon)[1], wall, :inside) == 2_000 - 1_436 - 50
+}
+
+// Generated structures are this near, so that wagons pass some and strike others.
+type Near = Int where 1_200 <= it <= 2_600
+type Level = Int where 500 <= it <= 4_500
+type Obstacle = arch(radius: Near, shoulder: Level) | wall(distance: Near, height: Level)
+
+// The model's own deck or container.
+data Block { center: F64, length: F64, width: F64, bottom: F64, top: F64 }
+
+fn blocks(wagon: Wagon) -> List<Block> {
+  deck = F64(wagon.frame.height)
+  [Block { center: 0.0, length: F64(wagon.frame.length), width: 2_700.0, bottom: 0.0, top: deck }]
+    + wagon.containers.map(it => Block {
+      center: F64(it.station) * 1_534.0,
+      length: F64(it.kind.length),
+      width: F64(it.kind.width),
+      bottom: deck,
+      top: deck + F64(it.kind.height),
+    })
+}
+
+// It places the bogies by angle, and measures at 1,001 spots along the block's side.
+fn measured_swing(frame: Frame, block: Block, curve: Curve, side: Side) -> F64 {
+  radius = F64(curve.radius() else return block.width / 2.0)
+  pivot_radius = radius * (F64(frame.bogie.wheelbase) / 2.0 / radius).asin().cos()
+  axis = pivot_radius * (F64(frame.spacing) / 2.0 / pivot_radius).asin().cos()
+  outward = if side == :outside { 1.0 } else { -1.0 }
+  var furthest = -1e9
+  for step in -500..=500 {
+    along = block.center + block.length * F64(step) / 1_000.0
+    furthest = max(furthest, outward * (along.hypot(axis + outward * block.width / 2.0) - radius))
+  }
+
+  furthest
+}
+
+fn measured_room(wagon: Wagon, curve: Curve, obstacle: Obstacle, side: Side) -> F64 {
+  var least = 1e9
+  for block in blocks(wagon) {
+    out = measured_swing(wagon.frame, block, curve, side)
+    least = min(least, match obstacle {
+      :arch(radius, shoulder) => F64(radius) - out.hypot(max(block.top - F64(shoulder), 0.0))
+      :wall(distance, height) => if block.bottom > F64(height) {
+        max(F64(distance) - out, block.bottom - F64(height))
+      } else {
+        F64(distance) - out
+      }
+    })
+  }
+
+  least - 50.0
+}
+
+// The proofs would pass rules that cleared nothing. A reach may lose 2 mm to rounding, an arch one
+// more, and a deck of odd length a fraction.
+test "a clearance is under 3.2 mm less than a measured one, and never more" (
+  frame: Frame,
+  containers: List<Container>,
+  curve: Curve,
+  obstacle: Obstacle,
+) {
+  var wagon = Wagon.empty(frame)
+  for container in containers { _ = wagon.place(container) }
+  structure: Structure = match obstacle {
+    :arch(radius, shoulder) => :tunnel(Arch { radius, shoulder })
+    :wall(distance, height) => between_walls(distance, distance, height: height)
+  }
+
+  found = measure(wagon, section(structure, curve: curve))
+  expect -0.001 <= measured_room(wagon, curve, obstacle, :inside) - F64(found.middle) < 3.2
+  expect -0.001 <= measured_room(wagon, curve, obstacle, :outside) - F64(found.ends) < 3.2
 }

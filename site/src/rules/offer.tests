@@ -1,7 +1,8 @@
-import ./container { Container }
+import ./container { Container, Kind }
 import ./examples { between_walls, carrying, section }
 import ./frame { Frame }
 import ./route { AxleLimit }
+import ./swing
 
 fn route_of(sections: List<Section>) -> Route { Route { name: "Test", summary: "", sections } }
 
@@ -75,4 +76,32 @@ test "the quote overloads nothing, and another 100 kg would" (
   expect not is_overloaded(wagon, F64(offer.payload), weakest)
   expect is_overloaded(wagon, F64(offer.payload + 100), weakest)
   expect offer.is_cleared() == not is_overloaded(wagon, F64(wagon.payload()), weakest)
+}
+
+// The proofs take the tables of sizes and ratings as given, so these two read them back.
+test "each kind of container is cleared by a gap of just its own size" {
+  sizes: List<(Kind, Int, Int)> = [
+    (:box_20, 2_438, 2_591),
+    (:tank_20, 2_438, 2_591),
+    (:bulk_30, 2_500, 2_700),
+    (:box_40, 2_438, 2_591),
+    (:high_cube_40, 2_438, 2_896),
+    (:reefer_45, 2_600, 2_896),
+  ]
+  expect sizes.map(it => it.0) == Kind.all
+  for (kind, width, height) in sizes {
+    wagon = carrying([Container { kind, station: 0, weight: 10_000 }])
+    gap = section(between_walls(width / 2 + 50, 3_000, roof: 1_150 + height + 50), curve: :straight)
+    expect clearance.room(wagon, swing.parts(wagon)[1], gap, :inside) == 0
+    expect examine(wagon, gap).clearance.roof == 0
+  }
+}
+
+test "on the strongest track, an axle's limit is its wheels' rating" {
+  limits = [800, 1_000, 1_300].map(height => {
+    wagon = carrying([], Frame { ..examples.long_frame, height })
+    examine(wagon, section(roomy, axle_limit: 25_000)).axle_limit
+  })
+
+  expect limits == [16_000, 20_000, 22_500]
 }
