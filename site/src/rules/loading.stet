@@ -97,8 +97,15 @@ spec fn goes_on_with(longer: Wagon, wagon: Wagon, container: Container) -> Bool 
 }
 
 // How many stations the containers of `before` have moved, in all.
+pub spec fn stations_moved(before: [Container], after: Wagon) -> Int {
+  require before.size <= after.containers.size
+
+  range_list(0, before.size).sum(it => (after.containers[it].station - before[it].station).abs())
+}
+
 fn movement(before: [Container], after: Wagon) -> Int {
   require before.size <= after.containers.size
+  claim result == stations_moved(before, after)
   claim 0 <= result <= 12 * before.size
   claim (result == 0) == every index, it in before { after.containers[index].station == it.station }
 
@@ -129,7 +136,13 @@ pub fn add(wagon: Wagon, kind: Kind) -> Wagon? {
     every other: Wagon { not has_one_more(other, wagon, kind) }
   }
 
+  // It weighs whole tonnes, and the others move no more than they have to.
   claim if result is some(it) { it.containers[wagon.containers.size].weight % 1_000 == 0 }
+  claim every other: Wagon {
+    if result is some(it) and is_layout(other, wagon.frame, it.containers) {
+      stations_moved(wagon.containers, it) <= stations_moved(wagon.containers, other)
+    }
+  }
 
   added = Container { kind, station: 0, weight: (kind.full * 2 / 3).round_down(1_000) }
 
@@ -186,6 +199,14 @@ pub fn move(wagon: Wagon, index: Int, center: Int) -> Wagon {
     }
   }
 
+  // The others move no more than they have to.
+  claim every other: Wagon {
+    if is_layout(other, wagon.frame, wagon.containers)
+        and other.containers[index] == result.containers[index] {
+      stations_moved(wagon.containers, result) <= stations_moved(wagon.containers, other)
+    }
+  }
+
   layouts(wagon.frame, wagon.containers).min_by(it => {
     ((it.containers[index].center() - center).abs(), movement(wagon.containers, it))
   }) else panic("the wagon's own layout is always among them")
@@ -212,11 +233,21 @@ pub fn nudge(wagon: Wagon, index: Int, direction: Direction) -> Wagon? {
     is_layout(it, wagon.frame, wagon.containers) and progress(wagon, it, index, direction) > 0
   }
 
+  // If any layout has it further that way, it goes to the nearest such mount.
   claim every other: Wagon {
     if is_layout(other, wagon.frame, wagon.containers)
         and progress(wagon, other, index, direction) > 0 {
       result is some(it)
         and progress(wagon, it, index, direction) <= progress(wagon, other, index, direction)
+    }
+  }
+
+  // The others move no more than they have to.
+  claim every other: Wagon {
+    if result is some(it)
+        and is_layout(other, wagon.frame, wagon.containers)
+        and other.containers[index] == it.containers[index] {
+      stations_moved(wagon.containers, it) <= stations_moved(wagon.containers, other)
     }
   }
 
@@ -236,6 +267,14 @@ pub fn balance(wagon: Wagon) -> Wagon {
     }
   }
 
+  // Of the layouts that are as even, it's one that moves them least.
+  claim every other: Wagon {
+    if is_layout(other, wagon.frame, wagon.containers)
+        and other.moment().abs() == result.moment().abs() {
+      stations_moved(wagon.containers, result) <= stations_moved(wagon.containers, other)
+    }
+  }
+
   layouts(wagon.frame, wagon.containers)
       .min_by(it => { (it.moment().abs(), movement(wagon.containers, it)) })
     else panic("the wagon's own layout is always among them")
@@ -248,10 +287,18 @@ pub fn reframe(wagon: Wagon, frame: Frame) -> Wagon {
   claim kept_count <= wagon.containers.size
     and is_layout(result, frame, wagon.containers[..kept_count])
 
-  // No layout keeps more of them, and if they can all stay where they are, they do.
+  // No layout keeps a longer run of the first ones.
   claim every other: Wagon {
     every count in 0..=wagon.containers.size {
       if is_layout(other, frame, wagon.containers[..count]) { count <= kept_count }
+    }
+  }
+
+  // They move no more than they have to, so if they can all stay where they are, they do.
+  claim every other: Wagon {
+    if is_layout(other, frame, result.containers) {
+      stations_moved(wagon.containers[..kept_count], result)
+        <= stations_moved(wagon.containers[..kept_count], other)
     }
   }
 
