@@ -108,6 +108,7 @@ pub fn windows(trials: [Trial], sections: Int) -> List<(Int, Int)> {
 
   var found = List<(Int, Int)>()
   for done, trial in trials {
+    // The windows so far are those of the trials so far.
     invariant if is_survey(trials) { are_windows(found, trials[..done], sections) }
 
     if trial.cleared < sections { continue }

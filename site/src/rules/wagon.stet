@@ -77,10 +77,11 @@ pub fn Wagon.moment(self) -> Int {
   @containers.sum(it => it.weight * it.center())
 }
 
-// No two containers share a station. This loose bound is enough to keep sums from overflowing.
+// This loose bound is enough to keep sums from overflowing.
 pub proof fn holds_few_containers(wagon: Wagon) {
   claim wagon.containers.size <= 13
 
+  // There are 13 stations, and no two containers share one.
   pigeonhole_in_range(wagon.containers, it => it.station, -6, 7)
 }
 

@@ -60,7 +60,6 @@ pub fn is_balanced(wagon: Wagon) -> Bool {
   claim result == (rear <= 3 * front and front <= 3 * rear)
 
   proof shares_add_up(wagon.containers, wagon.frame.spacing, :rear)
-  proof shares_add_up(wagon.containers, wagon.frame.spacing, :front)
   4 * wagon.moment().abs() <= (wagon.frame.tare() + wagon.payload()) * wagon.frame.spacing
 }
 
