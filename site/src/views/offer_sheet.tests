@@ -70,6 +70,18 @@ test "a lopsided load is explained in every section, and caps the payload" {
   ]
 }
 
+// The arch's radius is 1,850 mm inside the margin, and a container's corner is 1,219 mm from the
+// middle. The arch is 2,550 + 1,391 mm high there, and the load is 2,896 mm above the deck.
+test "a tunnel's headroom is what's left above the load's corners, and not under the crown" {
+  tab = open_sheet()
+  tab.click("Greyfell Pass")
+  expect row(tab, "5. Summit Tunnel")
+    == "5. Summit Tunnel | Straight | −80 mm | −80 mm | −105 mm | 20.0 t | 57.2 t | Excluded"
+  slide(tab, "Deck height", 1_040)
+  expect row(tab, "5. Summit Tunnel")
+    == "5. Summit Tunnel | Straight | 4 mm | 4 mm | 5 mm | 20.0 t | 57.2 t | Cleared"
+}
+
 test "a wagon that fits has no exclusions" {
   tab = open_sheet()
   slide(tab, "Bogie spacing", 17_800)
