@@ -100,7 +100,7 @@ pub spec fn is_solid(structure: Structure, side: Side, distance: Int, level: Int
 }
 
 // The harm that must never happen: with no figure below zero, no part touches the structure at any
-// height, even when it sways sideways by the whole margin.
+// height, even when it sways sideways by the whole margin, and is taller by the whole headroom.
 pub proof fn nothing_is_struck(
   wagon: Wagon,
   section: Section,
@@ -111,7 +111,7 @@ pub proof fn nothing_is_struck(
 ) {
   require measure(wagon, section).least() >= 0 and swing.parts(wagon).has(part)
   require 0 <= distance <= swing.reach(wagon.frame, part, section.curve).on(side) + sway_margin
-  require part.bottom <= level <= part.top
+  require part.bottom <= level <= part.top + (measure(wagon, section).roof else 0)
   claim not is_solid(section.structure, side, distance, level)
 
   prove room(wagon, part, section, side) >= 0

@@ -55,6 +55,7 @@ pub spec fn is_beyond(curve: Curve, axis: Int, spot: Spot, side: Side, distance:
 
 // The harm that must never happen. If there's something solid just past `edge`, on either side of
 // the track, then every spot of the wagon at that level stays at least 50 mm short of that edge.
+// That still holds with the spot lifted by any part of the headroom that the offer states.
 pub proof fn cleared_wagon_strikes_nothing(
   wagon: Wagon,
   route: Route,
@@ -63,14 +64,17 @@ pub proof fn cleared_wagon_strikes_nothing(
   spot: Spot,
   side: Side,
   edge: Distance,
+  lift: Int,
 ) {
   require 0 <= index < route.sections.size
   require Offer(wagon, route).findings[index].is_cleared()
 
   spec section = route.sections[index]
+  spec stated = Offer(wagon, route).findings[index].clearance
 
+  require 0 <= lift <= (stated.roof else 0)
   require is_in_wagon(wagon, spot) and is_axis(wagon.frame, section.curve, axis)
-  require clearance.is_solid(section.structure, side, edge + 1, spot.level)
+  require clearance.is_solid(section.structure, side, edge + 1, spot.level + lift)
 
   claim not is_beyond(section.curve, axis, spot, side, edge - 50)
 
@@ -79,7 +83,7 @@ pub proof fn cleared_wagon_strikes_nothing(
   if swing.parts(wagon).first_where(it => is_in_part(it, spot)) is some(part) {
     stays_within_reach(wagon.frame, part, section.curve, axis, spot, side, edge - 50)
     if edge + 1 <= swing.reach(wagon.frame, part, section.curve).on(side) + 50 {
-      clearance.nothing_is_struck(wagon, section, part, side, edge + 1, spot.level)
+      clearance.nothing_is_struck(wagon, section, part, side, edge + 1, spot.level + lift)
     }
   }
 }
