@@ -80,7 +80,7 @@ test "a load that's too tall is marked, though its middle and its ends fit" {
   expect tab.texts(css(".signpost > *")) == ["Snow Gallery", "Too tall"]
   expect tab.texts(css(".too-tall text")) == ["146 mm too tall", "146 mm too tall"]
   expect tab.texts(css(".section-strip .verdict"))[..4].map(it => it.cut(',').1?.trim() else "")
-    == ["75 mm", "−142 mm", "Too heavy", "−146 mm"]
+    == ["75 mm", "−203 mm", "Too heavy", "−146 mm"]
 }
 
 // The view from above is 40 m wide, and is centered on the track beside the wagon's middle.

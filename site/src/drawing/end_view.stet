@@ -62,7 +62,9 @@ pub view EndView(side: Side, title: Str, room: Int) {
       aria-label="{title}, seen end on"
     >
       <Scene section={@section} slices={@cut} side={side}/>
-      if trial.finding.clearance.roof is some(headroom) and headroom < 0 {
+      if @section.structure is :walls(_)
+          and trial.finding.clearance.roof is some(headroom)
+          and headroom < 0 {
         <TooTall excess={-headroom}/>
       }
       <Lens target={pinch_point(@cut, @section, side)}>
@@ -72,7 +74,8 @@ pub view EndView(side: Side, title: Str, room: Int) {
   </figure>
 }
 
-// Marks the top of the load, as far down as it's over the limit.
+// Marks the top of the load, as far down as it's over the limit of a flat roof. Under an arch it's
+// a corner that's too high, and the magnifier shows that.
 view TooTall(excess: Int) {
   live top = -clearance.height(design.wagon)
 

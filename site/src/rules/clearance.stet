@@ -1,5 +1,5 @@
 // The room that's left between a swinging wagon and a section's structure.
-import ./route { Arch, Section, Side, Structure, Wall }
+import ./route { Arch, Curve, Section, Side, Structure, Wall }
 import ./swing { Part, Reach }
 import ./wagon { Wagon }
 
@@ -61,6 +61,24 @@ pub fn height(wagon: Wagon) -> Int {
   tallest.top
 }
 
+// How far a part could rise before a top corner came within the margin of an arch. One that's too
+// wide at any height is measured to the shoulder.
+pub fn room_under_arch(wagon: Wagon, part: Part, curve: Curve, arch: Arch) -> Int {
+  claim never panics
+
+  reach = swing.reach(wagon.frame, part, curve)
+  corner = max(max(reach.inside, reach.outside), 0)
+  arch.shoulder + swing.leg_down(arch.radius - sway_margin, corner) - part.top
+}
+
+fn headroom(wagon: Wagon, section: Section) -> Int? {
+  match section.structure {
+    :tunnel(arch) =>
+      swing.parts(wagon).map(part => room_under_arch(wagon, part, section.curve, arch)).min()
+    :walls(walls) => (try walls.roof) - height(wagon) - sway_margin
+  }
+}
+
 pub fn measure(wagon: Wagon, section: Section) -> Clearance {
   claim never panics
 
@@ -70,18 +88,53 @@ pub fn measure(wagon: Wagon, section: Section) -> Clearance {
   claim every part in swing.parts(wagon) { result.ends <= room(wagon, part, section, :outside) }
   claim any part in swing.parts(wagon) { result.ends == room(wagon, part, section, :outside) }
 
-  // The headroom is from the highest part to the crown of an arch or a roof, if there's one.
+  // Under a flat roof the headroom is the highest part's, and under an arch it's the least of any.
   spec needed = height(wagon) + sway_margin
-  claim result.roof == match section.structure {
-    :tunnel(arch) => some(arch.shoulder + arch.radius - needed)
-    :walls(walls) => if walls.roof is some(roof) { some(roof - needed) } else { none }
+  claim if section.structure is :walls(walls) {
+    result.roof == if walls.roof is some(roof) { some(roof - needed) } else { none }
+  }
+
+  claim if section.structure is :tunnel(arch) {
+    result.roof is some(roof)
+      and (every part in swing.parts(wagon) {
+        roof <= room_under_arch(wagon, part, section.curve, arch)
+      })
+      and (any part in swing.parts(wagon) {
+        roof == room_under_arch(wagon, part, section.curve, arch)
+      })
   }
 
   Clearance {
     middle: room(wagon, tightest_part(wagon, section, :inside), section, :inside),
     ends: room(wagon, tightest_part(wagon, section, :outside), section, :outside),
-    roof: section.structure.ceiling().map(ceiling => ceiling - height(wagon) - sway_margin),
+    roof: headroom(wagon, section),
   }
+}
+
+// An arch's headroom excludes no section by itself. It's only short where a side is short too.
+pub proof fn arch_is_judged_by_its_sides(wagon: Wagon, section: Section) {
+  require section.structure is :tunnel(_)
+
+  spec found = measure(wagon, section)
+  claim if (found.roof else 0) < 0 { found.middle < 0 or found.ends < 0 }
+
+  if section.structure is :tunnel(arch) {
+    prove every part in swing.parts(wagon) {
+      if room(wagon, part, section, :inside) >= 0 and room(wagon, part, section, :outside) >= 0 {
+        room_under_arch(wagon, part, section.curve, arch) >= 0
+      }
+    } by {
+      spec reach = swing.reach(wagon.frame, part, section.curve)
+      spec corner = max(max(reach.inside, reach.outside), 0)
+      fits_below(corner, max(part.top - arch.shoulder, 0), arch.radius - sway_margin)
+    }
+  }
+}
+
+// A corner that's in a circle is no higher than the circle is at that distance from its center.
+proof fn fits_below(across: Int, rise: Int, radius: Int) {
+  require 0 <= across <= 3_000_000 and 0 <= rise <= 5_000 and radius.abs() <= 10_000
+  claim if swing.hypotenuse_up(across, rise) <= radius { rise <= swing.leg_down(radius, across) }
 }
 
 // Whether there's rock, brick or steel at this distance to one side, and this height.
@@ -118,12 +171,16 @@ pub proof fn nothing_is_struck(
 
   if section.structure is :tunnel(arch) {
     spec reach = swing.reach(wagon.frame, part, section.curve).on(side)
-    spec rise = max(part.top - arch.shoulder, 0)
-    spec corner = swing.hypotenuse_up(max(reach, 0), rise)
+    spec rise = part.top + room_under_arch(wagon, part, section.curve, arch) - arch.shoulder
+    spec both = swing.reach(wagon.frame, part, section.curve)
+    spec corner = max(max(both.inside, both.outside), 0)
+    prove room(wagon, part, section, :inside) >= 0 and room(wagon, part, section, :outside) >= 0
+    swing.squares_keep_order(corner, arch.radius - sway_margin)
+    swing.squares_keep_order(max(reach, 0), corner)
     stays_in_circle(
       max(reach, 0),
       rise,
-      corner,
+      arch.radius - sway_margin,
       distance,
       max(level - arch.shoulder, 0),
       arch.radius,

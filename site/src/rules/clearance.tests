@@ -114,3 +114,35 @@ test "a clearance is under 3.2 mm less than a measured one, and never more" (
   expect -0.001 <= measured_room(wagon, curve, obstacle, :inside) - F64(found.middle) < 3.2
   expect -0.001 <= measured_room(wagon, curve, obstacle, :outside) - F64(found.ends) < 3.2
 }
+
+// The lowest that the margin's arch comes over any corner, if each swung out by `extra` more.
+fn measured_headroom(wagon: Wagon, curve: Curve, arch: Arch, extra: F64) -> F64 {
+  radius = F64(arch.radius) - 50.0
+  var least = 1e9
+  for block in blocks(wagon) {
+    for side in Side.all {
+      out = measured_swing(wagon.frame, block, curve, side) + extra
+      rise = radius * min(out / radius, 1.0).acos().sin()
+      least = min(least, F64(arch.shoulder) + rise - block.top)
+    }
+  }
+
+  least
+}
+
+// The safety claim would pass a headroom that's too small. A reach may be a little over 2 mm long,
+// and the headroom is then rounded down.
+test "a tunnel's headroom is a measured one, rounded against the wagon" (
+  frame: Frame,
+  containers: List<Container>,
+  curve: Curve,
+  radius: Near,
+  shoulder: Level,
+) {
+  var wagon = Wagon.empty(frame)
+  for container in containers { _ = wagon.place(container) }
+  arch = Arch { radius, shoulder }
+  found = measure(wagon, section(:tunnel(arch), curve: curve)).roof else panic("there's an arch")
+  expect F64(found) <= measured_headroom(wagon, curve, arch, 0.0) + 0.001
+  expect F64(found) > measured_headroom(wagon, curve, arch, 2.2) - 1.0
+}

@@ -50,11 +50,3 @@ pub fn Curve.radius(self) -> Radius? {
 }
 
 pub fn Section.length(self) -> Int { @structure_length + 2 * approach }
-
-// The highest point over the middle of the track, or none under the open sky.
-pub fn Structure.ceiling(self) -> Int? {
-  match self {
-    :tunnel(arch) => arch.shoulder + arch.radius
-    :walls(walls) => try walls.roof
-  }
-}

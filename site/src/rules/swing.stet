@@ -105,9 +105,18 @@ fn hypotenuse_down(a: Int, b: Int) -> Int {
 pub fn hypotenuse_up(a: Int, b: Int) -> Int {
   claim result >= 0 and a * a + b * b <= result * result
   claim result == 0 or (result - 1) * (result - 1) < a * a + b * b
+  claim a <= result
 
   below = hypotenuse_down(a, b)
   if square(below) == square(a) + square(b) { below } else { below + 1 }
+}
+
+// The third side of a right triangle, rounded down. It's 0 if there's no such triangle.
+pub fn leg_down(hypotenuse: Int, other: Int) -> Int {
+  spec leg_squared = max(hypotenuse * hypotenuse - other * other, 0)
+  claim result >= 0 and result * result <= leg_squared < (result + 1) * (result + 1)
+
+  max(square(hypotenuse) - square(other), 0).isqrt()
 }
 
 // Looking at two spots is enough: no point of the part, anywhere along or across it, leaves the

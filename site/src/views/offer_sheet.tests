@@ -24,7 +24,7 @@ test "the sheet gives the payload, the excluded sections and the clearance at ea
   ]
   expect tab.texts(css(".exclusions li")) == [
     "Horseshoe Cut: the middle needs 78 mm more.",
-    "Spiral Tunnel: the middle needs 35 mm more.",
+    "Spiral Tunnel: the middle needs 35 mm more; it's 56 mm too tall.",
   ]
   expect tab.texts(css(".sheet .facts dd"))
     == ["24.6 m", "1,150 mm", "4,046 mm", "20.4 m", "22.8 t on 4 axles", "18.7 t"]
@@ -40,7 +40,7 @@ test "each kind of fault is explained" {
   tab = open_sheet()
   tab.click("Greyfell Pass")
   expect tab.texts(css(".exclusions li"))[..3] == [
-    "Raven Tunnel: the middle needs 142 mm more; the ends need 39 mm more.",
+    "Raven Tunnel: the middle needs 142 mm more; the ends need 39 mm more; it's 203 mm too tall.",
     "Timber Trestle: an axle is 2.7 t over the limit.",
     "Snow Gallery: it's 146 mm too tall.",
   ]
@@ -59,7 +59,7 @@ test "a lopsided load is explained in every section, and caps the payload" {
     "Drovers Bridge: the load is lopsided.",
     "Alder Viaduct: the load is lopsided.",
     "Horseshoe Cut: the ends need 154 mm more; the load is lopsided.",
-    "Spiral Tunnel: the ends need 48 mm more; the load is lopsided.",
+    "Spiral Tunnel: the ends need 48 mm more; it's 78 mm too tall; the load is lopsided.",
     "Kiln Lane Bridge: the load is lopsided.",
     "Highfell Depot: the ends need 68 mm more; the load is lopsided.",
   ]

@@ -192,7 +192,8 @@ test "the trial run says what the rules found, at every section" {
       expect tab.texts(css(".end-view figcaption strong")) == [middle, ends]
       expect tab.texts(css(".end-view.fails figcaption span"))
         == only_if(is_middle_short, "At the middle") + only_if(are_ends_short, "At the ends")
-      expect tab.count(css(".too-tall")) == if it.faults.has(:roof) { 2 } else { 0 }
+      hits_flat_roof = it.faults.has(:roof) and it.section.structure is :walls(_)
+      expect tab.count(css(".too-tall")) == if hits_flat_roof { 2 } else { 0 }
 
       axle = "{format.load(weight.heaviest_axle(wagon))} of {format.limit(it.axle_limit)}"
       expect tab.texts(css(".section-card header strong")) == [verdict(it)]
