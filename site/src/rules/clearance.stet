@@ -188,10 +188,41 @@ pub proof fn nothing_is_struck(
   }
 }
 
-// A corner that sways sideways gets no more than the margin further from the arch's center.
+// Nor does a part touch it if it sways further, by all the room that it has on that side.
+pub proof fn side_room_is_free(
+  wagon: Wagon,
+  section: Section,
+  part: Part,
+  side: Side,
+  distance: Int,
+  level: Int,
+) {
+  spec reach = swing.reach(wagon.frame, part, section.curve).on(side)
+
+  require measure(wagon, section).least() >= 0 and swing.parts(wagon).has(part)
+  require 0 <= distance <= reach + sway_margin + room(wagon, part, section, side)
+  require part.bottom <= level <= part.top
+
+  claim not is_solid(section.structure, side, distance, level)
+
+  if section.structure is :tunnel(arch) {
+    spec rise = max(part.top - arch.shoulder, 0)
+    spec corner = swing.hypotenuse_up(max(reach, 0), rise)
+    stays_in_circle(
+      max(reach, 0),
+      rise,
+      corner,
+      distance,
+      max(level - arch.shoulder, 0),
+      arch.radius,
+    )
+  }
+}
+
+// A corner that sways sideways gets no further from the arch's center than it has swayed.
 proof fn stays_in_circle(reach: Int, rise: Int, corner: Int, x: Int, y: Int, radius: Int) {
   require reach >= 0 and corner >= 0 and reach * reach + rise * rise <= corner * corner
-  require 0 <= x <= reach + sway_margin and 0 <= y <= rise and corner + sway_margin <= radius
+  require 0 <= x <= reach + radius - corner and 0 <= y <= rise and corner <= radius
   claim x * x + y * y <= radius * radius
 
   prove reach <= corner

@@ -55,7 +55,8 @@ pub spec fn is_beyond(curve: Curve, axis: Int, spot: Spot, side: Side, distance:
 
 // The harm that must never happen. If there's something solid just past `edge`, on either side of
 // the track, then every spot of the wagon at that level stays at least 50 mm short of that edge.
-// That still holds with the spot lifted by any part of the headroom that the offer states.
+// No figure on the offer is overstated, either. That still holds with the spot lifted by any part
+// of the headroom, or else shifted toward the edge by any part of the clearance on that side.
 pub proof fn cleared_wagon_strikes_nothing(
   wagon: Wagon,
   route: Route,
@@ -65,6 +66,7 @@ pub proof fn cleared_wagon_strikes_nothing(
   side: Side,
   edge: Distance,
   lift: Int,
+  shift: Int,
 ) {
   require 0 <= index < route.sections.size
   require Offer(wagon, route).findings[index].is_cleared()
@@ -73,17 +75,23 @@ pub proof fn cleared_wagon_strikes_nothing(
   spec stated = Offer(wagon, route).findings[index].clearance
 
   require 0 <= lift <= (stated.roof else 0)
+  require 0 <= shift <= if side == :inside { stated.middle } else { stated.ends }
+  require lift == 0 or shift == 0
   require is_in_wagon(wagon, spot) and is_axis(wagon.frame, section.curve, axis)
   require clearance.is_solid(section.structure, side, edge + 1, spot.level + lift)
 
-  claim not is_beyond(section.curve, axis, spot, side, edge - 50)
+  claim not is_beyond(section.curve, axis, spot, side, edge - 50 - shift)
 
   // The spot is in some part, that part's reach holds it, and nothing solid is within that reach.
   is_in_some_part(wagon, spot)
   if swing.parts(wagon).first_where(it => is_in_part(it, spot)) is some(part) {
-    stays_within_reach(wagon.frame, part, section.curve, axis, spot, side, edge - 50)
-    if edge + 1 <= swing.reach(wagon.frame, part, section.curve).on(side) + 50 {
-      clearance.nothing_is_struck(wagon, section, part, side, edge + 1, spot.level + lift)
+    stays_within_reach(wagon.frame, part, section.curve, axis, spot, side, edge - 50 - shift)
+    if edge + 1 <= swing.reach(wagon.frame, part, section.curve).on(side) + 50 + shift {
+      if shift == 0 {
+        clearance.nothing_is_struck(wagon, section, part, side, edge + 1, spot.level + lift)
+      } else {
+        clearance.side_room_is_free(wagon, section, part, side, edge + 1, spot.level)
+      }
     }
   }
 }
