@@ -76,6 +76,30 @@ test "Undo brings back the wagon that a link replaced" {
   expect reading(tab, "Deck length") == "24.6 m"
 }
 
+test "reading someone's offer leaves your own wagon saved" {
+  mine = open_tab("/")
+  slide(mine, "Deck height", 980)
+  mine.close()
+  open_tab(link_to(written())).close()
+  expect reading(open_tab("/"), "Deck height") == "980 mm"
+}
+
+test "a tab that changes nothing doesn't save its older wagon over a newer one" {
+  (older, newer) = (open_tab("/"), open_tab("/"))
+  slide(newer, "Deck height", 980)
+  newer.close()
+  older.press("ctrl+z")
+  expect reading(open_tab("/"), "Deck height") == "980 mm"
+}
+
+test "a reload keeps a tab's own wagon, though another tab has changed since" {
+  (first, second) = (open_tab("/"), open_tab("/"))
+  slide(first, "Deck height", 980)
+  slide(second, "Deck height", 1_200)
+  first.reload()
+  expect reading(first, "Deck height") == "980 mm"
+}
+
 // Each of these breaks one rule, and no other.
 const broken: List<Text> = [
   written(containers: "{box_at(0)},{box_at(2)}"),
