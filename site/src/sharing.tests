@@ -1,4 +1,8 @@
+import random
 import test_tabs { BrowserTab, css, open_blank_tab, open_tab }
+import ./format
+import ./lines { Line }
+import ./rules/wagon { Wagon }
 import ./steps { reading, slide }
 
 with test_tabs
@@ -197,4 +201,60 @@ test "a change is saved over a wagon that couldn't be used" {
   slide(tab, "Deck height", 980)
   tab.reload()
   expect readings(tab) == "24.6 m, 980 mm, 20.4 m, 26.0 t, 26.0 t"
+}
+
+type Step =
+  | open
+  | follow_link
+  | reload
+  | set_height
+  | choose_line
+  | choose_same_bogies
+  | undo
+  | redo
+
+fn readings_of(wagon: Wagon) -> Text {
+  frame = wagon.frame
+  sizes = [
+    format.meters(frame.length),
+    format.millimeters(frame.height),
+    format.meters(frame.spacing),
+  ]
+  (sizes.list() + wagon.containers.map(it => format.load(it.weight))).join(", ")
+}
+
+// Three tabs take turns at random. `kept` is the wagon that a new tab should open with.
+test "each tab keeps its own wagon, and only changing a wagon replaces the saved one" {
+  set_time_limit(2m)
+  var dice = random.new(u64(each(0..3)))
+  var tabs = List.filled_by(3, _ => open_tab("/")), kept = Text(first_wagon)
+  for turn in 0..32 {
+    (which, step) = (dice.below(tabs.size), Step.all[dice.below(Step.all.size)])
+    tab = tabs[which]
+    (shown, line) = (readings(tab), chosen_line(tab))
+    match step {
+      :open => {
+        tab.close()
+        tabs[which] = open_tab("/")
+        expect readings(tabs[which]) == kept
+      }
+      :follow_link => tab.visit(link_to(written(length: 18_000 + turn * 100)))
+      :reload => {
+        tab.reload()
+        expect (readings(tab), chosen_line(tab)) == (shown, line)
+      }
+      :set_height => slide(tab, "Deck height", 800 + turn * 10)
+      :choose_line => tab.click(Line.all[dice.below(Line.all.size)].route().name)
+      :choose_same_bogies => tab.click("Two axles")
+      :undo => tab.press("ctrl+z")
+      :redo => tab.press("ctrl+shift+z")
+    }
+
+    if step is :set_height | :undo | :redo and readings(tab) != shown { kept = readings(tab) }
+    if tabs[which].stored(:local, "proposal") is some(saved) {
+      expect readings_of(json.decode<Proposal>(saved).wagon) == kept
+    }
+  }
+
+  expect readings(open_tab("/")) == kept
 }
