@@ -11,11 +11,14 @@ import ./proposal { Proposal }
 import ./rules/offer { Offer }
 import ./rules/wagon { Wagon }
 
-// A tab only reads this as it opens, so two tabs can compare two wagons.
+// A new tab opens with the wagon that was last changed, in any tab.
 live last_used = storage.slot("proposal", Proposal { line: :valley, wagon: Model.long.wagon() })
 
-pub var line = @last_used.value.line
-pub var settled = @last_used.value.wagon
+// From then on a tab has its own, even after a reload, so two tabs can compare two wagons.
+live in_this_tab = storage.slot("shown", @last_used.value, area: :session)
+
+pub var line = @in_this_tab.value.line
+pub var settled = @in_this_tab.value.wagon
 var draft: Wagon? = none
 var history = undo.History<Wagon>.new()
 
@@ -26,9 +29,22 @@ pub live quote = Offer(@wagon, @route)
 pub live can_undo = @history.can_undo()
 pub live can_redo = @history.can_redo()
 
+task keep_in_this_tab {
+  restart on @line, @settled
+
+  @in_this_tab.set(Proposal { line: @line, wagon: @settled })
+}
+
 pub fn choose_line(chosen: Line) {
   @line = chosen
-  settle()
+  drop_preview()
+  @last_used.change(it => it.line = chosen)
+}
+
+// Someone else's offer is only shown in this tab, so reading it doesn't replace the saved wagon.
+pub fn open(shared: Proposal) {
+  if shared.wagon != @settled { @history.record(replace(edit @settled, shared.wagon)) }
+  @line = shared.line
 }
 
 pub fn preview(next: Wagon) { @draft = next }
@@ -36,21 +52,17 @@ pub fn preview(next: Wagon) { @draft = next }
 pub fn drop_preview() { @draft = none }
 
 pub fn change(next: Wagon) {
-  if next != @settled { @history.record(replace(edit @settled, next)) }
-  settle()
+  is_changed = next != @settled
+  if is_changed { @history.record(replace(edit @settled, next)) }
+  settle(is_changed)
 }
 
-pub fn go_back() {
-  @history.undo(edit @settled)
-  settle()
-}
+pub fn go_back() { settle(@history.undo(edit @settled)) }
 
-pub fn go_forward() {
-  @history.redo(edit @settled)
-  settle()
-}
+pub fn go_forward() { settle(@history.redo(edit @settled)) }
 
-fn settle() {
-  @draft = none
-  @last_used.set(@current)
+// A step that changes nothing isn't saved, since another tab may have saved a newer wagon.
+fn settle(is_changed: Bool) {
+  drop_preview()
+  if is_changed { @last_used.set(@current) }
 }

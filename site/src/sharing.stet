@@ -30,7 +30,6 @@ pub fn follow_link() -> Bool {
     return false
   }
 
-  design.change(shared.wagon)
-  design.choose_line(shared.line)
+  design.open(shared)
   true
 }

@@ -47,8 +47,7 @@ test "two tabs can try different wagons, and the last change is the one that's k
   slide(first, "Deck height", 980)
   slide(second, "Deck height", 1_200)
   expect reading(first, "Deck height") == "980 mm"
-  first.reload()
-  expect reading(first, "Deck height") == "1,200 mm"
+  expect reading(open_tab("/"), "Deck height") == "1,200 mm"
 }
 
 test "the page works when nothing can be saved" {
