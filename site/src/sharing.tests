@@ -145,6 +145,7 @@ const sound: List<(Text, Text)> = [
 
 const first_wagon = "24.6 m, 1,150 mm, 20.4 m, 26.0 t, 26.0 t"
 const refusal = "That link doesn't hold a wagon that can be built."
+const apology = "The wagon that was saved in this browser can't be read, so it isn't shown."
 
 fn readings(tab: BrowserTab) -> Text { tab.texts(css("aside .slider strong")).join(", ") }
 
@@ -178,10 +179,11 @@ test "a refused link leaves the saved wagon alone" {
   expect not tab.is_visible(refusal) and readings(tab) == expected
 }
 
-test "a saved wagon that breaks a rule isn't used" {
+test "a saved wagon that breaks a rule isn't used, and the page says so" {
   set_time_limit(2m)
   for value in broken {
     tab = open_saved(value)
+    expect tab.is_visible(apology)
     expect readings(tab) == first_wagon and chosen_line(tab) == ["Alder Valley"]
     tab.close()
   }
@@ -190,16 +192,23 @@ test "a saved wagon that breaks a rule isn't used" {
 test "a saved wagon that keeps the rules opens just as it's written" {
   for (value, expected) in sound {
     tab = open_saved(value)
+    expect not tab.is_visible(apology)
     expect readings(tab) == expected and chosen_line(tab) == ["Saltmarsh Docks"]
     tab.close()
   }
 }
 
+test "a first visit has no saved wagon to apologize for" {
+  expect not open_tab("/").is_visible(apology)
+}
+
 test "a change is saved over a wagon that couldn't be used" {
   tab = open_saved(written(containers: box_at(1)))
   slide(tab, "Deck height", 980)
-  tab.reload()
-  expect readings(tab) == "24.6 m, 980 mm, 20.4 m, 26.0 t, 26.0 t"
+  for it in [tab, open_tab("/")] {
+    it.reload()
+    expect readings(it) == "24.6 m, 980 mm, 20.4 m, 26.0 t, 26.0 t" and not it.is_visible(apology)
+  }
 }
 
 type Step =
