@@ -5,6 +5,7 @@
 // gesture is one step to undo.
 import storage
 import extra/undo
+import widgets/toasts
 import ./fleet { Model }
 import ./lines { Line }
 import ./proposal { Proposal }
@@ -28,6 +29,12 @@ pub live route = @line.route()
 pub live quote = Offer(@wagon, @route)
 pub live can_undo = @history.can_undo()
 pub live can_redo = @history.can_redo()
+
+task report_unreadable {
+  if @last_used.is_unreadable {
+    toasts.show("The wagon that was saved in this browser can't be read, so it isn't shown.", kind: :error, duration: 0s)
+  }
+}
 
 task keep_in_this_tab {
   restart on @line, @settled
