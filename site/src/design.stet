@@ -32,7 +32,11 @@ pub live can_redo = @history.can_redo()
 
 task report_unreadable {
   if @last_used.is_unreadable {
-    toasts.show("The wagon that was saved in this browser can't be read, so it isn't shown.", kind: :error, duration: 0s)
+    toasts.show(
+      "The wagon that was saved in this browser can't be read, so it isn't shown.",
+      kind: :error,
+      duration: 0s,
+    )
   }
 }
 

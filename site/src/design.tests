@@ -166,3 +166,27 @@ test "a slider whose limits change still shows its value" {
   tab.click("Try Bulk 60")
   expect tab.value("Weight of A") == "34000"
 }
+
+test "a slider whose touch is canceled goes back to the wagon that's saved" {
+  tab = open_tab("/")
+  box = tab.bounding_box("Deck height")
+  tab.finger_down("Deck height", box.width * 0.7, box.height / 2.0)
+  tab.finger_move("Deck height", box.width * 0.5, box.height / 2.0)
+  tab.finger_move("Deck height", 0.0, box.height / 2.0)
+  expect reading(tab, "Deck height") == "800 mm"
+  tab.cancel_touch()
+  expect reading(tab, "Deck height") == "1,150 mm" and tab.value("Deck height") == "1150"
+}
+
+test "Undo puts back a container that came off while an arrow key was held" {
+  tab = open_tab("/")
+  _ = tab.bounding_box("Deck length")  // Asking for layout moves the test to a real browser.
+  tab.focus("Deck length")
+  tab.key_down("left")
+  for _ in 0..5 { tab.key_repeat("left") }
+  tab.key_up("left")
+  expect reading(tab, "Deck length") == "24.0 m"
+  expect tab.is_visible("1 container came off the shorter deck. Undo reverses that.")
+  tab.click("Undo")
+  expect tab.count(css(".container-row")) == 2
+}
