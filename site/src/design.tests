@@ -190,3 +190,50 @@ test "Undo puts back a container that came off while an arrow key was held" {
   tab.click("Undo")
   expect tab.count(css(".container-row")) == 2
 }
+
+type Gesture = mouse | finger | canceled_finger | held_key | held_key_then_tab
+
+// Each gesture takes the slider well toward its low end.
+fn Gesture.make(self, tab: test_tabs.BrowserTab, slider: Str) {
+  box = tab.bounding_box(slider)
+  (from, to, y) = (box.width * 0.7, box.width * 0.2, box.height / 2.0)
+  match self {
+    :mouse => {
+      tab.point_at(slider, from, y)
+      tab.pointer_down()
+      tab.point_at(slider, to, y)
+      tab.pointer_up()
+    }
+    :finger | :canceled_finger => {
+      tab.finger_down(slider, from, y)
+      tab.finger_move(slider, (from + to) / 2.0, y)
+      tab.finger_move(slider, to, y)
+      if self == :finger { tab.finger_up() } else { tab.cancel_touch() }
+    }
+    :held_key | :held_key_then_tab => {
+      tab.focus(slider)
+      tab.key_down("left")
+      for _ in 0..3 { tab.key_repeat("left") }
+      if self == :held_key_then_tab { tab.press("tab") }
+      tab.key_up("left")
+    }
+  }
+}
+
+test "however a slider's gesture ends, it's one saved step to undo, or else it leaves nothing" {
+  set_time_limit(2m)
+  gesture = each(Gesture.all)
+  tab = open_tab("/")
+  first = tab.texts(css("aside .slider strong"))
+  for slider in ["Deck length", "Deck height", "Bogie spacing", "Weight of A"] {
+    saved = tab.stored(:local, "proposal")
+    gesture.make(tab, slider)
+    if gesture != :canceled_finger {
+      expect tab.texts(css("aside .slider strong")) != first
+      expect tab.stored(:local, "proposal") != saved
+      tab.click("Undo")
+    }
+
+    expect tab.texts(css("aside .slider strong")) == first and tab.is_disabled("Undo")
+  }
+}
