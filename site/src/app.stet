@@ -64,7 +64,8 @@ view Page() {
     }
   }
 
-  <div class="app" on.keydown={hear(event)}>
+  // A canceled touch never reports its end, so whatever it was previewing is dropped here.
+  <div class="app" on.keydown={hear(event)} on.pointercancel={design.drop_preview()}>
     <Patterns/>
     <Header/>
     <aside aria-label="The wagon">
