@@ -89,6 +89,20 @@ test "a wagon that fits has no exclusions" {
   expect tab.count(css(".exclusions li")) == 0 and tab.count(css(".sheet .badge.success")) == 8
 }
 
+const empty_terms = "The deck is empty, so this payload is for a centered load, and only the deck has been checked for clearance."
+
+test "a printed offer for an empty deck says that no container has been cleared" {
+  tab = open_sheet()
+  tab.click("Take off B")
+  expect not tab.is_visible(empty_terms)
+  tab.click("Take off A")
+  slide(tab, "Bogie spacing", 17_800)
+  tab.click("Greyfell Pass")
+  tab.set_printing(true)
+  expect tab.texts(css(".standing, .figure")) == ["Cleared for the whole line", "41.2 t"]
+  expect tab.is_visible(empty_terms)
+}
+
 test "the sections can be sorted by the room that's left" {
   tab = open_sheet()
   tab.click(css("th button", text: "Middle"))
