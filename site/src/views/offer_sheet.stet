@@ -48,7 +48,11 @@ view Payload() {
     <h3>"Allowed payload"</h3>
     <p class="figure">{format.limit(design.quote.payload)}</p>
     <p>"The lowest on the line, at {design.quote.weakest().section.name}, rounded down."</p>
-    if @spare >= 0 {
+    if design.wagon.containers.is_empty() {
+      <p>
+        "The deck is empty, so this payload is for a centered load, and only the deck has been checked for clearance."
+      </p>
+    } else if @spare >= 0 {
       <p>"The {format.load(@load)} on board leaves {format.limit(@spare)} to spare."</p>
     } else {
       <p class="fails">"The {format.load(@load)} on board is {format.load(-@spare)} too much."</p>

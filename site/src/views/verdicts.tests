@@ -111,7 +111,9 @@ test "the summary and the offer sheet say what the rules found" {
     expect tab.texts(css(".payload p")) == [
       format.limit(quote.payload),
       "The lowest on the line, at {quote.weakest().section.name}, rounded down.",
-      if spare < 0 {
+      if wagon.containers.is_empty() {
+        "The deck is empty, so this payload is for a centered load, and only the deck has been checked for clearance."
+      } else if spare < 0 {
         "The {load} on board is {format.load(-spare)} too much."
       } else {
         "The {load} on board leaves {format.limit(spare)} to spare."
