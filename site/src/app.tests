@@ -17,3 +17,12 @@ test "nothing that can be clicked or typed breaks the page" {
   tab.set_frame_rate(2)
   tab.run_random_steps(60)
 }
+
+test "in a narrow window, a control that's reached by Shift+Tab isn't under the pinned drawing" {
+  tab = open_tab("/")
+  tab.resize(500, 800)
+  tab.focus("Take off B")
+  for _ in 0..7 { tab.press("shift+tab") }
+  expect tab.is_focused("Bogie spacing")
+  expect not tab.bounding_box("Bogie spacing").overlaps(tab.bounding_box(css(".stage")))
+}
