@@ -26,3 +26,24 @@ test "in a narrow window, a control that's reached by Shift+Tab isn't under the 
   expect tab.is_focused("Bogie spacing")
   expect not tab.bounding_box("Bogie spacing").overlaps(tab.bounding_box(css(".stage")))
 }
+
+// These are the widest window that pins the drawing, a phone, and one that pins just the verdict.
+test "none of the wagon's controls is under what's pinned when the keyboard reaches it" {
+  set_time_limit(2m)
+  (width, height) = each((560, 700), (360, 740), (800, 450))
+  tab = open_tab("/")
+  tab.resize(width, height)
+
+  // Four faults take two lines of the signpost, which makes the drawing's panel taller.
+  tab.click("Greyfell Pass")
+  tab.type("Weight of A", "32500")
+  tab.click("Go to Raven Tunnel")
+  expect tab.count(css(".signpost .fault")) == 4
+
+  tab.focus("Take off B")
+  while not tab.is_focused("Undo") {
+    focused = tab.bounding_box(css(":focus"))
+    expect not tab.bounding_boxes(css(".summary, .stage")).any(it => it.overlaps(focused))
+    tab.press("shift+tab")
+  }
+}
