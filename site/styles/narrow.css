@@ -19,6 +19,7 @@
     position: sticky; top: 0; z-index: 2; flex: none; justify-content: space-between; gap: 4px 12px;
     height: 56px; padding: 0 12px; background: var(--paper); border-bottom: 1px solid var(--border);
   }
+  .app :is(aside, .screen) :is(button, input) { scroll-margin-top: 64px }
   .main-bar [role=tablist] { padding-inline: 12px }
 }
 
@@ -47,4 +48,7 @@
 /* A phone that's held upright has room to keep the view from above in sight too. */
 @media screen and (max-width: 560px) and (min-height: 700px) {
   .stage { position: sticky; top: 56px; z-index: 1 }
+
+  /* The focus stops below the drawing, and the verdict, signpost and run bar around it. */
+  .app:has(.stage) aside :is(button, input) { scroll-margin-top: calc(100vw / 3.2 + 210px) }
 }
