@@ -71,6 +71,20 @@ test "a copied link opens the same offer for someone else, who can go on from it
   expect reading(customer, "Deck height") == "980 mm"
 }
 
+test "a link that's copied in mid-gesture holds the offer that's on the sheet" {
+  tab = open_tab("/")
+  tab.click("Offer sheet")
+  box = tab.bounding_box("Deck height")
+  tab.point_at("Deck height", box.width * 0.7, box.height / 2.0)
+  tab.pointer_down()
+  tab.point_at("Deck height", 0.0, box.height / 2.0)
+  tab.fire_event("Copy link", "click")  // A click that took the focus would end the gesture.
+  expect reading(tab, "Deck height") == "800 mm" and tab.is_disabled("Undo")
+  link = tab.copied() else panic("nothing was copied")
+  customer = open_tab("/?{link.cut('?').1 else ""}", browser: "customer")
+  expect customer.texts(css(".sheet")) == tab.texts(css(".sheet"))
+}
+
 test "Undo brings back the wagon that a link replaced" {
   tab = open_tab(link_to(written(containers: box_at(0))))
   expect reading(tab, "Deck length") == "18.4 m"
