@@ -167,8 +167,6 @@ pub proof fn nothing_is_struck(
   require part.bottom <= level <= part.top + (measure(wagon, section).roof else 0)
   claim not is_solid(section.structure, side, distance, level)
 
-  prove room(wagon, part, section, side) >= 0
-
   if section.structure is :tunnel(arch) {
     spec reach = swing.reach(wagon.frame, part, section.curve).on(side)
     spec rise = part.top + room_under_arch(wagon, part, section.curve, arch) - arch.shoulder
@@ -224,6 +222,4 @@ proof fn stays_in_circle(reach: Int, rise: Int, corner: Int, x: Int, y: Int, rad
   require reach >= 0 and corner >= 0 and reach * reach + rise * rise <= corner * corner
   require 0 <= x <= reach + radius - corner and 0 <= y <= rise and corner <= radius
   claim x * x + y * y <= radius * radius
-
-  prove reach <= corner
 }
