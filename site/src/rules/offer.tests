@@ -42,18 +42,32 @@ test "the quote is the lowest on the route, rounded down, even where that sectio
 }
 
 // This model shares no arithmetic with the rules. It scales the containers' weights up to a
-// payload, and finds each bogie's load by taking moments about the other one.
-fn is_overloaded(wagon: Wagon, payload: F64, track_limit: Int) -> Bool {
-  (spacing, tare) = (F64(wagon.frame.spacing), F64(wagon.frame.tare()))
-  scale = payload / F64(wagon.containers.sum(it => it.weight))
-  var front = tare / 2.0
+// payload, and finds each bogie's load by taking moments about the other one. Loads are counted in
+// parts of a kilogram that leave nothing to round.
+fn is_overloaded(wagon: Wagon, payload: Int, track_limit: Int) -> Bool {
+  (spacing, tare) = (wagon.frame.spacing, wagon.frame.tare())
+  parts = 2 * spacing * wagon.containers.sum(it => it.weight)
+  var front = tare * parts / 2
   for it in wagon.containers {
-    front += scale * F64(it.weight) * (F64(it.station) * 1_534.0 + spacing / 2.0) / spacing
+    front += payload * it.weight * (2 * it.station * 1_534 + spacing)
   }
 
-  rear = tare + payload - front
-  limit = F64(min(track_limit, wagon.frame.wheels().axle_rating) * wagon.frame.bogie.axles)
-  max(front, rear) > min(limit, 3.0 * min(front, rear)) + 0.001
+  rear = (tare + payload) * parts - front
+  limit = min(track_limit, wagon.frame.wheels().axle_rating) * wagon.frame.bogie.axles
+  max(front, rear) > min(limit * parts, 3 * min(front, rear))
+}
+
+// The exact allowance is 30,099.999 kg.
+test "the quote is rounded down, though the next step is over by less than a gram" {
+  wagon = carrying(
+    [
+      Container { kind: :bulk_30, station: 3, weight: 20_000 },
+      Container { kind: :box_20, station: -2, weight: 12_192 },
+    ],
+    Frame { length: 22_042, height: 800, spacing: 12_192 },
+  )
+  expect Offer(wagon, route_of([section(roomy, axle_limit: 14_951)])).payload == 30_000
+  expect is_overloaded(wagon, 30_100, 14_951) and not is_overloaded(wagon, 30_099, 14_951)
 }
 
 test "the quote overloads nothing, and another 100 kg would" (
@@ -73,9 +87,9 @@ test "the quote overloads nothing, and another 100 kg would" (
     section(roomy, axle_limit: limits.1),
   ]))
   weakest = min(limits.0, limits.1)
-  expect not is_overloaded(wagon, F64(offer.payload), weakest)
-  expect is_overloaded(wagon, F64(offer.payload + 100), weakest)
-  expect offer.is_cleared() == not is_overloaded(wagon, F64(wagon.payload()), weakest)
+  expect not is_overloaded(wagon, offer.payload, weakest)
+  expect is_overloaded(wagon, offer.payload + 100, weakest)
+  expect offer.is_cleared() == not is_overloaded(wagon, wagon.payload(), weakest)
 }
 
 // The proofs take the tables of sizes and ratings as given, so these two read them back.
