@@ -40,6 +40,12 @@ test "the wagon and the line are still there after a reload" {
   before = tab.texts(css("aside strong, .summary dd, .section-strip li"))
   tab.reload()
   expect tab.texts(css("aside strong, .summary dd, .section-strip li")) == before
+  expect open_tab("/").texts(css("aside strong, .summary dd, .section-strip li")) == before
+}
+
+test "a new tab opens on the line that was last chosen" {
+  open_tab("/").click("Greyfell Pass")
+  expect chosen_line(open_tab("/")) == ["Greyfell Pass"]
 }
 
 test "two tabs can try different wagons, and the last change is the one that's kept" {
@@ -191,6 +197,7 @@ test "a refused link leaves the saved wagon alone" {
   expect tab.is_visible(refusal) and readings(tab) == expected
   tab.reload()
   expect not tab.is_visible(refusal) and readings(tab) == expected
+  expect readings(open_tab("/")) == expected
 }
 
 test "a saved wagon that breaks a rule isn't used, and the page says so" {
