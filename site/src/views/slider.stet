@@ -40,7 +40,9 @@ pub view Slider(
       value={position}
       on.input={on.move(value)}
       on.change={if not @is_key_held { on.settle(value) }}
-      on.keydown={if event.key.starts_with("Arrow") or event.key.starts_with("Page") { @is_key_held = true }}
+      on.keydown={
+        if event.key.starts_with("Arrow") or event.key.starts_with("Page") { @is_key_held = true }
+      }
       on.keyup={let_key_go(value)}
       on.blur={let_key_go(value)}
     />
