@@ -1,5 +1,17 @@
 // Steps that several files' page tests take.
-import test_tabs { BrowserTab, css }
+import json
+import test_tabs { BrowserTab, css, open_blank_tab }
+import ./lines { Line }
+import ./proposal { Proposal }
+import ./rules/wagon { Wagon }
+
+pub fn open_screen(wagon: Wagon, screen: Str, line: Line = :valley) -> BrowserTab {
+  tab = open_blank_tab()
+  tab.store(:local, "proposal", json.encode(Proposal { line, wagon }))
+  tab.visit("/")
+  tab.click(screen)
+  tab
+}
 
 pub fn slide(tab: BrowserTab, label: Str, value: Int) {
   tab.type(label, "{value}")

@@ -1,5 +1,9 @@
 import test_tabs { BrowserTab, css, open_tab }
-import ../steps { slide }
+import ../fleet { Model }
+import ../rules/container { Container }
+import ../rules/examples { carrying }
+import ../rules/frame { Frame }
+import ../steps { open_screen, slide }
 
 with test_tabs
 
@@ -34,6 +38,49 @@ test "the sheet gives the payload, the excluded sections and the clearance at ea
     == "4. Alder Viaduct | 250 m right | 150 mm | 267 mm | Open sky | 20.0 t | 57.2 t | Cleared"
   expect row(tab, "5. Horseshoe Cut")
     == "5. Horseshoe Cut | 110 m right | −78 mm | 146 mm | Open sky | 22.5 t | 67.2 t | Excluded"
+}
+
+// The sheet's quote, and its sentence about what's on board.
+fn quote_and_spare(tab: BrowserTab) -> List<Text> {
+  tab.texts(css(".payload .figure, .payload p:last-of-type"))
+}
+
+test "the spare weight's own sentence says that it's in proportion" {
+  tab = open_sheet()
+  slide(tab, "Bogie spacing", 17_800)
+  expect quote_and_spare(tab)
+    == ["57.2 t", "The 52.0 t on board leaves 5.2 t to spare, if it's added in proportion."]
+}
+
+test "containers that are at their ratings leave nothing to spare, whatever the quote" {
+  expect quote_and_spare(open_screen(Model.bulk.wagon(), "Offer sheet")) == [
+    "95.6 t",
+    "The 68.0 t on board leaves 0.0 t to spare, if it's added in proportion, because of A's rating.",
+  ]
+}
+
+// The middle box is rated for 30.4 t, and reaches that when the load is 58 × 30.4 / 28 = 62.97 t.
+test "the spare weight stops at the quote or at a rating, whichever comes first" {
+  box = Container { kind: :box_20, station: -4, weight: 15_000 }
+  wagon = carrying(
+    [box, Container { ..box, station: 0, weight: 28_000 }, Container { ..box, station: 4 }],
+    Frame { length: 18_400, height: 1_150, spacing: 13_600 },
+  )
+  tab = open_screen(wagon, "Offer sheet")
+  expect quote_and_spare(tab)
+    == ["60.6 t", "The 58.0 t on board leaves 2.6 t to spare, if it's added in proportion."]
+  tab.click("Saltmarsh Docks")
+  expect quote_and_spare(tab) == [
+    "70.6 t",
+    "The 58.0 t on board leaves 4.9 t to spare, if it's added in proportion, because of B's rating.",
+  ]
+}
+
+test "a single container has only the rest of its rating to spare" {
+  expect quote_and_spare(open_screen(Model.well.wagon(), "Offer sheet", line: :docks)) == [
+    "46.9 t",
+    "The 30.0 t on board leaves 4.0 t to spare, if it's added in proportion, because of A's rating.",
+  ]
 }
 
 test "each kind of fault is explained" {

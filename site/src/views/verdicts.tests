@@ -1,17 +1,16 @@
 // No claim reaches what a view draws. So these open awkward wagons on every line, and compare each
 // verdict and figure on a screen with the offer that the proved rules make.
-import json
-import test_tabs { BrowserTab, css, open_blank_tab }
+import test_tabs { BrowserTab, css }
 import ../fleet { Model }
 import ../format
 import ../lines { Line }
-import ../proposal { Proposal }
 import ../rules/container { Container }
 import ../rules/examples { carrying, long_frame }
 import ../rules/frame { Frame }
 import ../rules/offer { Fault, Finding, Offer }
 import ../rules/wagon { Wagon }
 import ../rules/weight { End }
+import ../steps { open_screen }
 
 with test_tabs
 
@@ -41,14 +40,6 @@ test "the samples have every fault, and meet limits exactly" {
   exact = Sample.at_the_limits.wagon()
   expect Offer(exact, Line.valley.route()).weakest().allowed_payload == exact.payload()
   expect Offer(exact, Line.pass.route()).findings[3].clearance.roof == 0
-}
-
-fn open_screen(wagon: Wagon, screen: Str) -> BrowserTab {
-  tab = open_blank_tab()
-  tab.store(:local, "proposal", json.encode(Proposal { line: :valley, wagon }))
-  tab.visit("/")
-  tab.click(screen)
-  tab
 }
 
 fn choose(tab: BrowserTab, wagon: Wagon, line: Line) -> Offer {
