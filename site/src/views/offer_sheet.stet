@@ -4,6 +4,7 @@ import ../design
 import ../drawing/side_view { Portrait }
 import ../format
 import ../rules/clearance
+import ../rules/leeway
 import ../rules/offer { Fault, Finding }
 import ../rules/wagon { Wagon }
 import ../rules/weight
@@ -42,7 +43,7 @@ pub view OfferSheet() {
 
 view Payload() {
   live load = design.wagon.payload()
-  live spare = design.quote.payload - @load
+  live excess = @load - design.quote.payload
 
   <section class="payload">
     <h3>"Allowed payload"</h3>
@@ -52,10 +53,11 @@ view Payload() {
       <p>
         "The deck is empty, so this payload is for a centered load, and only the deck has been checked for clearance."
       </p>
-    } else if @spare >= 0 {
-      <p>"The {format.load(@load)} on board leaves {format.limit(@spare)} to spare."</p>
+    } else if @excess > 0 {
+      <p class="fails">"The {format.load(@load)} on board is {format.load(@excess)} too much."</p>
     } else {
-      <p class="fails">"The {format.load(@load)} on board is {format.load(-@spare)} too much."</p>
+      spare = leeway.spare(design.wagon, design.route)
+      <p>"The {format.load(@load)} on board leaves {format.limit(spare)} to spare."</p>
     }
   </section>
 }
