@@ -4,7 +4,7 @@ import ../design
 import ../drawing/side_view { Portrait }
 import ../format
 import ../rules/clearance
-import ../rules/leeway
+import ../rules/leeway { Spare }
 import ../rules/offer { Fault, Finding }
 import ../rules/wagon { Wagon }
 import ../rules/weight
@@ -57,9 +57,15 @@ view Payload() {
       <p class="fails">"The {format.load(@load)} on board is {format.load(@excess)} too much."</p>
     } else {
       spare = leeway.spare(design.wagon, design.route)
-      <p>"The {format.load(@load)} on board leaves {format.limit(spare)} to spare."</p>
+      <p>"The {format.load(@load)} on board leaves {describe_spare(spare)}."</p>
     }
   </section>
+}
+
+fn describe_spare(spare: Spare) -> Text {
+  terms = "{format.limit(spare.weight)} to spare, if it's added in proportion"
+  index = spare.stopped_by else return terms
+  "{terms}, because of {format.letter(index)}'s rating"
 }
 
 view Exclusions() {

@@ -24,7 +24,7 @@ test "the sheet gives the payload, the excluded sections and the clearance at ea
   expect tab.texts(css(".payload p")) == [
     "57.2 t",
     "The lowest on the line, at Alder Viaduct, rounded down.",
-    "The 52.0 t on board leaves 5.2 t to spare.",
+    "The 52.0 t on board leaves 5.2 t to spare, if it's added in proportion.",
   ]
   expect tab.texts(css(".exclusions li")) == [
     "Horseshoe Cut: the middle needs 78 mm more.",

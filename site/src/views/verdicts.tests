@@ -7,6 +7,7 @@ import ../lines { Line }
 import ../rules/container { Container }
 import ../rules/examples { carrying, long_frame }
 import ../rules/frame { Frame }
+import ../rules/leeway { Spare }
 import ../rules/offer { Fault, Finding, Offer }
 import ../rules/wagon { Wagon }
 import ../rules/weight { End }
@@ -71,6 +72,11 @@ fn reason(fault: Fault, finding: Finding, wagon: Wagon) -> Text {
   }
 }
 
+fn spare_terms(spare: Spare) -> Text {
+  rating = spare.stopped_by.map(it => ", because of {format.letter(it)}'s rating") else ""
+  "{format.limit(spare.weight)} to spare, if it's added in proportion{rating}"
+}
+
 test "the summary and the offer sheet say what the rules found" {
   set_time_limit(2m)
   wagon = each(Sample.all).wagon()
@@ -107,7 +113,7 @@ test "the summary and the offer sheet say what the rules found" {
       } else if spare < 0 {
         "The {load} on board is {format.load(-spare)} too much."
       } else {
-        "The {load} on board leaves {format.limit(spare)} to spare."
+        "The {load} on board leaves {spare_terms(leeway.spare(wagon, line.route()))}."
       },
     ]
 
