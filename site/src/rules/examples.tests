@@ -1,4 +1,4 @@
-// Wagons and sections that several files' tests use.
+// Wagons, sections and a model of the axles' loads, which several files' tests use.
 import ./container { Container }
 import ./frame { Frame }
 import ./route { AxleLimit, Curve, Section, Structure, Wall, Walls }
@@ -37,4 +37,20 @@ pub fn section(
     structure_length: 50_000,
     axle_limit,
   }
+}
+
+// This model shares no arithmetic with the rules. It scales the containers' weights up to a
+// payload, and finds each bogie's load by taking moments about the other one. Loads are counted in
+// parts of a kilogram that leave nothing to round.
+pub fn is_overloaded(wagon: Wagon, payload: Int, track_limit: Int) -> Bool {
+  (spacing, tare) = (wagon.frame.spacing, wagon.frame.tare())
+  parts = 2 * spacing * wagon.containers.sum(it => it.weight)
+  var front = tare * parts / 2
+  for it in wagon.containers {
+    front += payload * it.weight * (2 * it.station * 1_534 + spacing)
+  }
+
+  rear = (tare + payload) * parts - front
+  limit = min(track_limit, wagon.frame.wheels().axle_rating) * wagon.frame.bogie.axles
+  max(front, rear) > min(limit * parts, 3 * min(front, rear))
 }

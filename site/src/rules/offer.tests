@@ -1,5 +1,5 @@
 import ./container { Container, Kind }
-import ./examples { between_walls, carrying, section }
+import ./examples { between_walls, carrying, is_overloaded, section }
 import ./frame { Frame }
 import ./route { AxleLimit }
 import ./swing
@@ -39,22 +39,6 @@ test "the quote is the lowest on the route, rounded down, even where that sectio
   expect offer.excluded().map(it => it.section) == [weak]
   expect offer.weakest().section == weak and offer.tightest().section == weak
   expect offer.cleared_count() == 2 and not offer.is_cleared()
-}
-
-// This model shares no arithmetic with the rules. It scales the containers' weights up to a
-// payload, and finds each bogie's load by taking moments about the other one. Loads are counted in
-// parts of a kilogram that leave nothing to round.
-fn is_overloaded(wagon: Wagon, payload: Int, track_limit: Int) -> Bool {
-  (spacing, tare) = (wagon.frame.spacing, wagon.frame.tare())
-  parts = 2 * spacing * wagon.containers.sum(it => it.weight)
-  var front = tare * parts / 2
-  for it in wagon.containers {
-    front += payload * it.weight * (2 * it.station * 1_534 + spacing)
-  }
-
-  rear = (tare + payload) * parts - front
-  limit = min(track_limit, wagon.frame.wheels().axle_rating) * wagon.frame.bogie.axles
-  max(front, rear) > min(limit * parts, 3 * min(front, rear))
 }
 
 // The exact allowance is 30,099.999 kg.
