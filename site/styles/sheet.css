@@ -10,10 +10,12 @@
 .sheet .side-view { max-width: 760px; margin-inline: auto }
 
 .sheet-columns { display: grid; grid-template-columns: repeat(auto-fit, minmax(200px, 1fr)); gap: 16px 32px }
-.sheet-columns section { font-size: 0.93rem }
+.sheet section { font-size: 0.93rem }
 .sheet-columns .facts { gap: 0; padding: 0 }
 .sheet .figure { font-size: 2.6rem; font-weight: 700; line-height: 1.15 }
-.exclusions ul { margin: 0; padding: 0; list-style: none }
+.sheet ul { margin: 0; padding: 0; list-style: none }
+.ranges li { margin: 0 }
+.sheet .ranges .hint { margin-top: 4px }
 .exclusions li { margin: 0 0 4px }
 .exclusions strong { color: var(--bad) }
 
@@ -28,4 +30,9 @@
   .app main { padding: 0 }
   .sheet.panel { padding: 0; border: none; background: none; overflow: visible; font-size: 12px }
   .sheet .side-view { print-color-adjust: exact }
+
+  /* One page has to hold four containers, and every section excluded for several reasons. */
+  .sheet { gap: 10px }
+  .sheet :is(section, dt, dd, .hint) { font-size: 12px }
+  .sheet :is(th, td) { height: auto; padding-block: 3px }
 }

@@ -31,9 +31,10 @@ pub view OfferSheet() {
     <Portrait wagon={design.wagon} label="The wagon on offer"/>
     <div class="sheet-columns">
       <Payload/>
-      <Exclusions/>
+      if not design.wagon.containers.is_empty() { <WeightRanges/> }
       <Particulars wagon={design.wagon}/>
     </div>
+    <Exclusions/>
     <SectionTable quote={@quote}/>
     <p class="hint">
       "Clearances are what's left after {clearance.sway_margin} mm is kept for sway, and hold for the containers shown. Payloads count the containers' own weight, and hold for a load that's spread as shown. No container may pass its own rating. The lines and the wagons are made up."
@@ -66,6 +67,25 @@ fn describe_spare(spare: Spare) -> Text {
   terms = "{format.limit(spare.weight)} to spare, if it's added in proportion"
   index = spare.stopped_by else return terms
   "{terms}, because of {format.letter(index)}'s rating"
+}
+
+view WeightRanges() {
+  <section class="ranges">
+    <h3>"Each container"</h3>
+    <ul>
+      for index in 0..design.wagon.containers.size {
+        letter = format.letter(index)
+        if leeway.weight_range(design.wagon, design.route, index) is some(range) {
+          <li>"{letter} may weigh {format.load(range.least)} to {format.limit(range.most)}."</li>
+        } else {
+          <li class="fails">"Changing {letter} alone won't do."</li>
+        }
+      }
+    </ul>
+    <p class="hint">
+      "These hold for one container at a time, while the others stay as shown. They cover axle loads and balance, and not clearances."
+    </p>
+  </section>
 }
 
 view Exclusions() {

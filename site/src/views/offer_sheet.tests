@@ -1,5 +1,6 @@
 import test_tabs { BrowserTab, css, open_tab }
 import ../fleet { Model }
+import ../lines { Line }
 import ../rules/container { Container }
 import ../rules/examples { carrying }
 import ../rules/frame { Frame }
@@ -83,6 +84,59 @@ test "a single container has only the rest of its rating to spare" {
   ]
 }
 
+fn ranges(tab: BrowserTab) -> List<Text> { tab.texts(css(".ranges li")) }
+
+const range_terms = "These hold for one container at a time, while the others stay as shown. They cover axle loads and balance, and not clearances."
+
+test "a container is cleared up to the top of its range, but not both at once" {
+  tab = open_sheet()
+  slide(tab, "Bogie spacing", 17_800)
+  expect ranges(tab) == ["A may weigh 3.9 t to 29.1 t.", "B may weigh 3.9 t to 29.1 t."]
+  expect tab.texts(css(".ranges p")) == [range_terms]
+  slide(tab, "Weight of A", 29_200)
+  expect tab.texts(css(".exclusions strong")) == ["Alder Viaduct"]
+  slide(tab, "Weight of A", 29_100)
+  expect tab.texts(css(".standing")) == ["Cleared for the whole line"]
+  slide(tab, "Weight of B", 29_100)
+  expect quote_and_spare(tab) == ["57.2 t", "The 58.2 t on board is 1.0 t too much."]
+  expect ranges(tab) == ["A may weigh 3.9 t to 26.1 t.", "B may weigh 3.9 t to 26.1 t."]
+}
+
+test "a range goes no further than from empty to the container's rating" {
+  expect ranges(open_screen(Model.bulk.wagon(), "Offer sheet"))
+    == ["A may weigh 2.9 t to 34.0 t.", "B may weigh 2.9 t to 34.0 t."]
+}
+
+test "a container may be needed as a counterweight, and may be unable to mend the load alone" {
+  tank = Container { kind: :tank_20, station: -6, weight: 20_000 }
+  wagon = carrying([tank, Container { ..tank, station: 6, weight: 28_400 }], Frame {
+    length: 24_600,
+    height: 1_150,
+    spacing: 17_800,
+  })
+
+  tab = open_screen(wagon, "Offer sheet")
+  expect ranges(tab) == ["A may weigh 14.7 t to 28.6 t.", "B may weigh 3.7 t to 28.4 t."]
+  slide(tab, "Weight of B", 30_000)
+  expect ranges(tab) == ["Changing A alone won't do.", "B may weigh 3.7 t to 28.4 t."]
+}
+
+fn open_lopsided_tank() -> BrowserTab {
+  wagon = carrying([Container { kind: :tank_20, station: 6, weight: 36_000 }], Frame {
+    length: 26_000,
+    height: 1_150,
+    spacing: 13_000,
+  })
+
+  open_screen(wagon, "Offer sheet", line: :docks)
+}
+
+test "a range stops where the load would be lopsided" {
+  tab = open_lopsided_tank()
+  expect quote_and_spare(tab) == ["12.8 t", "The 36.0 t on board is 23.2 t too much."]
+  expect ranges(tab) == ["A may weigh 3.7 t to 12.8 t."]
+}
+
 test "each kind of fault is explained" {
   tab = open_sheet()
   tab.click("Greyfell Pass")
@@ -147,7 +201,7 @@ test "a printed offer for an empty deck says that no container has been cleared"
   tab.click("Greyfell Pass")
   tab.set_printing(true)
   expect tab.texts(css(".standing, .figure")) == ["Cleared for the whole line", "41.2 t"]
-  expect tab.is_visible(empty_terms)
+  expect tab.is_visible(empty_terms) and not tab.is_visible(range_terms)
 }
 
 test "the sections can be sorted by the room that's left" {
@@ -165,4 +219,25 @@ test "a printout has the sheet and none of the controls" {
   expect not tab.is_visible(css("aside"))
     and not tab.is_visible("Print")
     and not tab.is_visible("Undo")
+}
+
+// Inside a browser's usual margins, A4 paper is 717 pixels wide, and US Letter is 979 high.
+test "the sheet prints on one page, with four containers and every section excluded" {
+  set_time_limit(2m)
+  full = Container { kind: :tank_20, station: -6, weight: 36_000 }
+  empty = Container { kind: :tank_20, station: 6, weight: 3_700 }
+  wagon = carrying(
+    [full, Container { ..full, station: -2 }, Container { ..empty, station: 2 }, empty],
+    Frame { length: 26_000, height: 1_300, spacing: 13_000 },
+  )
+  tab = open_screen(wagon, "Offer sheet")
+  tab.resize(717, 979)
+  for line in Line.all {
+    tab.click(line.route().name)
+    tab.set_printing(true)
+    expect tab.is_visible(range_terms) and ranges(tab).size == 4
+    expect tab.count(css(".exclusions li")) == line.route().sections.size
+    expect tab.bounding_box(css("body")).height <= 979.0
+    tab.set_printing(false)
+  }
 }

@@ -117,6 +117,13 @@ test "the summary and the offer sheet say what the rules found" {
       },
     ]
 
+    expect tab.texts(css(".ranges li")) == List.filled_by(wagon.containers.size, index => {
+      letter = format.letter(index)
+      range = leeway.weight_range(wagon, line.route(), index)
+        else return "Changing {letter} alone won't do."
+      "{letter} may weigh {format.load(range.least)} to {format.limit(range.most)}."
+    })
+
     expect tab.texts(css(".exclusions p"))
       == only_if(quote.is_cleared(), "None. The wagon may run the whole line.")
     expect tab.texts(css(".exclusions li")) == excluded.map(it => {
