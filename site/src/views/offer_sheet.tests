@@ -137,6 +137,27 @@ test "a range stops where the load would be lopsided" {
   expect ranges(tab) == ["A may weigh 3.7 t to 12.8 t."]
 }
 
+// The sheet's sentence about what sets the quote.
+fn cause(tab: BrowserTab) -> Text { tab.texts(css(".payload p"))[1] }
+
+// The wheels are rated for 22.5 t, so every section of the docks allows the same. Only the bridge
+// has track that's no stronger than that.
+test "a later section sets the quote, though the wheels give the first one the same allowance" {
+  tab = open_screen(Model.standard.wagon(), "Offer sheet", line: :docks)
+  expect quote_and_spare(tab)[0] == "70.6 t"
+  expect cause(tab) == "The lowest on the line, set by Swing Bridge, and rounded down."
+}
+
+test "the wheels set the quote where all the track is stronger" {
+  expect cause(open_screen(Model.well.wagon(), "Offer sheet", line: :docks))
+    == "The lowest on the line, set by the wheels' rating, and rounded down."
+}
+
+test "the balance sets the quote when it's lost before any axle is overloaded" {
+  expect cause(open_lopsided_tank())
+    == "The lowest on the line, set by the three-to-one balance of the bogies, and rounded down."
+}
+
 test "each kind of fault is explained" {
   tab = open_sheet()
   tab.click("Greyfell Pass")
