@@ -155,3 +155,22 @@ pub fn Offer.tightest(self) -> Finding {
 
   @findings.min_by(it => it.clearance.least()) else panic("an offer has a finding")
 }
+
+// What keeps the quote from being higher.
+pub type Limit = track(Section) | wheels | balance
+
+// It's what one kilogram over the lowest allowance would break: the first section whose own track
+// limit it would pass, or else the wheels' rating, or else the balance.
+pub fn quote_limit(wagon: Wagon, route: Route) -> Limit {
+  spec over = Offer(wagon, route).weakest().allowed_payload + 1
+  spec broken = route.sections.first_where(it => weight.would_pass(wagon, over, it.axle_limit))
+  spec breaks_wheels = weight.would_pass(wagon, over, wagon.frame.wheels().axle_rating)
+  claim never panics
+  claim match result {
+    :track(section) => broken == section
+    :wheels => broken is none and breaks_wheels
+    :balance => broken is none and not breaks_wheels and weight.would_be_lopsided(wagon, over)
+  }
+
+  :track(Offer(wagon, route).weakest().section)
+}

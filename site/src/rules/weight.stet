@@ -124,6 +124,22 @@ pub fn allowed_payload(wagon: Wagon, section: Section) -> Int {
   greatest_payload(wagon.frame.tare(), bogie_limit, spread(wagon))
 }
 
+// Whether this payload, spread as the wagon's own load is, would put more than the limit on an
+// axle.
+pub spec fn would_pass(wagon: Wagon, payload: Int, limit: Int) -> Bool {
+  any end: End {
+    scaled_load(wagon.frame.tare(), spread(wagon), payload, end)
+      > 2 * spread(wagon).whole * wagon.frame.bogie.axles * limit
+  }
+}
+
+// Whether it would put more than three times as much on one bogie as on the other.
+pub spec fn would_be_lopsided(wagon: Wagon, payload: Int) -> Bool {
+  rear = scaled_load(wagon.frame.tare(), spread(wagon), payload, :rear)
+  front = scaled_load(wagon.frame.tare(), spread(wagon), payload, :front)
+  rear > 3 * front or front > 3 * rear
+}
+
 // Axle loads and allowed payloads are worked out separately, and never contradict each other.
 pub proof fn weights_agree(wagon: Wagon, section: Section) {
   require wagon.payload() > 0

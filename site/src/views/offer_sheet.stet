@@ -5,7 +5,7 @@ import ../drawing/side_view { Portrait }
 import ../format
 import ../rules/clearance
 import ../rules/leeway { Spare }
-import ../rules/offer { Fault, Finding }
+import ../rules/offer { Fault, Finding, Limit }
 import ../rules/wagon { Wagon }
 import ../rules/weight
 import ../sharing
@@ -45,11 +45,12 @@ pub view OfferSheet() {
 view Payload() {
   live load = design.wagon.payload()
   live excess = @load - design.quote.payload
+  live limit = offer.quote_limit(design.wagon, design.route)
 
   <section class="payload">
     <h3>"Allowed payload"</h3>
     <p class="figure">{format.limit(design.quote.payload)}</p>
-    <p>"The lowest on the line, at {design.quote.weakest().section.name}, rounded down."</p>
+    <p>"The lowest on the line, at {describe_limit(@limit)}, rounded down."</p>
     if design.wagon.containers.is_empty() {
       <p>
         "The deck is empty, so this payload is for a centered load, and only the deck has been checked for clearance."
@@ -61,6 +62,14 @@ view Payload() {
       <p>"The {format.load(@load)} on board leaves {describe_spare(spare)}."</p>
     }
   </section>
+}
+
+fn describe_limit(limit: Limit) -> Text {
+  match limit {
+    :track(section) => section.name
+    :wheels => "the wheels' rating"
+    :balance => "the three-to-one balance of the bogies"
+  }
 }
 
 fn describe_spare(spare: Spare) -> Text {
