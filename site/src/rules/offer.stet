@@ -139,13 +139,13 @@ pub fn Offer.is_cleared(self) -> Bool {
   @findings.all(it => it.is_cleared())
 }
 
-// The section that sets the payload. Of several, it's the first along the route.
-pub fn Offer.weakest(self) -> Finding {
-  claim @payload <= result.allowed_payload < @payload + quote_step
-  claim every finding in @findings { result.allowed_payload <= finding.allowed_payload }
-  claim @findings.first_where(it => it.allowed_payload == result.allowed_payload) == result
+// The quote before it's rounded down.
+pub fn Offer.lowest_allowance(self) -> Int {
+  claim @payload <= result < @payload + quote_step
+  claim every finding in @findings { result <= finding.allowed_payload }
+  claim any finding in @findings { result == finding.allowed_payload }
 
-  @findings.min_by(it => it.allowed_payload) else panic("an offer has a finding")
+  @findings.map(it => it.allowed_payload).min() else panic("an offer has a finding")
 }
 
 // The section that leaves the least room. Of several, it's the first along the route.
@@ -162,7 +162,7 @@ pub type Limit = track(Section) | wheels | balance
 // It's what one kilogram over the lowest allowance would break: the first section whose own track
 // limit it would pass, or else the wheels' rating, or else the balance.
 pub fn quote_limit(wagon: Wagon, route: Route) -> Limit {
-  spec over = Offer(wagon, route).weakest().allowed_payload + 1
+  spec over = Offer(wagon, route).lowest_allowance() + 1
   spec broken = route.sections.first_where(it => weight.would_pass(wagon, over, it.axle_limit))
   spec breaks_wheels = weight.would_pass(wagon, over, wagon.frame.wheels().axle_rating)
   claim never panics
@@ -172,5 +172,19 @@ pub fn quote_limit(wagon: Wagon, route: Route) -> Limit {
     :balance => broken is none and not breaks_wheels and weight.would_be_lopsided(wagon, over)
   }
 
-  :track(Offer(wagon, route).weakest().section)
+  lowest = Offer(wagon, route).lowest_allowance()
+  for section in route.sections {
+    if weight.payload_within(wagon, section.axle_limit) <= lowest { return :track(section) }
+  }
+
+  prove every section in route.sections {
+    weight.can_carry(wagon, section, lowest + 1)
+      or weight.would_pass(wagon, lowest + 1, wagon.frame.wheels().axle_rating)
+      or weight.would_be_lopsided(wagon, lowest + 1)
+  } by {
+    weight.limits_decide(wagon, section, lowest + 1)
+  }
+
+  by_wheels = weight.payload_within(wagon, wagon.frame.wheels().axle_rating)
+  if by_wheels <= lowest { :wheels } else { :balance }
 }

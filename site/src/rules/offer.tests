@@ -33,12 +33,33 @@ test "a lopsided wagon isn't cleared anywhere" {
 
 test "the quote is the lowest on the route, rounded down, even where that section is excluded" {
   weak = section(between_walls(1_000, 1_000), axle_limit: 18_024)
-  offer = Offer(carrying([]), route_of([section(roomy), weak, section(roomy, axle_limit: 20_000)]))
+  route = route_of([section(roomy), weak, section(roomy, axle_limit: 20_000)])
+  offer = Offer(carrying([]), route)
   expect offer.findings.map(it => it.allowed_payload) == [67_600, 49_696, 57_600]
   expect offer.payload == 49_600
   expect offer.excluded().map(it => it.section) == [weak]
-  expect offer.weakest().section == weak and offer.tightest().section == weak
+  expect quote_limit(carrying([]), route) == :track(weak) and offer.tightest().section == weak
   expect offer.cleared_count() == 2 and not offer.is_cleared()
+}
+
+// These wheels are rated for 22,500 kg.
+test "of limits that are reached together, the first section's track is named before the wheels" {
+  stronger = section(roomy, axle_limit: 22_501)
+  (first, second) = (section(roomy), section(roomy, curve: :straight))
+  expect quote_limit(carrying([]), route_of([stronger, first, second])) == :track(first)
+  expect quote_limit(carrying([]), route_of([stronger])) == :wheels
+}
+
+// The load is lopsided above 50,936 kg, which is just what 19,534 kg an axle allows.
+test "the balance is only named if no axle's limit is passed as well" {
+  wagon = carrying([Container { kind: :box_20, station: 4, weight: 20_000 }], Frame {
+    ..examples.long_frame,
+    bogie: :three_axle,
+  })
+
+  as_strong = section(roomy, axle_limit: 19_534)
+  expect quote_limit(wagon, route_of([section(roomy), as_strong])) == :track(as_strong)
+  expect quote_limit(wagon, route_of([section(roomy, axle_limit: 19_535)])) == :balance
 }
 
 // The exact allowance is 30,099.999 kg.

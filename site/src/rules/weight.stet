@@ -1,7 +1,7 @@
 // What the axles carry. The deck is a lever on its two pivots, and a bogie shares its part equally
 // among its axles.
 import ./container { Container }
-import ./route { Section }
+import ./route { AxleLimit, Section }
 import ./wagon { Wagon }
 
 pub table End | label: Str | sign: Int {
@@ -87,6 +87,11 @@ pub spec fn is_safe(tare: Int, bogie_limit: Int, spread: Spread, payload: Int) -
   max(rear, front) <= 2 * spread.whole * bogie_limit and rear <= 3 * front and front <= 3 * rear
 }
 
+// The payload that brings the heavier bogie up to its limit, rounded down.
+fn payload_by_axles(tare: Int, bogie_limit: Int, spread: Spread) -> Int {
+  (2 * bogie_limit - tare) * spread.whole / (spread.whole + 2 * spread.offset.abs())
+}
+
 fn greatest_payload(tare: Int, bogie_limit: Int, spread: Spread) -> Int {
   require 0 <= tare <= 2 * bogie_limit
   claim result >= 0
@@ -97,7 +102,7 @@ fn greatest_payload(tare: Int, bogie_limit: Int, spread: Spread) -> Int {
   }
 
   offset = spread.offset.abs()
-  by_axles = (2 * bogie_limit - tare) * spread.whole / (spread.whole + 2 * offset)
+  by_axles = payload_by_axles(tare, bogie_limit, spread)
 
   // A load that's near enough to the middle stays balanced however heavy it gets.
   if 4 * offset <= spread.whole { return by_axles }
@@ -138,6 +143,24 @@ pub spec fn would_be_lopsided(wagon: Wagon, payload: Int) -> Bool {
   rear = scaled_load(wagon.frame.tare(), spread(wagon), payload, :rear)
   front = scaled_load(wagon.frame.tare(), spread(wagon), payload, :front)
   rear > 3 * front or front > 3 * rear
+}
+
+// There are just three things that a payload can break.
+pub proof fn limits_decide(wagon: Wagon, section: Section, payload: Int) {
+  claim can_carry(wagon, section, payload)
+    == not (would_pass(wagon, payload, section.axle_limit)
+      or would_pass(wagon, payload, wagon.frame.wheels().axle_rating)
+      or would_be_lopsided(wagon, payload))
+}
+
+// The most that this one axle limit allows, whatever the others and the balance do.
+pub fn payload_within(wagon: Wagon, limit: AxleLimit) -> Int {
+  claim never panics
+  claim every payload: Int {
+    if payload >= 0 { would_pass(wagon, payload, limit) == (payload > result) }
+  }
+
+  payload_by_axles(wagon.frame.tare(), wagon.frame.bogie.axles * limit, spread(wagon))
 }
 
 // Axle loads and allowed payloads are worked out separately, and never contradict each other.

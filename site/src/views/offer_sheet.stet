@@ -50,7 +50,7 @@ view Payload() {
   <section class="payload">
     <h3>"Allowed payload"</h3>
     <p class="figure">{format.limit(design.quote.payload)}</p>
-    <p>"The lowest on the line, at {describe_limit(@limit)}, rounded down."</p>
+    <p>"The lowest on the line, set by {describe_limit(@limit)}, and rounded down."</p>
     if design.wagon.containers.is_empty() {
       <p>
         "The deck is empty, so this payload is for a centered load, and only the deck has been checked for clearance."

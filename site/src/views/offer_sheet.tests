@@ -24,7 +24,7 @@ test "the sheet gives the payload, the excluded sections and the clearance at ea
   tab = open_sheet()
   expect tab.texts(css(".payload p")) == [
     "57.2 t",
-    "The lowest on the line, at Alder Viaduct, rounded down.",
+    "The lowest on the line, set by Alder Viaduct, and rounded down.",
     "The 52.0 t on board leaves 5.2 t to spare, if it's added in proportion.",
   ]
   expect tab.texts(css(".exclusions li")) == [
@@ -170,7 +170,7 @@ test "each kind of fault is explained" {
 }
 
 // The front bogie takes 1/2 + 6.136/12.3 of the load, and reaches three quarters of the total at
-// 22.73 / 0.9954 t. That's the same in every section, so the first is named.
+// 22.73 / 0.9954 t. That's the same in every section, so none of them is named.
 test "a lopsided load is explained in every section, and caps the payload" {
   tab = open_sheet()
   tab.click("Take off A")
@@ -187,7 +187,7 @@ test "a lopsided load is explained in every section, and caps the payload" {
   ]
   expect tab.texts(css(".payload p")) == [
     "22.8 t",
-    "The lowest on the line, at Millbrook Halt, rounded down.",
+    "The lowest on the line, set by the three-to-one balance of the bogies, and rounded down.",
     "The 26.0 t on board is 3.2 t too much.",
   ]
 }

@@ -8,7 +8,7 @@ import ../rules/container { Container }
 import ../rules/examples { carrying, long_frame }
 import ../rules/frame { Frame }
 import ../rules/leeway { Spare }
-import ../rules/offer { Fault, Finding, Offer }
+import ../rules/offer { Fault, Finding, Limit, Offer }
 import ../rules/wagon { Wagon }
 import ../rules/weight { End }
 import ../steps { open_screen }
@@ -39,7 +39,7 @@ test "the samples have every fault, and meet limits exactly" {
     Sample.all.flat_map(it => Line.all.flat_map(line => Offer(it.wagon(), line.route()).findings))
   for fault in Fault.all { expect findings.any(it => it.faults.first() == fault) }
   exact = Sample.at_the_limits.wagon()
-  expect Offer(exact, Line.valley.route()).weakest().allowed_payload == exact.payload()
+  expect Offer(exact, Line.valley.route()).lowest_allowance() == exact.payload()
   expect Offer(exact, Line.pass.route()).findings[3].clearance.roof == 0
 }
 
@@ -69,6 +69,14 @@ fn reason(fault: Fault, finding: Finding, wagon: Wagon) -> Text {
     :axle =>
       "an axle is {format.load(weight.heaviest_axle(wagon) - finding.axle_limit)} over the limit"
     :lopsided => "the load is lopsided"
+  }
+}
+
+fn cause(limit: Limit) -> Text {
+  match limit {
+    :track(section) => section.name
+    :wheels => "the wheels' rating"
+    :balance => "the three-to-one balance of the bogies"
   }
 }
 
@@ -107,7 +115,7 @@ test "the summary and the offer sheet say what the rules found" {
     expect tab.texts(css(".summary dd.fails")) == only_if(spare < 0, load)
     expect tab.texts(css(".payload p")) == [
       format.limit(quote.payload),
-      "The lowest on the line, at {quote.weakest().section.name}, rounded down.",
+      "The lowest on the line, set by {cause(offer.quote_limit(wagon, line.route()))}, and rounded down.",
       if wagon.containers.is_empty() {
         "The deck is empty, so this payload is for a centered load, and only the deck has been checked for clearance."
       } else if spare < 0 {
