@@ -1,5 +1,8 @@
 import test_tabs { BrowserTab, css, open_tab }
-import ../steps { slide }
+import ../rules/container { Container }
+import ../rules/examples { carrying }
+import ../rules/frame { Frame }
+import ../steps { open_screen, slide }
 
 with test_tabs
 
@@ -52,6 +55,33 @@ test "a lopsided load is explained, and balancing mends it" {
   tab.click("Balance the load")
   expect tab.count(css(".alert")) == 0 and tab.is_disabled("Balance the load")
   expect place(tab) == "translate(0 -4046)"
+}
+
+const held_back =
+  "Balancing stops short, since a more even load wouldn't fit every section that's cleared now."
+
+// Any nearer to the middle than station 4, the tank swings into Raven Tunnel.
+test "balancing stops short of excluding a section, and says so" {
+  wagon = carrying([Container { kind: :tank_20, station: 6, weight: 16_000 }], Frame {
+    length: 24_500,
+    height: 1_300,
+    spacing: 18_700,
+  })
+
+  tab = open_screen(wagon, "Loading", line: :pass)
+  expect tab.texts(css(".headline, .summary dd"))
+    == ["Cleared for the whole line", "20.8 t", "16.0 t"]
+  tab.click("Balance the load")
+  expect tab.texts(css(".headline, .summary dd"))
+    == ["Cleared for the whole line", "24.9 t", "16.0 t"]
+  expect place(tab) == "translate(6136 -3891)"
+  expect tab.is_visible(held_back) and tab.is_disabled("Balance the load")
+
+  // Another line has room for it in the middle.
+  tab.click("Alder Valley")
+  expect not tab.is_visible(held_back)
+  tab.click("Balance the load")
+  expect place(tab) == "translate(0 -3891)" and not tab.is_visible(held_back)
 }
 
 test "a dragged container lands on the nearest mount, as one step to undo" {
