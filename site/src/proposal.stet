@@ -4,6 +4,7 @@ import ./lines { Line }
 import ./rules/container { Kind }
 import ./rules/frame { Bogie, Frame, Height, Length }
 import ./rules/loading { Direction }
+import ./rules/route { Route }
 import ./rules/spacing
 import ./rules/wagon { Wagon }
 
@@ -49,10 +50,11 @@ pub proof fn load_changes_stay_in_steps(
   weight: Int,
   center: Int,
   direction: Direction,
+  route: Route,
 ) {
   require is_in_steps(wagon) and weight % 100 == 0 and center.abs() <= 1_000_000
   claim if loading.add(wagon, kind) is some(it) { is_in_steps(it) }
-  claim is_in_steps(loading.balance(wagon))
+  claim is_in_steps(loading.balance(wagon, route))
   claim if 0 <= index < wagon.containers.size {
     is_in_steps(loading.remove(wagon, index))
       and is_in_steps(loading.reweigh(wagon, index, weight))

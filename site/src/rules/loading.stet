@@ -2,6 +2,8 @@
 // containers, and picks the one that disturbs them least.
 import ./container { Container, Kind, Mount, Station }
 import ./frame { Frame }
+import ./offer { Offer, examine }
+import ./route { Route }
 import ./wagon { Wagon, is_seated }
 
 // Whether two loads are the same containers with the same weights, wherever each stands.
@@ -258,9 +260,18 @@ pub fn nudge(wagon: Wagon, index: Int, direction: Direction) -> Wagon? {
 }
 
 // Places the containers so that the two bogies share their weight as evenly as they can.
-pub fn balance(wagon: Wagon) -> Wagon {
+pub fn balance(wagon: Wagon, route: Route) -> Wagon {
   claim never panics
   claim is_layout(result, wagon.frame, wagon.containers)
+
+  // The harm that must never happen: someone takes the advice, and loses a section or some payload.
+  claim every section in route.sections {
+    if examine(wagon, section).is_cleared() { examine(result, section).is_cleared() }
+  }
+
+  claim if Offer(wagon, route).is_cleared() { Offer(result, route).is_cleared() }
+  claim Offer(result, route).payload >= Offer(wagon, route).payload
+
   claim every other: Wagon {
     if is_layout(other, wagon.frame, wagon.containers) {
       result.moment().abs() <= other.moment().abs()

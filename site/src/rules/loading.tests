@@ -1,3 +1,11 @@
+import ./examples { between_walls, section }
+
+const open_line = Route {
+  name: "Test",
+  summary: "",
+  sections: [section(between_walls(3_000, 3_000))],
+}
+
 const sixty_foot = Frame { length: 18_400, height: 1_150, spacing: 14_200 }
 
 fn loaded(kinds: [Kind]) -> Wagon {
@@ -38,8 +46,8 @@ test "containers on a full deck change places" {
 
 test "balancing puts the odd one out in the middle" {
   wagon = reweigh(loaded([:box_20, :box_20, :box_20]), 2, 5_000)
-  expect balance(wagon).containers[2].station == 0
-  expect balance(wagon).moment() == 0
+  expect balance(wagon, open_line).containers[2].station == 0
+  expect balance(wagon, open_line).moment() == 0
 }
 
 test "a weight stays between the empty container's and its rating" {
@@ -63,6 +71,6 @@ test "moving containers never changes what's carried" (kinds: List<Kind>, center
     expect move(wagon, index, center).containers.map(it => (it.kind, it.weight)) == cargo
   }
 
-  expect balance(wagon).containers.map(it => (it.kind, it.weight)) == cargo
+  expect balance(wagon, open_line).containers.map(it => (it.kind, it.weight)) == cargo
   expect reframe(wagon, wagon.frame) == wagon
 }

@@ -7,7 +7,7 @@ import ../rules/weight
 import ./loading_plan { LoadingPlan }
 
 pub view LoadPage() {
-  live balanced = loading.balance(design.wagon)
+  live balanced = loading.balance(design.wagon, design.route)
 
   <section class="panel" aria-labelledby="plan-title">
     <header>
