@@ -5,6 +5,7 @@ import ./frame { Frame }
 import ./offer { Offer, examine }
 import ./route { Route }
 import ./wagon { Wagon, is_seated }
+import ./weight
 
 // Whether two loads are the same containers with the same weights, wherever each stands.
 pub spec fn is_same_cargo(a: [Container], b: [Container]) -> Bool {
@@ -259,36 +260,69 @@ pub fn nudge(wagon: Wagon, index: Int, direction: Direction) -> Wagon? {
     .min_by(it => ((it.containers[index].station - from).abs(), movement(wagon.containers, it)))
 }
 
-// Places the containers so that the two bogies share their weight as evenly as they can.
+// Whether `after` is cleared in every section of the route where `before` is.
+pub spec fn stays_cleared(before: Wagon, after: Wagon, route: Route) -> Bool {
+  every section in route.sections {
+    if examine(before, section).is_cleared() { examine(after, section).is_cleared() }
+  }
+}
+
+// Places the containers so that the two bogies share their weight as evenly as they can, without
+// swinging into a section that's cleared now.
 pub fn balance(wagon: Wagon, route: Route) -> Wagon {
   claim never panics
   claim is_layout(result, wagon.frame, wagon.containers)
 
   // The harm that must never happen: someone takes the advice, and loses a section or some payload.
-  claim every section in route.sections {
-    if examine(wagon, section).is_cleared() { examine(result, section).is_cleared() }
-  }
-
+  claim stays_cleared(wagon, result, route)
   claim if Offer(wagon, route).is_cleared() { Offer(result, route).is_cleared() }
   claim Offer(result, route).payload >= Offer(wagon, route).payload
 
+  // No layout that stays cleared is more even, and of those that are as even, none moves them less.
   claim every other: Wagon {
-    if is_layout(other, wagon.frame, wagon.containers) {
+    if is_layout(other, wagon.frame, wagon.containers) and stays_cleared(wagon, other, route) {
       result.moment().abs() <= other.moment().abs()
     }
   }
 
-  // Of the layouts that are as even, it's one that moves them least.
   claim every other: Wagon {
     if is_layout(other, wagon.frame, wagon.containers)
+        and stays_cleared(wagon, other, route)
         and other.moment().abs() == result.moment().abs() {
       stations_moved(wagon.containers, result) <= stations_moved(wagon.containers, other)
     }
   }
 
-  layouts(wagon.frame, wagon.containers)
-      .min_by(it => { (it.moment().abs(), movement(wagon.containers, it)) })
+  cleared = route.sections.filter(it => examine(wagon, it).is_cleared())
+  best = layouts(wagon.frame, wagon.containers)
+      .filter(layout => cleared.all(it => examine(layout, it).is_cleared()))
+      .min_by(it => (it.moment().abs(), movement(wagon.containers, it)))
     else panic("the wagon's own layout is always among them")
+  proof evening_keeps_quote(wagon, best, route)
+  best
+}
+
+proof fn evening_keeps_quote(before: Wagon, after: Wagon, route: Route) {
+  require is_layout(after, before.frame, before.containers)
+  require after.moment().abs() <= before.moment().abs()
+  claim Offer(after, route).payload >= Offer(before, route).payload
+
+  prove after.payload() == before.payload()
+  prove every section in route.sections {
+    weight.allowed_payload(after, section) >= weight.allowed_payload(before, section)
+  } by {
+    weight.evening_keeps_allowance(before, after, section)
+  }
+}
+
+// Whether any layout is more even than this one, whatever it would strike.
+pub fn has_more_even_layout(wagon: Wagon) -> Bool {
+  claim never panics
+  claim result == any other: Wagon {
+    is_layout(other, wagon.frame, wagon.containers) and other.moment().abs() < wagon.moment().abs()
+  }
+
+  layouts(wagon.frame, wagon.containers).any(it => it.moment().abs() < wagon.moment().abs())
 }
 
 // Carries the load over to another frame. If it can't all fit, the last loaded come off first.

@@ -1,4 +1,4 @@
-import ./examples { between_walls, section }
+import ./examples { between_walls, carrying, section }
 
 const open_line = Route {
   name: "Test",
@@ -48,6 +48,22 @@ test "balancing puts the odd one out in the middle" {
   wagon = reweigh(loaded([:box_20, :box_20, :box_20]), 2, 5_000)
   expect balance(wagon, open_line).containers[2].station == 0
   expect balance(wagon, open_line).moment() == 0
+}
+
+// The tank swings clear of this tunnel at station 4, but not at 2 or 0.
+test "balancing keeps what's cleared, and takes no notice of what's excluded anyway" {
+  wagon = carrying([Container { kind: :tank_20, station: 6, weight: 16_000 }], Frame {
+    length: 24_500,
+    height: 1_300,
+    spacing: 18_700,
+  })
+
+  tunnel = section(:tunnel(route.Arch { radius: 2_050, shoulder: 2_500 }), curve: :right(200_000))
+  too_narrow = section(between_walls(1_000, 1_000))
+  held = balance(wagon, Route { ..open_line, sections: [too_narrow, tunnel] })
+  expect places(held) == [4] and has_more_even_layout(held)
+  free = balance(wagon, Route { ..open_line, sections: [too_narrow] })
+  expect places(free) == [0] and not has_more_even_layout(free)
 }
 
 test "a weight stays between the empty container's and its rating" {

@@ -193,6 +193,17 @@ pub proof fn allowance_decides(wagon: Wagon, section: Section) {
   if wagon.payload() > 0 { weights_agree(wagon, section) }
 }
 
+// The same weight on the same frame is allowed no less when it's nearer to the middle.
+pub proof fn evening_keeps_allowance(before: Wagon, after: Wagon, section: Section) {
+  require after.frame == before.frame and after.payload() == before.payload()
+  require after.moment().abs() <= before.moment().abs()
+  claim allowed_payload(after, section) >= allowed_payload(before, section)
+
+  spec allowed = allowed_payload(before, section)
+  mul_monotonic(spread(after).offset.abs(), spread(before).offset.abs(), allowed)
+  prove can_carry(after, section, allowed)
+}
+
 proof fn shares_add_up(containers: [Container], spacing: Int, end: End) {
   spec payload = containers.sum(it => it.weight)
   spec moment = containers.sum(it => it.weight * it.center())

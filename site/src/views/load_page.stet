@@ -27,6 +27,11 @@ pub view LoadPage() {
         "One bogie carries more than three times what the other does, so no section is cleared."
       </p>
     }
+    if loading.has_more_even_layout(@balanced) {
+      <p class="alert">
+        "Balancing stops short, since a more even load wouldn't fit every section that's cleared now."
+      </p>
+    }
   </section>
   <PayloadBars/>
 }

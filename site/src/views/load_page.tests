@@ -71,6 +71,7 @@ test "balancing stops short of excluding a section, and says so" {
   tab = open_screen(wagon, "Loading", line: :pass)
   expect tab.texts(css(".headline, .summary dd"))
     == ["Cleared for the whole line", "20.8 t", "16.0 t"]
+  expect tab.is_visible(held_back)
   tab.click("Balance the load")
   expect tab.texts(css(".headline, .summary dd"))
     == ["Cleared for the whole line", "24.9 t", "16.0 t"]
