@@ -1,5 +1,8 @@
 import test_tabs { css, open_tab }
-import ./steps { number, reading, slide }
+import ./rules/container { Container }
+import ./rules/examples { carrying }
+import ./rules/frame { Frame }
+import ./steps { number, open_screen, reading, slide }
 
 with test_tabs
 
@@ -78,6 +81,23 @@ test "the advice names just the spacings that clear the line, and the best one c
   tab.click("Saltmarsh Docks")
   expect tab.texts(css(".advice p")) == ["No spacing clears the whole line."]
   expect tab.count(css(".spacing-chart .window")) == 0
+}
+
+// The wider the bogies, the less of an off-center box is on the nearer one.
+test "the best spacing gives up no payload for room that isn't needed" {
+  off_center = carrying([Container { kind: :box_20, station: 4, weight: 20_000 }], Frame {
+    length: 18_400,
+    height: 1_150,
+    spacing: 13_600,
+  })
+
+  tab = open_screen(off_center, "Trial run")
+  expect tab.texts(css(".headline, .summary dd"))
+    == ["Cleared for the whole line", "24.0 t", "20.0 t"]
+  tab.click("Use best spacing")
+  expect tab.texts(css(".headline, .summary dd"))
+    == ["Cleared for the whole line", "28.3 t", "20.0 t"]
+  expect reading(tab, "Bogie spacing") == "14.6 m"
 }
 
 // The slider runs from 12.3 m to 20.8 m, over a chart that's 274 wide.
