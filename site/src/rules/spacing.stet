@@ -84,6 +84,21 @@ pub fn best(trials: [Trial]) -> Trial {
     else panic("there's a trial")
 }
 
+// The harm that must never happen: someone with a cleared wagon takes the advice, and loses a section
+// or some payload. The survey may have been made with the bogies anywhere.
+pub proof fn best_does_no_harm(wagon: Wagon, route: Route, surveyed_at: Int) {
+  require wagon.frame.spacing % step == 0 and Offer(wagon, route).is_cleared()
+
+  spec trials = survey(respace(wagon, surveyed_at), route)
+  spec advised = Offer(respace(wagon, best(trials).spacing), route)
+  claim advised.is_cleared()
+  claim advised.payload >= Offer(wagon, route).payload
+
+  spec present = trials[(wagon.frame.spacing - frame.min_spacing(wagon.frame.length)) / step]
+  prove respace(respace(wagon, surveyed_at), present.spacing) == wagon
+  prove respace(respace(wagon, surveyed_at), best(trials).spacing) == respace(wagon, best(trials).spacing)
+}
+
 // Whether the trials are a step apart, from the narrowest to the widest, as a survey's are.
 pub spec fn is_survey(trials: [Trial]) -> Bool {
   every index, trial in trials { trial.spacing == trials[0].spacing + index * step }
