@@ -65,38 +65,44 @@ pub fn survey(wagon: Wagon, route: Route) -> List<Trial> {
   trials
 }
 
-// Clearing sections matters most, then room at the tightest spot, and then payload. Of equals, the
-// widest is chosen, since it rides most steadily.
-pub spec fn is_better(a: Trial, b: Trial) -> Bool {
+// Clearing sections matters most. Once all of them are cleared there's room enough, so payload
+// comes next, and then room at the tightest spot. Until then, room comes before payload. Of equals,
+// the widest is chosen, since it rides most steadily.
+pub spec fn is_better(a: Trial, b: Trial, sections: Int) -> Bool {
   if a.cleared != b.cleared { return a.cleared > b.cleared }
+  if a.cleared >= sections and a.payload != b.payload { return a.payload > b.payload }
   (room_a, room_b) = (min(a.middle, a.ends), min(b.middle, b.ends))
   if room_a != room_b { return room_a > room_b }
   if a.payload != b.payload { return a.payload > b.payload }
   a.spacing > b.spacing
 }
 
-pub fn best(trials: [Trial]) -> Trial {
+// The best for a route that has this many sections.
+pub fn best(trials: [Trial], sections: Int) -> Trial {
   require not trials.is_empty()
   claim trials.has(result) and every trial in trials { trial.cleared <= result.cleared }
-  claim every trial in trials { not is_better(trial, result) }
+  claim every trial in trials { not is_better(trial, result, sections) }
 
-  trials.max_by(it => (it.cleared, min(it.middle, it.ends), it.payload, it.spacing))
-    else panic("there's a trial")
+  trials.max_by(it => {
+    whole_line_payload = if it.cleared >= sections { it.payload } else { 0 }
+    (it.cleared, whole_line_payload, min(it.middle, it.ends), it.payload, it.spacing)
+  }) else panic("there's a trial")
 }
 
-// The harm that must never happen: someone with a cleared wagon takes the advice, and loses a section
-// or some payload. The survey may have been made with the bogies anywhere.
+// The harm that must never happen: someone with a cleared wagon takes the advice, and loses a
+// section or some payload. The survey may have been made with the bogies anywhere.
 pub proof fn best_does_no_harm(wagon: Wagon, route: Route, surveyed_at: Int) {
   require wagon.frame.spacing % step == 0 and Offer(wagon, route).is_cleared()
 
   spec trials = survey(respace(wagon, surveyed_at), route)
-  spec advised = Offer(respace(wagon, best(trials).spacing), route)
+  spec chosen = best(trials, route.sections.size).spacing
+  spec advised = Offer(respace(wagon, chosen), route)
   claim advised.is_cleared()
   claim advised.payload >= Offer(wagon, route).payload
 
   spec present = trials[(wagon.frame.spacing - frame.min_spacing(wagon.frame.length)) / step]
   prove respace(respace(wagon, surveyed_at), present.spacing) == wagon
-  prove respace(respace(wagon, surveyed_at), best(trials).spacing) == respace(wagon, best(trials).spacing)
+  prove respace(respace(wagon, surveyed_at), chosen) == respace(wagon, chosen)
 }
 
 // Whether the trials are a step apart, from the narrowest to the widest, as a survey's are.

@@ -15,12 +15,12 @@ test "wider bogies take room from the middle, and give it to the ends" {
 
 // The two swings are equal when the spacing is a little under the length over √2.
 test "between even walls, the best spacing is about 70% of the length" {
-  expect best(survey(carrying([]), route_between(1_700, 1_700))).spacing == 16_800
+  expect best(survey(carrying([]), route_between(1_700, 1_700)), 1).spacing == 16_800
 }
 
 test "the best spacing leans away from the nearer wall" {
-  expect best(survey(carrying([]), route_between(1_450, 2_000))).spacing == 12_000
-  expect best(survey(carrying([]), route_between(2_000, 1_450))).spacing == 20_200
+  expect best(survey(carrying([]), route_between(1_450, 2_000)), 1).spacing == 12_000
+  expect best(survey(carrying([]), route_between(2_000, 1_450)), 1).spacing == 20_200
 }
 
 // The middle has 300 mm to swing in and needs (a² + 1.8²) / 8R, so a can't pass 18.88 m.
@@ -32,7 +32,7 @@ test "a window is the run of spacings that clear everything" {
 const plain = Trial { spacing: 15_000, cleared: 3, middle: 40, ends: 90, payload: 50_000 }
 
 // Each winner is worse in everything that matters less.
-test "the best clears most, then has most room, then carries most, and then is widest" {
+test "short of the whole line, the best clears most, has most room, carries most, and is widest" {
   winners = [
     Trial { spacing: 14_000, cleared: 4, middle: 10, ends: 10, payload: 40_000 },
     Trial { ..plain, spacing: 14_000, middle: 41, ends: 41, payload: 40_000 },
@@ -40,14 +40,27 @@ test "the best clears most, then has most room, then carries most, and then is w
     Trial { ..plain, spacing: 15_100, ends: 40 },
   ]
   for winner in winners {
-    expect best([plain, winner]) == winner and best([winner, plain]) == winner
+    expect best([plain, winner], 5) == winner and best([winner, plain], 5) == winner
+  }
+}
+
+test "of those that clear the whole line, the best carries most, has most room, and is widest" {
+  winners = [
+    Trial { ..plain, spacing: 14_000, middle: 0, ends: 0, payload: 50_100 },
+    Trial { ..plain, spacing: 14_000, middle: 41, ends: 41 },
+    Trial { ..plain, spacing: 15_100, ends: 40 },
+  ]
+  excluded = Trial { spacing: 16_000, cleared: 2, middle: 99, ends: 99, payload: 60_000 }
+  for winner in winners {
+    expect best([excluded, plain, winner], 3) == winner
+      and best([winner, plain, excluded], 3) == winner
   }
 }
 
 test "on straight track, where every spacing is as good, the widest is best" {
   straight = section(between_walls(1_700, 1_700), curve: :straight)
   route = Route { name: "Test", summary: "", sections: [straight] }
-  expect best(survey(carrying([]), route)).spacing == 20_200
+  expect best(survey(carrying([]), route), 1).spacing == 20_200
 }
 
 test "a spacing that clears too few sections splits a window" {

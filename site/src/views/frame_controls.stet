@@ -98,7 +98,7 @@ view SpacingAdvice() {
   live narrowest = spacing.respace(design.wagon, 0)
   live trials = spacing.survey(@narrowest, design.route)
   live windows = spacing.windows(@trials, design.route.sections.size)
-  live best = spacing.best(@trials).spacing
+  live best = spacing.best(@trials, design.route.sections.size).spacing
   live current = design.wagon.frame.spacing
 
   <SpacingChart trials={@trials} windows={@windows} current={@current}/>
