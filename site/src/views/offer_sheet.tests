@@ -51,6 +51,7 @@ test "the spare weight's own sentence says that it's in proportion" {
   slide(tab, "Bogie spacing", 17_800)
   expect quote_and_spare(tab)
     == ["57.2 t", "The 52.0 t on board leaves 5.2 t to spare, if it's added in proportion."]
+  expect cause(tab) == "The lowest on the line, set by Alder Viaduct, and rounded down."
 }
 
 test "containers that are at their ratings leave nothing to spare, whatever the quote" {
@@ -75,6 +76,7 @@ test "the spare weight stops at the quote or at a rating, whichever comes first"
     "70.6 t",
     "The 58.0 t on board leaves 4.9 t to spare, if it's added in proportion, because of B's rating.",
   ]
+  expect cause(tab) == "The lowest on the line, set by Swing Bridge, and rounded down."
 }
 
 test "a single container has only the rest of its rating to spare" {
