@@ -1,6 +1,7 @@
 // Wagons, sections and a model of the axles' loads, which several files' tests use.
 import ./container { Container }
 import ./frame { Frame }
+import ./own_line { Bore, Entry, OwnLine, SideWall, Sides }
 import ./route { AxleLimit, Curve, Section, Structure, Wall, Walls }
 import ./wagon { Wagon }
 
@@ -37,6 +38,55 @@ pub fn section(
     structure_length: 50_000,
     axle_limit,
   }
+}
+
+pub const gate = Entry {
+  name: "Gate",
+  turn: :straight,
+  radius: none,
+  axle_tenths: 225,
+  profile: :walls(Sides {
+    left: SideWall { distance: 1_700, height: 4_500 },
+    right: SideWall { distance: 1_650, height: 4_500 },
+    roof: 4_200,
+  }),
+}
+
+pub const mill_curve = Entry {
+  name: "Mill Curve",
+  turn: :left,
+  radius: 100,
+  axle_tenths: 210,
+  profile: :walls(Sides {
+    left: SideWall { distance: 1_750, height: 3_000 },
+    right: SideWall { distance: 1_600, height: 915 },
+  }),
+}
+
+pub const bore = Entry {
+  name: "Bore",
+  turn: :right,
+  radius: 150,
+  axle_tenths: 195,
+  profile: :tunnel(Bore { arch: 2_100, shoulder: 2_700 }),
+}
+
+pub const spur = OwnLine { name: "Own line", entries: [gate, mill_curve, bore] }
+
+// The most sections, the longest names and the least room, on a curve that comes full circle.
+pub const coil = OwnLine {
+  name: "Ш".repeat(40),
+  entries: "АБВГДЕЖЗИЙКЛМНОПРСТУФХЦЧШЩЪЫЬЭ".char_list().map(letter => Entry {
+    name: "{"Ж".repeat(39)}{letter}",
+    turn: :left,
+    radius: 60,
+    axle_tenths: 140,
+    profile: :walls(Sides {
+      left: SideWall { distance: 1_400, height: 8_000 },
+      right: SideWall { distance: 1_400, height: 8_000 },
+      roof: 3_000,
+    }),
+  }),
 }
 
 // This model shares no arithmetic with the rules. It scales the containers' weights up to a

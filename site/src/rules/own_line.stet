@@ -1,0 +1,130 @@
+// A line as the engineer enters it from a survey. Its types hold every limit, so a line that's
+// typed, pasted, saved or sent in a link can't break one.
+import json { Json }
+import unicode
+import ./route { Arch, Curve, Route, Scenery, Section, Structure, Wall, Walls }
+
+pub const max_sections = 30
+
+// A survey gives no lengths, and no verdict depends on one. This is short enough that three
+// sections of the sharpest curve, which is all that's drawn at once, don't come full circle.
+const structure_length = 40_000
+
+// A name has to come back from a table's cell as it went in.
+pub type Name = Text where is_name(it)
+
+fn is_name(text: Str) -> Bool {
+  1 <= text.char_count() <= 40
+    and unicode.trim(text) == text
+    and not (text.has('\t') or text.has('\n') or text.has('\r'))
+}
+
+pub type Meters = Int where 60 <= it <= 2_000
+pub type AxleTenths = Int where 140 <= it <= 250
+pub type WallDistance = Int where 1_400 <= it <= 5_000
+pub type WallHeight = Int where 100 <= it <= 8_000
+pub type Roof = Int where 3_000 <= it <= 8_000
+pub type ArchRadius = Int where 1_500 <= it <= 5_000
+pub type Shoulder = Int where 1_000 <= it <= 5_000
+
+pub type Turn = left | right | straight
+pub data SideWall { distance: WallDistance, height: WallHeight }
+
+// Left and right are as seen along the line, whichever way it turns.
+pub data Sides { left: SideWall, right: SideWall, roof: Roof? = none }
+pub data Bore { arch: ArchRadius, shoulder: Shoulder }
+pub type Profile = walls(Sides) | tunnel(Bore)
+
+// One section, as it was entered.
+pub data Entry {
+  name: Name,
+  turn: Turn,
+  radius: Meters?,
+  axle_tenths: AxleTenths,
+  profile: Profile,
+} where (radius is none) == (turn == :straight)
+
+pub data OwnLine { name: Name, entries: List<Entry> } where 1 <= entries.size <= max_sections
+
+pub OwnLine is Json
+
+pub fn OwnLine.route(self) -> Route {
+  Route {
+    name: @name,
+    summary: "The engineer's own line, as it was entered under Edit line.",
+    sections: @entries.map(it => it.section()),
+  }
+}
+
+pub fn Entry.section(self) -> Section {
+  Section {
+    name: @name,
+    scenery: @profile.scenery(),
+    curve: @curve(),
+    structure: @structure(),
+    structure_length,
+    axle_limit: @axle_tenths * 100,
+  }
+}
+
+fn Entry.curve(self) -> Curve {
+  meters = @radius else return :straight
+  if @turn == :right { :right(meters * 1_000) } else { :left(meters * 1_000) }
+}
+
+fn Entry.structure(self) -> Structure {
+  match @profile {
+    :tunnel(bore) => :tunnel(Arch { radius: bore.arch, shoulder: bore.shoulder })
+    :walls(sides) => {
+      (left, right) = (sides.left.wall(), sides.right.wall())
+      (inside, outside) = if @turn == :right { (right, left) } else { (left, right) }
+      :walls(Walls { inside, outside, roof: sides.roof.map(it => route.Distance(it)) })
+    }
+  }
+}
+
+fn SideWall.wall(self) -> Wall { Wall { distance: @distance, height: @height } }
+
+fn Profile.scenery(self) -> Scenery {
+  match self {
+    :tunnel(_) => :tunnel
+    :walls(sides) => if sides.roof is none { :cutting } else { :shed }
+  }
+}
+
+// What would be entered for this section, or none if it's outside the limits or between the steps.
+pub fn Entry.of(section: Section) -> Entry? {
+  if section.axle_limit % 100 != 0 or (section.curve.radius() else 0) % 1_000 != 0 { return none }
+  turn: Turn = match section.curve {
+    :left(_) => :left
+    :right(_) => :right
+    :straight => :straight
+  }
+
+  Entry {
+    name: try Name.of(section.name),
+    turn,
+    radius: section.curve.radius().map(it => Meters(it / 1_000)),
+    axle_tenths: section.axle_limit / 100,
+    profile: try Profile.of(section.structure, turn),
+  }
+}
+
+fn Profile.of(structure: Structure, turn: Turn) -> Profile? {
+  match structure {
+    :tunnel(arch) => :tunnel(Bore {
+      arch: try ArchRadius.of(arch.radius),
+      shoulder: try Shoulder.of(arch.shoulder),
+    })
+    :walls(walls) => {
+      (inside, outside) = (try SideWall.of(walls.inside), try SideWall.of(walls.outside))
+      (left, right) = if turn == :right { (outside, inside) } else { (inside, outside) }
+      roof = walls.roof else return :walls(Sides { left, right })
+      :walls(Sides { left, right, roof: try Roof.of(roof) })
+    }
+  }
+}
+
+fn SideWall.of(wall: Wall) -> SideWall? {
+  SideWall { distance: try WallDistance.of(wall.distance), height: try WallHeight.of(wall.height) }
+}
