@@ -73,6 +73,16 @@ pub const bore = Entry {
 
 pub const spur = OwnLine { name: "Own line", entries: [gate, mill_curve, bore] }
 
+// Rows as they're pasted, from ones that have bars for their tabs.
+pub fn tabbed(rows: [Str]) -> Text { rows.join("\n").replace("|", "\t") }
+
+pub const spur_table = tabbed([
+  "Name|Turn|Radius|Axle limit|Left|Left height|Right|Right height|Roof|Arch|Shoulder",
+  "Gate|straight||22.5|1700|4500|1650|4500|4200||",
+  "Mill Curve|left|100|21.0|1750|3000|1600|915|||",
+  "Bore|right|150|19.5||||||2100|2700",
+])
+
 // The most sections, the longest names and the least room, on a curve that comes full circle.
 pub const coil = OwnLine {
   name: "Ш".repeat(40),

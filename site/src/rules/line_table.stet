@@ -1,0 +1,204 @@
+// An own line's sections as a spreadsheet has them: a row of text for each, in eleven columns.
+// What's typed in a field is read here too, so that a field and a paste allow the same.
+import unicode
+import ./own_line {
+  ArchRadius, AxleTenths, Bore, Entry, Meters, Name, Profile, Roof, Shoulder, SideWall, Sides, Turn,
+  WallDistance, WallHeight, max_sections,
+}
+
+pub table Column | label: Str     | unit: Str | allowed: Str {
+  title          | "Name"         | ""        | "1 to 40 characters, with no tab or line break"
+  turn           | "Turn"         | ""        | "left, right or straight"
+  radius         | "Radius"       | "m"       | "a whole number from 60 to 2000 m"
+  axle_limit     | "Axle limit"   | "t"       | "from 14.0 to 25.0 t, in tenths"
+  left           | "Left"         | "mm"      | "a whole number from 1400 to 5000 mm"
+  left_height    | "Left height"  | "mm"      | "a whole number from 100 to 8000 mm"
+  right          | "Right"        | "mm"      | "a whole number from 1400 to 5000 mm"
+  right_height   | "Right height" | "mm"      | "a whole number from 100 to 8000 mm"
+  roof           | "Roof"         | "mm"      | "blank for open sky, or a whole number from 3000 to 8000 mm"
+  arch           | "Arch"         | "mm"      | "a whole number from 1500 to 5000 mm"
+  shoulder       | "Shoulder"     | "mm"      | "a whole number from 1000 to 5000 mm"
+}
+
+pub const wall_columns: List<Column> = [:left, :left_height, :right, :right_height]
+pub const arch_columns: List<Column> = [:arch, :shoulder]
+
+pub fn Column.advice(self) -> Text {
+  if @unit.is_empty() { "must be {@allowed}" } else { "must be {@allowed}, in plain digits" }
+}
+
+pub fn cell(entry: Entry, column: Column) -> Text {
+  match (column, entry.profile) {
+    (:title, _) => entry.name
+    (:turn, _) => entry.turn.name
+    (:radius, _) => entry.radius.map(it => "{it}") else ""
+    (:axle_limit, _) => "{entry.axle_tenths / 10}.{entry.axle_tenths % 10}"
+    (:left, :walls(sides)) => "{sides.left.distance}"
+    (:left_height, :walls(sides)) => "{sides.left.height}"
+    (:right, :walls(sides)) => "{sides.right.distance}"
+    (:right_height, :walls(sides)) => "{sides.right.height}"
+    (:roof, :walls(sides)) => sides.roof.map(it => "{it}") else ""
+    (:arch, :tunnel(bore)) => "{bore.arch}"
+    (:shoulder, :tunnel(bore)) => "{bore.shoulder}"
+    else => ""
+  }
+}
+
+pub fn write(entries: [Entry]) -> Text {
+  names = Column.all.map(it => it.label).join("\t")
+  rows = entries.map(entry => Column.all.map(it => cell(entry, it)).join("\t"))
+  ([names] + rows).join("\n")
+}
+
+// A figure as a number of tenths. It's none unless it's plain digits, with a point if wanted, and
+// has nothing finer than tenths.
+pub fn tenths(text: Str) -> Int? {
+  (before, after) = text.cut('.')
+  units = try before.bytes.parse_digits(10)
+  decimals = (after else "").bytes
+  if decimals.is_empty() { return units.checked_mul(10) }
+  if not decimals[1..].all(it => it == '0') { return none }
+  (try units.checked_mul(10)).checked_add(try decimals[..1].parse_digits(10))
+}
+
+pub fn whole(text: Str) -> Int? {
+  count = try tenths(text)
+  if count % 10 == 0 { count / 10 } else { none }
+}
+
+// A cell either has something that its column doesn't allow, or should have been left blank.
+pub type Reason = not_allowed | on_straight | beside_walls | in_tunnel
+pub data CellFault { column: Column, reason: Reason }
+
+pub fn CellFault.advice(self) -> Text {
+  match @reason {
+    :not_allowed => @column.advice()
+    :on_straight => "must be blank, since the track is straight"
+    :beside_walls => "must be blank, since a section has either walls or an arch"
+    :in_tunnel => "must be blank, since a tunnel has just an arch and a shoulder"
+  }
+}
+
+// A row's cells, without the spaces around them. Those that are missing at its end are blank.
+data Row { cells: List<Text> }
+
+fn Row.at(self, column: Column) -> Text { @cells.get(Int(column)) else "" }
+
+fn Row.has(self, column: Column) -> Bool { not @at(column).is_empty() }
+
+fn Row.turn(self) -> Turn? { Turn.from_name(@at(:turn).lower_ascii()) }
+
+// A row that has some of each is taken for the one that's more complete.
+fn Row.is_tunnel(self) -> Bool {
+  2 * arch_columns.count(it => @has(it)) > wall_columns.count(it => @has(it))
+}
+
+fn is_allowed(column: Column, text: Str) -> Bool {
+  match column {
+    :title => Name.of(text) is not none
+    :turn => Turn.from_name(text.lower_ascii()) is not none
+    :radius => whole(text) is some(it) and Meters.of(it) is not none
+    :axle_limit => tenths(text) is some(it) and AxleTenths.of(it) is not none
+    :left | :right => whole(text) is some(it) and WallDistance.of(it) is not none
+    :left_height | :right_height => whole(text) is some(it) and WallHeight.of(it) is not none
+    :roof => text.is_empty() or (whole(text) is some(it) and Roof.of(it) is not none)
+    :arch => whole(text) is some(it) and ArchRadius.of(it) is not none
+    :shoulder => whole(text) is some(it) and Shoulder.of(it) is not none
+  }
+}
+
+// Why a cell has to be blank, if the rest of its row leaves it no use.
+fn Row.reason_for_blank(self, column: Column) -> Reason? {
+  match column {
+    :radius if @turn() == :straight => :on_straight
+    :left | :left_height | :right | :right_height | :roof if @is_tunnel() => :in_tunnel
+    :arch | :shoulder if not @is_tunnel() => :beside_walls
+    else => none
+  }
+}
+
+fn Row.fault(self, column: Column) -> CellFault? {
+  if @reason_for_blank(column) is some(reason) {
+    return if @has(column) { CellFault { column, reason } } else { none }
+  }
+
+  // If the turn can't be read, nobody can say that a radius is missing.
+  if column == :radius and @turn() is none and not @has(column) { return none }
+  if is_allowed(column, @at(column)) { none } else { CellFault { column, reason: :not_allowed } }
+}
+
+// It's none just when a cell has a fault.
+fn Row.entry(self) -> Entry? {
+  if Column.all.any(it => @fault(it) is not none) { return none }
+  Entry {
+    name: @at(:title),
+    turn: try @turn(),
+    radius: whole(@at(:radius)).map(it => Meters(it)),
+    axle_tenths: try tenths(@at(:axle_limit)),
+    profile: if @is_tunnel() {
+      :tunnel(Bore { arch: try whole(@at(:arch)), shoulder: try whole(@at(:shoulder)) })
+    } else {
+      :walls(Sides {
+        left: SideWall { distance: try whole(@at(:left)), height: try whole(@at(:left_height)) },
+        right: SideWall { distance: try whole(@at(:right)), height: try whole(@at(:right_height)) },
+        roof: whole(@at(:roof)).map(it => Roof(it)),
+      })
+    },
+  }
+}
+
+// The entry with this text typed in one of its cells, or none if that's refused.
+pub fn with_cell(entry: Entry, column: Column, text: Str) -> Entry? {
+  cells =
+    Column.all.map(it => if it == column { Text(unicode.trim(text)) } else { cell(entry, it) })
+  Row { cells }.entry()
+}
+
+// Rows and extra columns are counted from 1, as they were pasted.
+pub type Fault =
+  | in_cell(row: Int, fault: CellFault)
+  | extra_cell(row: Int, column: Int)
+  | row_count(Int)
+
+pub data Refusal { faults: List<Fault> }
+
+pub fn Fault.describe(self) -> Text {
+  match self {
+    :in_cell(row, fault) => "Row {row}, {fault.column.label}: {fault.advice()}."
+    :extra_cell(row, column) =>
+      "Row {row}, column {column}: must be blank, since Shoulder is the last column."
+    :row_count(count) =>
+      "A line has 1 to {max_sections} sections, and this has {count.with_commas()}."
+  }
+}
+
+// No section has "Turn" for its turn, so one that's called "Name" is never taken for this row.
+fn Row.is_heading(self) -> Bool {
+  @has(:title)
+    and @has(:turn)
+    and Column.all.all(it => not @has(it) or @at(it).equals_no_case_ascii(it.label))
+}
+
+pub fn read(text: Str) -> List<Entry> {
+  var entries = List<Entry>(), faults = List<Fault>(), count = 0, is_first = true
+  for index, line in text.replace("\r\n", "\n").replace("\r", "\n").lines() {
+    row = Row { cells: line.split('\t').list().map(it => Text(unicode.trim(it))) }
+    if row.cells.all(it => it.is_empty()) { continue }
+    if not (is_first and row.is_heading()) {
+      count += 1
+      if row.entry() is some(entry) { entries.push(entry) }
+      for fault in Column.all.filter_map(it => row.fault(it)) {
+        faults.push(:in_cell(index + 1, fault))
+      }
+    }
+
+    is_first = false
+    for at in Column.all.size..row.cells.size {
+      if not row.cells[at].is_empty() { faults.push(:extra_cell(index + 1, at + 1)) }
+    }
+  }
+
+  if not 1 <= count <= max_sections { faults.insert(0, :row_count(count)) }
+  if not faults.is_empty() { fail Refusal { faults } }
+  entries
+}
