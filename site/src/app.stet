@@ -105,12 +105,15 @@ view Header() {
     <h1><Icon name={icons.train_track}/>"Freight Wagon for a Route"</h1>
     <div class="segmented" role="group" aria-label="Line">
       for line in Line.all {
+        route = line.route(own: design.own)
         <button
+          class.own={line == :own}
           aria-pressed={line == design.line}
-          data-tip={line.route().summary}
+          data-tip={route.summary}
           on.click={design.choose_line(line)}
         >
-          {line.route().name}
+          if line == :own { <Icon name={icons.pencil}/> }
+          <span>{route.name}</span>
         </button>
       }
     </div>

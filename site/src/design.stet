@@ -10,6 +10,7 @@ import ./fleet { Model }
 import ./lines { Line }
 import ./proposal { Proposal }
 import ./rules/offer { Offer }
+import ./rules/own_line { OwnLine }
 import ./rules/wagon { Wagon }
 
 // A new tab opens with the wagon that was last changed, in any tab.
@@ -18,32 +19,46 @@ live last_used = storage.slot("proposal", Proposal { line: :valley, wagon: Model
 // From then on a tab has its own, even after a reload, so two tabs can compare two wagons.
 live in_this_tab = storage.slot("shown", @last_used.value, area: :session)
 
+// The own line is kept in the same way, but apart, so that saving a wagon can't replace it.
+live last_edited = storage.slot("own_line", lines.unedited)
+live own_in_this_tab = storage.slot("shown_own_line", @last_edited.value, area: :session)
+
 pub var line = @in_this_tab.value.line
 pub var settled = @in_this_tab.value.wagon
+pub var own: OwnLine = @own_in_this_tab.value
 var draft: Wagon? = none
 var history = undo.History<Wagon>.new()
 
 pub live wagon = @draft else @settled
 pub live current = Proposal { line: @line, wagon: @wagon }
-pub live route = @line.route()
+pub live route = @line.route(own: @own)
 pub live quote = Offer(@wagon, @route)
 pub live can_undo = @history.can_undo()
 pub live can_redo = @history.can_redo()
 
 task report_unreadable {
-  if @last_used.is_unreadable {
-    toasts.show(
-      "The wagon that was saved in this browser can't be read, so it isn't shown.",
-      kind: :error,
-      duration: 0s,
-    )
-  }
+  if @last_used.is_unreadable { apologize_for("wagon") }
+  if @last_edited.is_unreadable or @own_in_this_tab.is_unreadable { apologize_for("line") }
+}
+
+fn apologize_for(lost: Str) {
+  toasts.show(
+    "The {lost} that was saved in this browser can't be read, so it isn't shown.",
+    kind: :error,
+    duration: 0s,
+  )
 }
 
 task keep_in_this_tab {
   restart on @line, @settled
 
   @in_this_tab.set(Proposal { line: @line, wagon: @settled })
+}
+
+task keep_own_in_this_tab {
+  restart on @own
+
+  @own_in_this_tab.set(@own)
 }
 
 pub fn choose_line(chosen: Line) {

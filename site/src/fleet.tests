@@ -7,7 +7,7 @@ import ./rules/route
 
 test "each line takes some of the fleet, and turns some away" {
   leasable =
-    Line.all.map(line => Model.all.filter(it => Offer(it.wagon(), line.route()).is_cleared()))
+    lines.fixed.map(line => Model.all.filter(it => Offer(it.wagon(), line.route()).is_cleared()))
   expect leasable == [
     [:pony, :well, :standard, :bulk, :heavy],
     [:pony, :well, :standard, :bulk],

@@ -1,15 +1,26 @@
-// Three made-up lines, each of which asks for a different wagon.
+// Three made-up lines, each of which asks for a different wagon, and the engineer's own.
+import ./rules/own_line { Entry, OwnLine }
 import ./rules/route {
   Arch, AxleLimit, Curve, Distance, Route, Scenery, Section, Structure, Wall, Walls,
 }
 
-pub type Line = valley | docks | pass
+pub type Line = valley | docks | pass | own
 
-pub fn Line.route(self) -> Route {
+pub const fixed: List<Line> = [:valley, :docks, :pass]
+
+// What the own line is until it's edited.
+pub const unedited = OwnLine { name: "Own line", entries: entries_of(alder_valley) }
+
+pub fn entries_of(fixed_route: Route) -> List<Entry> {
+  fixed_route.sections.map(it => Entry.of(it) else panic("a fixed line keeps the limits"))
+}
+
+pub fn Line.route(self, own: OwnLine = unedited) -> Route {
   match self {
     :valley => alder_valley
     :docks => saltmarsh_docks
     :pass => greyfell_pass
+    :own => own.route()
   }
 }
 

@@ -3,6 +3,7 @@ import json
 import test_tabs { BrowserTab, css, open_blank_tab }
 import ./lines { Line }
 import ./proposal { Proposal }
+import ./rules/own_line { OwnLine }
 import ./rules/wagon { Wagon }
 
 pub fn open_screen(wagon: Wagon, screen: Str, line: Line = :valley) -> BrowserTab {
@@ -11,6 +12,11 @@ pub fn open_screen(wagon: Wagon, screen: Str, line: Line = :valley) -> BrowserTa
   tab.visit("/")
   tab.click(screen)
   tab
+}
+
+pub fn open_own_line(own: OwnLine, wagon: Wagon, screen: Str) -> BrowserTab {
+  open_blank_tab().store(:local, "own_line", json.encode(own))
+  open_screen(wagon, screen, line: :own)
 }
 
 pub fn slide(tab: BrowserTab, label: Str, value: Int) {

@@ -25,8 +25,8 @@
 
 @media screen and (max-width: 560px) {
   .top-bar { gap: 6px; padding: 8px 12px }
-  .top-bar .segmented { order: 1; width: 100% }
-  .top-bar .segmented button { flex: 1; padding-inline: 4px; font-size: 0.88rem }
+  .top-bar .segmented { order: 1; display: grid; grid-template-columns: repeat(2, minmax(0, 1fr)); width: 100% }
+  .top-bar .segmented button { padding-inline: 4px; font-size: 0.88rem }
   .summary .headline { flex: 1; min-width: 0; font-size: 1rem; line-height: 1.2 }
   .summary dl { gap: 12px }
   .summary dd { font-size: 1.1rem }

@@ -14,6 +14,7 @@
 .top-bar .segmented { background: #ffffff1a; border-color: transparent }
 .top-bar button { color: #dbe7ec }
 .top-bar button[aria-pressed=true] { background: white; color: var(--bar) }
+.top-bar .own span { max-width: 10em; overflow: hidden; text-overflow: ellipsis; white-space: nowrap }
 
 .top-bar .pitch { flex: 1 1 300px; margin: 0; font-size: 0.85rem; line-height: 1.25; color: #c3d5dd }
 .top-bar .history { display: flex; margin-inline-start: auto }

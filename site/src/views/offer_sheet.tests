@@ -1,6 +1,6 @@
 import test_tabs { BrowserTab, css, open_tab }
 import ../fleet { Model }
-import ../lines { Line }
+import ../lines
 import ../rules/container { Container }
 import ../rules/examples { carrying }
 import ../rules/frame { Frame }
@@ -255,7 +255,7 @@ test "the sheet prints on one page, with four containers and every section exclu
   )
   tab = open_screen(wagon, "Offer sheet")
   tab.resize(717, 979)
-  for line in Line.all {
+  for line in lines.fixed {
     tab.click(line.route().name)
     tab.set_printing(true)
     expect tab.is_visible(range_terms) and ranges(tab).size == 4
