@@ -7,6 +7,7 @@ import storage
 import extra/undo
 import widgets/toasts
 import ./fleet { Model }
+import ./format
 import ./lines { Line }
 import ./proposal { Proposal }
 import ./rules/offer { Offer }
@@ -32,6 +33,7 @@ var history = undo.History<Wagon>.new()
 pub live wagon = @draft else @settled
 pub live current = Proposal { line: @line, wagon: @wagon }
 pub live route = @line.route(own: @own)
+pub live section_names = List.filled_by(@route.sections.size, it => format.section_name(@route, it))
 pub live quote = Offer(@wagon, @route)
 pub live can_undo = @history.can_undo()
 pub live can_redo = @history.can_redo()

@@ -25,7 +25,7 @@ test "every wagon in stock can be saved and shared" {
   }
 }
 
-// The offer sheet tells its rows apart by name, so a section with another's name could go missing.
+// A shared name would be shown with its number, which would change a fixed line's offer.
 test "no two sections of a line have the same name" {
   for line in Line.all {
     names = line.route().sections.map(it => it.name)

@@ -1,5 +1,5 @@
 // How figures are written for people.
-import ./rules/route { Curve }
+import ./rules/route { Curve, Route }
 
 fn tonnes(kilograms: Int) -> Text { "{tenths(kilograms / 100)} t" }
 
@@ -33,6 +33,15 @@ pub fn millimeters(length: Int) -> Text {
 
 // Containers are lettered in the order that they were loaded.
 pub fn letter(index: Int) -> Text { "{Char(u8(Int('A') + index))}" }
+
+// A name that's shared is always shown with its section's number.
+pub fn section_name(route: Route, index: Int) -> Text {
+  name = route.sections[index].name
+
+  // A browser draws a run of spaces as one.
+  is_shared = route.sections.count(it => it.name.words().list() == name.words().list()) > 1
+  if is_shared { "{name} (section {index + 1})" } else { name }
+}
 
 pub fn curve(curve: Curve) -> Text {
   match curve {

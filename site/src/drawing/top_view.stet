@@ -27,7 +27,7 @@ pub view TopView() {
     viewBox="-20000 -5000 40000 10000"
     preserveAspectRatio="xMidYMid slice"
     role="img"
-    aria-label="The wagon from above, at {trial.stretch.section.name}"
+    aria-label="The wagon from above, at {design.section_names[@index]}"
   >
     <g transform={svg.look_from(trial.ground.pose_at(trial.distance))}>
       for stretch in @nearby { <Surroundings ground={trial.ground} stretch={stretch}/> }

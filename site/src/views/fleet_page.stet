@@ -30,7 +30,7 @@ view ModelCard(model: Model, on.choose) {
     <Portrait wagon={@wagon} label="{model.label} from the side"/>
     <div class="ticks" aria-hidden="true">
       for index, finding in @quote.findings key index {
-        <span class.fails={not finding.is_cleared()} data-tip={finding.section.name}></span>
+        <span class.fails={not finding.is_cleared()} data-tip={design.section_names[index]}></span>
       }
     </div>
     <p class="outcome">

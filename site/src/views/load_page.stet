@@ -52,7 +52,7 @@ view PayloadBars() {
     <ol class="bars">
       for index, finding in design.quote.findings key index {
         <li class.fails={@load > finding.allowed_payload}>
-          <span>{finding.section.name}</span>
+          <span>{design.section_names[index]}</span>
           <span class="muted">"{format.limit(finding.axle_limit)} an axle"</span>
           <span class="bar">
             <span

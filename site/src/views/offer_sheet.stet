@@ -6,6 +6,7 @@ import ../format
 import ../rules/clearance
 import ../rules/leeway { Spare }
 import ../rules/offer { Fault, Finding, Limit }
+import ../rules/route { Route }
 import ../rules/wagon { Wagon }
 import ../rules/weight
 import ../sharing
@@ -50,7 +51,9 @@ view Payload() {
   <section class="payload">
     <h3>"Allowed payload"</h3>
     <p class="figure">{format.limit(design.quote.payload)}</p>
-    <p>"The lowest on the line, set by {describe_limit(@limit)}, and rounded down."</p>
+    <p>
+      "The lowest on the line, set by {describe_limit(@limit, design.route)}, and rounded down."
+    </p>
     if design.wagon.containers.is_empty() {
       <p>
         "The deck is empty, so this payload is for a centered load, and only the deck has been checked for clearance."
@@ -64,9 +67,11 @@ view Payload() {
   </section>
 }
 
-fn describe_limit(limit: Limit) -> Text {
+fn describe_limit(limit: Limit, route: Route) -> Text {
   match limit {
-    :track(section) => section.name
+    // Of sections that are just alike, the first is the one that sets the quote.
+    :track(section) =>
+      format.section_name(route, route.sections.find(section) else panic("it's on the route"))
     :wheels => "the wheels' rating"
     :balance => "the three-to-one balance of the bogies"
   }
@@ -102,9 +107,10 @@ view Exclusions() {
     <h3>"Excluded sections"</h3>
     if design.quote.is_cleared() { <p>"None. The wagon may run the whole line."</p> }
     <ul>
-      for finding in design.quote.excluded() key finding.section.name {
+      for index, finding in design.quote.findings key index {
+        if finding.is_cleared() { continue }
         <li>
-          <strong>{finding.section.name}</strong>
+          <strong>{design.section_names[index]}</strong>
           ": {finding.faults.map(it => explain(it, finding, design.wagon)).join("; ")}."
         </li>
       }

@@ -2,9 +2,10 @@ import test_tabs { BrowserTab, css, open_tab }
 import ../fleet { Model }
 import ../lines
 import ../rules/container { Container }
-import ../rules/examples { carrying }
+import ../rules/examples { bore, carrying, spur }
 import ../rules/frame { Frame }
-import ../steps { open_screen, slide }
+import ../rules/own_line { Entry, OwnLine }
+import ../steps { open_own_line, open_screen, slide }
 
 with test_tabs
 
@@ -263,4 +264,33 @@ test "the sheet prints on one page, with four containers and every section exclu
     expect tab.bounding_box(css("body")).height <= 979.0
     tab.set_printing(false)
   }
+}
+
+test "a name that two sections share is shown with its number, on every screen" {
+  own = OwnLine { ..spur, entries: spur.entries + [Entry { ..bore, axle_tenths: 190 }] }
+  tab = open_own_line(own, Model.standard.wagon(), "Offer sheet")
+  expect quote_and_spare(tab) == ["56.6 t", "The 57.0 t on board is 0.4 t too much."]
+  expect cause(tab) == "The lowest on the line, set by Bore (section 4), and rounded down."
+  expect tab.texts(css(".exclusions li")) == ["Bore (section 4): an axle is 0.1 t over the limit."]
+  expect tab.texts(css(".section-name")) == ["1. Gate", "2. Mill Curve", "3. Bore", "4. Bore"]
+  expect tab.texts(css(".sheet .badge")) == ["Cleared", "Cleared", "Cleared", "Excluded"]
+
+  tab.click("Loading")
+  expect tab.texts(css(".bars li > :first-child"))
+    == ["Gate", "Mill Curve", "Bore (section 3)", "Bore (section 4)"]
+  tab.click("Fleet")
+  expect tab.attribute(css(".fleet li:nth-child(3) .ticks .fails"), "data-tip")
+    == "Bore (section 4)"
+  tab.click("Trial run")
+  tab.click("Go to Bore (section 4)")
+  expect tab.texts(css(".signpost > *")) == ["Bore (section 4)", "Axle overloaded"]
+  expect tab.name_of(css(".top-view")) == "The wagon from above, at Bore (section 4)"
+}
+
+test "sections that are just alike each have their own row and reason" {
+  tab = open_own_line(OwnLine { ..spur, entries: [bore, bore] }, Model.pony.wagon(), "Offer sheet")
+  slide(tab, "Weight of A", 36_000)
+  expect cause(tab) == "The lowest on the line, set by Bore (section 1), and rounded down."
+  expect tab.texts(css(".exclusions strong")) == ["Bore (section 1)", "Bore (section 2)"]
+  expect tab.texts(css(".section-name")) == ["1. Bore", "2. Bore"]
 }

@@ -45,7 +45,7 @@ pub view SectionTable(quote: Offer) {
     column("payload", "Payload"),
     column("is_cleared", "Verdict"),
   ]
-  live table = data_table.table(@rows, row => row.name, @columns, default_sort: "number")
+  live table = data_table.table(@rows, row => "{row.number}", @columns, default_sort: "number")
 
   <data_table.Table table={@table} label="Clearance left in each section">
     view cell(row, field) {

@@ -6,7 +6,7 @@ import ../rules/offer { Offer }
 
 pub fn headline(quote: Offer) -> Text {
   if quote.is_cleared() { return "Cleared for the whole line" }
-  "{quote.excluded().size} of {quote.findings.size} sections excluded"
+  "{quote.excluded().size} of {quote.findings.size.with_noun("section")} excluded"
 }
 
 pub view Summary() {

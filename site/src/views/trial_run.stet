@@ -14,7 +14,7 @@ pub view TrialRun() {
   <section class="panel stage" aria-label="From above">
     <TopView/>
     <p class="signpost">
-      <strong>{trial.finding.section.name}</strong>
+      <strong>{design.section_names[trial.stretch.index]}</strong>
       for fault in trial.finding.faults { <span class="fault">{fault.label}</span> }
     </p>
     <RunBar/>
@@ -57,7 +57,7 @@ view SectionStrip() {
         <button
           class="plain"
           class.fails={not finding.is_cleared()}
-          aria-label="Go to {finding.section.name}"
+          aria-label="Go to {design.section_names[index]}"
           aria-describedby="verdict-{index}"
           aria-current={index == trial.stretch.index}
           on.click={trial.visit(index)}
