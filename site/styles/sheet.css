@@ -23,6 +23,12 @@
 .sheet :is(th, td) { white-space: nowrap }
 .sheet :is(th, td):first-child { text-align: start }
 
+/* An own line's names can be long, with nowhere to break. */
+.sheet :is(h2, p, li) { overflow-wrap: anywhere }
+.sheet.own td:first-child { min-width: 9em; white-space: normal; overflow-wrap: anywhere }
+.entered { display: grid; grid-template-columns: minmax(0, 1fr); gap: 6px }
+.sheet .entered th, .sheet .entered th * { white-space: normal }
+
 @media print {
   :root, body { color-scheme: light; background: white }
   .app { display: block; min-height: 0 }
@@ -35,4 +41,9 @@
   .sheet { gap: 10px }
   .sheet :is(section, dt, dd, .hint) { font-size: 12px }
   .sheet :is(th, td) { height: auto; padding-block: 3px }
+
+  /* An own line's sheet runs on over the pages, and splits no row between two. */
+  .sheet.own :is(th, td) { padding-inline: 4px; font-size: 11px }
+  .sheet.own :is(tr, li) { break-inside: avoid }
+  .entered :is(h3, .hint) { break-after: avoid }
 }

@@ -3,6 +3,7 @@ import icons { Icon }
 import ../design
 import ../drawing/side_view { Portrait }
 import ../format
+import ../lines { Line }
 import ../rules/clearance
 import ../rules/leeway { Spare }
 import ../rules/offer { Fault, Finding, Limit }
@@ -10,13 +11,14 @@ import ../rules/route { Route }
 import ../rules/wagon { Wagon }
 import ../rules/weight
 import ../sharing
+import ./entered_figures { EnteredFigures }
 import ./section_table { SectionTable }
 import ./summary
 
 pub view OfferSheet() {
   live quote = design.quote
 
-  <article class="panel sheet" aria-labelledby="sheet-title">
+  <article class="panel sheet" class.own={design.line == :own} aria-labelledby="sheet-title">
     <header>
       <hgroup>
         <h2 id="sheet-title">"Lease offer for {design.route.name}"</h2>
@@ -38,9 +40,15 @@ pub view OfferSheet() {
     <Exclusions/>
     <SectionTable quote={@quote}/>
     <p class="hint">
-      "Clearances are what's left after {clearance.sway_margin} mm is kept for sway, and hold for the containers shown. Payloads count the containers' own weight, and hold for a load that's spread as shown. No container may pass its own rating. The lines and the wagons are made up."
+      "Clearances are what's left after {clearance.sway_margin} mm is kept for sway, and hold for the containers shown. Payloads count the containers' own weight, and hold for a load that's spread as shown. No container may pass its own rating. {provenance(design.line)}"
     </p>
+    if design.line == :own { <EnteredFigures entries={design.own.entries}/> }
   </article>
+}
+
+fn provenance(line: Line) -> Text {
+  if line != :own { return "The lines and the wagons are made up." }
+  "The line's figures were entered by the engineer, and each curve is taken to run on {route.approach / 1_000} m beyond its structure. The wagons are invented."
 }
 
 view Payload() {

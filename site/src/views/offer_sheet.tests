@@ -2,7 +2,7 @@ import test_tabs { BrowserTab, css, open_tab }
 import ../fleet { Model }
 import ../lines
 import ../rules/container { Container }
-import ../rules/examples { bore, carrying, spur }
+import ../rules/examples { bore, carrying, coil, spur }
 import ../rules/frame { Frame }
 import ../rules/own_line { Entry, OwnLine }
 import ../steps { open_own_line, open_screen, slide }
@@ -293,4 +293,46 @@ test "sections that are just alike each have their own row and reason" {
   expect cause(tab) == "The lowest on the line, set by Bore (section 1), and rounded down."
   expect tab.texts(css(".exclusions strong")) == ["Bore (section 1)", "Bore (section 2)"]
   expect tab.texts(css(".section-name")) == ["1. Bore", "2. Bore"]
+}
+
+test "an own line's sheet says where its figures came from, and lists them" {
+  tab = open_own_line(spur, Model.standard.wagon(), "Offer sheet")
+  source = "The line's figures were entered by the engineer, and each curve is taken to run on 28 m beyond its structure."
+  expect tab.has_text(css(".sheet"), source) and not tab.has_text(css(".sheet"), "made up")
+  expect tab.texts(css(".entered th")).join("|")
+    == "Name|Turn|Radius|Axle limit|Left|Left height|Right|Right height|Roof|Arch|Shoulder"
+  expect tab.texts(css(".entered td")).chunks(11).map(it => it.join("|")) == [
+    "1. Gate|straight||22.5|1700|4500|1650|4500|4200||",
+    "2. Mill Curve|left|100|21.0|1750|3000|1600|915|||",
+    "3. Bore|right|150|19.5||||||2100|2700",
+  ]
+
+  tab.click("Alder Valley")
+  expect tab.has_text(css(".sheet"), "made up") and not tab.has_text(css(".sheet"), source)
+  expect tab.count(css(".entered")) == 0
+}
+
+test "the longest line's print has every row and column" {
+  set_time_limit(2m)
+  tab = open_own_line(coil, Model.long.wagon(), "Offer sheet")
+  tab.resize(717, 979)
+  tab.set_printing(true)
+  names = List.filled_by(30, it => "{it + 1}. {coil.entries[it].name}")
+  expect tab.texts(css(".section-name")) == names
+    and tab.texts(css(".entered td:first-child")) == names
+  expect tab.texts(css(".standing, .figure")) == ["30 of 30 sections excluded", "33.2 t"]
+  expect tab.count(css(".exclusions li")) == 30
+  expect row(tab, names[29])
+    == "{names[29]} | 60 m left | −881 mm | −359 mm | −1,096 mm | 14.0 t | 33.2 t | Excluded"
+
+  paper = tab.bounding_box(css("body"))
+  for box in tab.bounding_boxes(css(".sheet :is(h2, li, th, td)")) {
+    expect box.x + box.width <= 717.5 and box.y + box.height <= paper.y + paper.height
+  }
+}
+
+test "sorting the longest line's table loses no row" {
+  tab = open_own_line(coil, Model.long.wagon(), "Offer sheet")
+  tab.click(css("th button", text: "Middle"))
+  expect tab.count(css(".section-name")) == 30
 }

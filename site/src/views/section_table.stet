@@ -3,6 +3,10 @@ import fields
 import extra/data_table { column }
 import ../format
 import ../rules/offer { Finding, Offer }
+import ../rules/own_line
+
+// A table's usual page is shorter than the longest line.
+pub const every_row = data_table.Query { page_size: own_line.max_sections }
 
 // The table sorts by these fields, so the figures stay numbers until they're drawn.
 data SectionRow {
@@ -34,6 +38,7 @@ fn SectionRow.new(index: Int, finding: Finding) -> SectionRow {
 }
 
 pub view SectionTable(quote: Offer) {
+  var query = every_row
   live rows = List.filled_by(quote.findings.size, it => SectionRow(it, quote.findings[it]))
   live columns = [
     column("number", "Section", numeric: false),
@@ -45,7 +50,7 @@ pub view SectionTable(quote: Offer) {
     column("payload", "Payload"),
     column("is_cleared", "Verdict"),
   ]
-  live table = data_table.table(@rows, row => "{row.number}", @columns, default_sort: "number")
+  live table = data_table.table(@rows, row => "{row.number}", @columns, query: @query, default_sort: "number", on.query: @query = value)
 
   <data_table.Table table={@table} label="Clearance left in each section">
     view cell(row, field) {
