@@ -3,6 +3,7 @@
 @import "./styles/controls.css";
 @import "./styles/drawings.css";
 @import "./styles/sheet.css";
+@import "./styles/editor.css";
 @import "./styles/narrow.css";
 
 @palette { color: #1c5d7a; gray: warm }

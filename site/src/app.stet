@@ -12,6 +12,7 @@ import ./sharing
 import ./trial
 import ./views/fleet_page { FleetPage }
 import ./views/frame_controls { BogieControls, DeckControls }
+import ./views/line_page { LinePage }
 import ./views/load_controls { LoadControls }
 import ./views/load_page { LoadPage }
 import ./views/offer_sheet { OfferSheet }
@@ -23,6 +24,7 @@ table Screen | label: Str {
   loading    | "Loading"
   fleet      | "Fleet"
   offer      | "Offer sheet"
+  line       | "Edit line"
 }
 
 var screen = Screen.trial_run
@@ -92,6 +94,7 @@ view Page() {
           :loading => <LoadPage/>
           :fleet => <FleetPage on.choose={try_model(value)}/>
           :offer => <OfferSheet/>
+          :line => <LinePage/>
         }
       </tabs.Panel>
     </main>

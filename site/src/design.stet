@@ -11,7 +11,7 @@ import ./format
 import ./lines { Line }
 import ./proposal { Proposal }
 import ./rules/offer { Offer }
-import ./rules/own_line { OwnLine }
+import ./rules/own_line { Entry, OwnLine }
 import ./rules/wagon { Wagon }
 
 // A new tab opens with the wagon that was last changed, in any tab.
@@ -28,7 +28,12 @@ pub var line = @in_this_tab.value.line
 pub var settled = @in_this_tab.value.wagon
 pub var own: OwnLine = @own_in_this_tab.value
 var draft: Wagon? = none
-var history = undo.History<Wagon>.new()
+
+// What Undo puts back.
+data Work { wagon: Wagon, own: OwnLine }
+
+var history = undo.History<Work>.new()
+live work = Work { wagon: @settled, own: @own }
 
 pub live wagon = @draft else @settled
 pub live current = Proposal { line: @line, wagon: @wagon }
@@ -71,7 +76,8 @@ pub fn choose_line(chosen: Line) {
 
 // Someone else's offer is only shown in this tab, so reading it doesn't replace the saved wagon.
 pub fn open(shared: Proposal) {
-  if shared.wagon != @settled { @history.record(replace(edit @settled, shared.wagon)) }
+  if shared.wagon != @settled { @history.record(@work) }
+  @settled = shared.wagon
   @line = shared.line
 }
 
@@ -80,17 +86,51 @@ pub fn preview(next: Wagon) { @draft = next }
 pub fn drop_preview() { @draft = none }
 
 pub fn change(next: Wagon) {
-  is_changed = next != @settled
-  if is_changed { @history.record(replace(edit @settled, next)) }
-  settle(is_changed)
+  if next != @settled { @history.record(@work) }
+  settle(next)
 }
 
-pub fn go_back() { settle(@history.undo(edit @settled)) }
+// A paste, or a copy of a fixed line.
+pub fn replace_entries(entries: List<Entry>) {
+  change_own(OwnLine { ..@own, entries })
+  choose_line(:own)
+}
 
-pub fn go_forward() { settle(@history.redo(edit @settled)) }
+pub fn change_own(next: OwnLine) {
+  if next != @own { @history.record(@work) }
+  settle_own(next)
+}
 
-// A step that changes nothing isn't saved, since another tab may have saved a newer wagon.
-fn settle(is_changed: Bool) {
+pub fn go_back() {
+  var earlier = copy @work
+  @history.undo(edit earlier)
+  restore(earlier)
+}
+
+pub fn go_forward() {
+  var later = copy @work
+  @history.redo(edit later)
+  restore(later)
+}
+
+fn restore(step: Work) {
+  settle(step.wagon)
+  settle_own(step.own)
+}
+
+// A step that doesn't change the wagon doesn't save it, since another tab may have saved a newer
+// one.
+fn settle(next: Wagon) {
+  is_changed = next != @settled
+  @settled = next
   drop_preview()
   if is_changed { @last_used.set(@current) }
+}
+
+// The same goes for the own line. It's chosen when it changes, so that the change can be seen.
+fn settle_own(next: OwnLine) {
+  if next == @own { return }
+  @own = next
+  @last_edited.set(next)
+  choose_line(:own)
 }

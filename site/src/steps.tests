@@ -19,6 +19,19 @@ pub fn open_own_line(own: OwnLine, wagon: Wagon, screen: Str) -> BrowserTab {
   open_screen(wagon, screen, line: :own)
 }
 
+pub fn paste_rows(tab: BrowserTab, rows: Str) {
+  tab.click("Edit line")
+  tab.type("Rows from a spreadsheet", rows)
+  tab.click("Replace the sections")
+}
+
+// The tab's own line, as "Copy as table" gives it.
+pub fn table_of(tab: BrowserTab) -> Text {
+  tab.click("Edit line")
+  tab.click("Copy as table")
+  tab.copied() else panic("nothing was copied")
+}
+
 pub fn slide(tab: BrowserTab, label: Str, value: Int) {
   tab.type(label, "{value}")
   tab.press("tab")

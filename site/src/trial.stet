@@ -19,9 +19,9 @@ pub live is_at_structure = {
   @stretch.structure_start() - half <= @distance <= @stretch.structure_end() + half
 }
 
-// A line opens at its tightest spot, since that's the first thing to see.
+// A line opens at its tightest spot, since that's the first thing to see. So does one whose sections have changed, since the wagon's place may be gone.
 task open_line {
-  restart on design.line
+  restart on design.line, design.route.sections
 
   visit_tightest()
 }

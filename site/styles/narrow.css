@@ -19,7 +19,7 @@
     position: sticky; top: 0; z-index: 2; flex: none; justify-content: space-between; gap: 4px 12px;
     height: 56px; padding: 0 12px; background: var(--paper); border-bottom: 1px solid var(--border);
   }
-  .app :is(aside, .screen) :is(button, input) { scroll-margin-top: 64px }
+  .app :is(aside, .screen) :is(button, input, select, textarea) { scroll-margin-top: 64px }
   .main-bar [role=tablist] { padding-inline: 12px }
 }
 

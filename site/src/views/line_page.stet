@@ -1,0 +1,88 @@
+// The screen that edits the engineer's own line.
+import icons { Icon }
+import widgets/toasts
+import ../design
+import ../lines
+import ../rules/line_table { Column, Fault }
+
+// These outlast the screen, so that a look at another doesn't lose a paste that's being mended.
+var pasted = ""
+var faults = List<Fault>()
+
+pub view LinePage() {
+  <section class="panel editor" aria-labelledby="line-title">
+    <h2 id="line-title">"Your own line"</h2>
+    <div class="row">
+      "Replace it with a copy of"
+      for line in lines.fixed {
+        <button
+          class="small"
+          aria-label="Copy {line.route().name}"
+          on.click={design.replace_entries(lines.entries_of(line.route()))}
+        >
+          {line.route().name}
+        </button>
+      }
+    </div>
+    if design.line != :own {
+      <p class="hint">
+        "The verdict above is for {design.route.name}, which is fixed. An edit here chooses your own line."
+      </p>
+    }
+  </section>
+  <Spreadsheet/>
+}
+
+fn use_pasted() {
+  entries = line_table.read(@pasted) catch refusal {
+    @faults = refusal.faults
+    return
+  }
+
+  design.replace_entries(entries)
+  (@pasted, @faults) = ("", [])
+  toasts.show(
+    "The line now has the {entries.size.with_noun("section")} that you pasted.",
+    kind: :success,
+  )
+}
+
+action copy_table() {
+  skip if running
+
+  if await Clipboard.write(line_table.write(design.own.entries)) {
+    toasts.show("The sections are copied.", kind: :success)
+  } else {
+    toasts.show("This browser wouldn't copy the table.", kind: :error)
+  }
+}
+
+view Spreadsheet() {
+  <section class="panel editor" aria-labelledby="paste-title">
+    <hgroup>
+      <h2 id="paste-title">"Paste a survey"</h2>
+      <p class="hint" id="paste-hint">
+        "Copy a row for each section, with these columns: {Column.all.map(it => it.label).join(", ")}."
+      </p>
+    </hgroup>
+    <textarea
+      aria-label="Rows from a spreadsheet"
+      aria-describedby="paste-hint"
+      rows="4"
+      spellcheck="false"
+      value={edit @pasted}
+    ></textarea>
+    <div class="row">
+      <button class="primary" on.click={use_pasted()}>"Replace the sections"</button>
+      <button on.click={copy_table()}><Icon name={icons.clipboard_copy}/>"Copy as table"</button>
+    </div>
+    if not @faults.is_empty() {
+      <div class="alert danger" role="alert">
+        <strong>"The line hasn't changed. Mend these, and try again."</strong>
+        <ul class="paste-faults">
+          for index, fault in @faults key index { <li>{fault.describe()}</li> }
+        </ul>
+      </div>
+    }
+  </section>
+}
