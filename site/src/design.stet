@@ -35,13 +35,20 @@ data Work { wagon: Wagon, own: OwnLine }
 var history = undo.History<Work>.new()
 live work = Work { wagon: @settled, own: @own }
 
+// Typing in a field changes the line and saves it at each key, but is one step to undo.
+var before_typing: Work? = none
+live has_typed = @before_typing is some(before) and before != @work
+
+// It counts the times that the whole line was replaced, which clears what was typed in its fields.
+pub var replacements = 0
+
 pub live wagon = @draft else @settled
 pub live current = Proposal { line: @line, wagon: @wagon }
 pub live route = @line.route(own: @own)
 pub live section_names = List.filled_by(@route.sections.size, it => format.section_name(@route, it))
 pub live quote = Offer(@wagon, @route)
-pub live can_undo = @history.can_undo()
-pub live can_redo = @history.can_redo()
+pub live can_undo = @has_typed or @history.can_undo()
+pub live can_redo = not @has_typed and @history.can_redo()
 
 task report_unreadable {
   if @last_used.is_unreadable { apologize_for("wagon") }
@@ -76,7 +83,7 @@ pub fn choose_line(chosen: Line) {
 
 // Someone else's offer is only shown in this tab, so reading it doesn't replace the saved wagon.
 pub fn open(shared: Proposal) {
-  if shared.wagon != @settled { @history.record(@work) }
+  if shared.wagon != @settled { record() }
   @settled = shared.wagon
   @line = shared.line
 }
@@ -86,34 +93,56 @@ pub fn preview(next: Wagon) { @draft = next }
 pub fn drop_preview() { @draft = none }
 
 pub fn change(next: Wagon) {
-  if next != @settled { @history.record(@work) }
+  if next != @settled { record() }
   settle(next)
 }
 
 // A paste, or a copy of a fixed line.
 pub fn replace_entries(entries: List<Entry>) {
   change_own(OwnLine { ..@own, entries })
+  @replacements += 1
   choose_line(:own)
 }
 
 pub fn change_own(next: OwnLine) {
-  if next != @own { @history.record(@work) }
+  if next != @own { record() }
   settle_own(next)
 }
 
+// `next` is none while what's typed is refused. The line is then as it was before the typing began,
+// so that 22.55 doesn't leave the 22.5 that was typed on the way.
+pub fn type_own(next: OwnLine?) {
+  before = @before_typing else @work
+  @before_typing = before
+  settle_own(next else before.own)
+}
+
+pub fn end_typing() {
+  if @before_typing is some(before) and @has_typed { @history.record(before) }
+  @before_typing = none
+}
+
+fn record() {
+  end_typing()
+  @history.record(@work)
+}
+
 pub fn go_back() {
+  end_typing()
   var earlier = copy @work
   @history.undo(edit earlier)
   restore(earlier)
 }
 
 pub fn go_forward() {
+  end_typing()
   var later = copy @work
   @history.redo(edit later)
   restore(later)
 }
 
 fn restore(step: Work) {
+  if step.own != @own { @replacements += 1 }
   settle(step.wagon)
   settle_own(step.own)
 }

@@ -32,6 +32,11 @@ pub fn table_of(tab: BrowserTab) -> Text {
   tab.copied() else panic("nothing was copied")
 }
 
+pub fn fill(tab: BrowserTab, label: Str, text: Str) {
+  tab.type(label, text)
+  tab.press("tab")
+}
+
 pub fn slide(tab: BrowserTab, label: Str, value: Int) {
   tab.type(label, "{value}")
   tab.press("tab")

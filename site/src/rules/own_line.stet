@@ -56,6 +56,24 @@ pub fn OwnLine.route(self) -> Route {
   }
 }
 
+pub fn OwnLine.with_entry(self, index: Int, entry: Entry) -> OwnLine {
+  require 0 <= index < @entries.size
+
+  var entries = @entries
+  entries[index] = entry
+  OwnLine { ..self, entries }
+}
+
+// A new curve or structure starts with these, to be typed over.
+const stock_radius: Meters = 300
+const stock_wall = SideWall { distance: 2_000, height: 4_500 }
+pub const stock_walls = Profile.walls(Sides { left: stock_wall, right: stock_wall })
+pub const stock_tunnel = Profile.tunnel(Bore { arch: 2_100, shoulder: 2_750 })
+
+pub fn Entry.with_turn(self, turn: Turn) -> Entry {
+  Entry { ..self, turn, radius: if turn == :straight { none } else { some(@radius else stock_radius) } }
+}
+
 pub fn Entry.section(self) -> Section {
   Section {
     name: @name,

@@ -1,9 +1,13 @@
 // The screen that edits the engineer's own line.
 import icons { Icon }
+import unicode
 import widgets/toasts
 import ../design
 import ../lines
 import ../rules/line_table { Column, Fault }
+import ../rules/own_line { Name, OwnLine }
+import ./field { Field }
+import ./section_editor { SectionEditor }
 
 // These outlast the screen, so that a look at another doesn't lose a paste that's being mended.
 var pasted = ""
@@ -12,6 +16,9 @@ var faults = List<Fault>()
 pub view LinePage() {
   <section class="panel editor" aria-labelledby="line-title">
     <h2 id="line-title">"Your own line"</h2>
+    <div class="fields">
+      <Field column={:title} label="Name of the line" accepted={design.own.name} line_with={text => renamed(text)}/>
+    </div>
     <div class="row">
       "Replace it with a copy of"
       for line in lines.fixed {
@@ -31,7 +38,10 @@ pub view LinePage() {
     }
   </section>
   <Spreadsheet/>
+  <SectionEditor/>
 }
+
+fn renamed(text: Str) -> OwnLine? { OwnLine { ..design.own, name: try Name.of(unicode.trim(text)) } }
 
 fn use_pasted() {
   entries = line_table.read(@pasted) catch refusal {
