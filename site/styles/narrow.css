@@ -28,6 +28,7 @@
   .top-bar .segmented { order: 1; display: grid; grid-template-columns: repeat(2, minmax(0, 1fr)); width: 100% }
   .top-bar .segmented button { padding-inline: 4px; font-size: 0.88rem }
   .summary .headline { flex: 1; min-width: 0; font-size: 1rem; line-height: 1.2 }
+  .main-bar [role=tablist] { justify-content: space-between; gap: 4px }
   .summary dl { gap: 12px }
   .summary dd { font-size: 1.1rem }
   .section-strip { gap: 4px }
@@ -38,7 +39,7 @@
   .signpost { position: static; padding: 8px 12px 0 }
   .close-ups { gap: 8px }
   .end-view figcaption { padding-inline: 8px; font-size: 0.85rem }
-  .bars { grid-template-columns: auto 1fr auto; column-gap: 8px }
+  .bars { grid-template-columns: fit-content(50%) 1fr auto; column-gap: 8px }
   .bars .muted { display: none }
   .loading-plan .axle-load, .mounts text { font-size: 680px }
   .sheet { padding: 16px 14px }

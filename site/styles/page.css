@@ -30,6 +30,9 @@
 
 .hint { margin: 0; font-size: 0.85rem; line-height: 1.35; color: var(--muted-foreground) }
 
+/* An own line's names can be long, with nowhere to break. */
+.section-strip .name, .signpost strong, .section-card h2, .bars li > :first-child, .fleet-title h2 { overflow-wrap: anywhere }
+
 .stage { position: relative }
 .signpost { position: absolute; top: 8px; left: 8px; display: flex; flex-wrap: wrap; gap: 4px; margin: 0; font-size: 0.85rem }
 .signpost > * { padding: 2px 9px; border-radius: 5px; background: var(--bar); color: white }
@@ -78,7 +81,7 @@
 .facts dd { margin: 0; font-weight: 600; text-align: end }
 .facts dd.fails { color: var(--bad) }
 
-.bars { display: grid; grid-template-columns: auto auto 1fr auto; gap: 0 16px; margin: 0; padding: 0 14px 14px; list-style: none }
+.bars { display: grid; grid-template-columns: fit-content(40%) auto 1fr auto; gap: 0 16px; margin: 0; padding: 0 14px 14px; list-style: none }
 .bars li { display: grid; grid-column: 1 / -1; grid-template-columns: subgrid; align-items: center; margin: 0 }
 .bars strong { text-align: end; color: var(--tone) }
 .bars .bar { position: relative; height: 30px }

@@ -64,11 +64,38 @@ pub fn OwnLine.with_entry(self, index: Int, entry: Entry) -> OwnLine {
   OwnLine { ..self, entries }
 }
 
-// A new curve or structure starts with these, to be typed over.
+// It's none if the line is full.
+pub fn OwnLine.with_added(self, entry: Entry) -> OwnLine? {
+  if @entries.size == max_sections { return none }
+  OwnLine { ..self, entries: @entries + [entry] }
+}
+
+// It's none for a line's only section.
+pub fn OwnLine.without(self, index: Int) -> OwnLine? {
+  require 0 <= index < @entries.size
+
+  if @entries.size == 1 { return none }
+  var entries = @entries
+  _ = entries.remove(index)
+  OwnLine { ..self, entries }
+}
+
+pub fn OwnLine.with_moved(self, from: Int, to: Int) -> OwnLine {
+  require 0 <= from < @entries.size and 0 <= to < @entries.size
+
+  var entries = @entries
+  moved = entries.remove(from)
+  entries.insert(to, moved)
+  OwnLine { ..self, entries }
+}
+
+// A new section, curve or structure starts with these, to be typed over.
 const stock_radius: Meters = 300
 const stock_wall = SideWall { distance: 2_000, height: 4_500 }
 pub const stock_walls = Profile.walls(Sides { left: stock_wall, right: stock_wall })
 pub const stock_tunnel = Profile.tunnel(Bore { arch: 2_100, shoulder: 2_750 })
+
+pub const stock_entry = Entry { name: "New section", turn: :straight, radius: none, axle_tenths: 225, profile: stock_walls }
 
 pub fn Entry.with_turn(self, turn: Turn) -> Entry {
   Entry { ..self, turn, radius: if turn == :straight { none } else { some(@radius else stock_radius) } }
