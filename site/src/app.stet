@@ -1,5 +1,6 @@
 // A configurator that runs a freight wagon along a line, to see whether it can be leased for it.
 import icons { Icon }
+import router
 import widgets/shortcuts { Command }
 import widgets/tabs
 import widgets/toasts
@@ -35,7 +36,10 @@ fn show(next: Screen) {
   @screen = next
 }
 
+// A link that differs from the address only after its # doesn't load the page again.
 task open_link {
+  restart on router.fragment()
+
   if not sharing.follow_link() { return }
   trial.visit_tightest()
   show(:offer)

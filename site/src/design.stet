@@ -29,11 +29,13 @@ pub var settled = @in_this_tab.value.wagon
 pub var own: OwnLine = @own_in_this_tab.value
 var draft: Wagon? = none
 
-// What Undo puts back.
-data Work { wagon: Wagon, own: OwnLine }
+// What Undo puts back. `links_opened` tells a step that opened a link from an edit.
+data Work { wagon: Wagon, own: OwnLine, links_opened: Int }
 
 var history = undo.History<Work>.new()
-live work = Work { wagon: @settled, own: @own }
+var links_opened = 0
+var has_saved_own = false
+live work = Work { wagon: @settled, own: @own, links_opened: @links_opened }
 
 // Typing in a field changes the line and saves it at each key, but is one step to undo.
 var before_typing: Work? = none
@@ -81,11 +83,14 @@ pub fn choose_line(chosen: Line) {
   @last_used.change(it => it.line = chosen)
 }
 
-// Someone else's offer is only shown in this tab, so reading it doesn't replace the saved wagon.
-pub fn open(shared: Proposal) {
-  if shared.wagon != @settled { record() }
-  @settled = shared.wagon
-  @line = shared.line
+// Someone else's offer is only shown in this tab, so reading it doesn't replace the saved wagon or line.
+pub fn open(shared: Proposal, shared_own: OwnLine) {
+  if shared.wagon != @settled or shared_own != @own {
+    record()
+    @links_opened += 1
+  }
+
+  (@line, @settled, @own) = (shared.line, shared.wagon, shared_own)
 }
 
 pub fn preview(next: Wagon) { @draft = next }
@@ -131,7 +136,7 @@ pub fn go_back() {
   end_typing()
   var earlier = copy @work
   @history.undo(edit earlier)
-  restore(earlier)
+  restore(earlier, link_saves: @has_saved_own)
 }
 
 pub fn go_forward() {
@@ -141,10 +146,13 @@ pub fn go_forward() {
   restore(later)
 }
 
-fn restore(step: Work) {
+// Undoing or redoing a link is no more an edit than opening it was. But once this tab has saved a
+// line, that may have been the sender's, so going back past the link saves the earlier one again.
+fn restore(step: Work, link_saves: Bool = false) {
   if step.own != @own { @replacements += 1 }
   settle(step.wagon)
-  settle_own(step.own)
+  if step.links_opened == @links_opened or link_saves { settle_own(step.own) } else { @own = step.own }
+  @links_opened = step.links_opened
 }
 
 // A step that doesn't change the wagon doesn't save it, since another tab may have saved a newer
@@ -161,5 +169,6 @@ fn settle_own(next: OwnLine) {
   if next == @own { return }
   @own = next
   @last_edited.set(next)
+  @has_saved_own = true
   choose_line(:own)
 }

@@ -1,9 +1,11 @@
 // A wagon and a line, as they're kept in the browser and sent in a link.
+import codec
 import json { Json }
 import ./lines { Line }
 import ./rules/container { Kind }
 import ./rules/frame { Bogie, Frame, Height, Length }
 import ./rules/loading { Direction }
+import ./rules/own_line { OwnLine }
 import ./rules/route { Route }
 import ./rules/spacing
 import ./rules/wagon { Wagon }
@@ -12,6 +14,19 @@ import ./rules/wagon { Wagon }
 pub data Proposal { line: Line, wagon: Wagon } where is_in_steps(wagon)
 
 pub Proposal is Json
+
+// A link to an offer on the own line has to carry that line.
+pub data OwnProposal { own: OwnLine, wagon: Wagon } where is_in_steps(wagon)
+
+pub OwnProposal is Json
+
+// This has nothing that a mail program would take for the end of a link.
+pub fn OwnProposal.pack(self) -> Text { codec.base64_url(json.encode(self)) }
+
+pub fn OwnProposal.unpack(text: Str) -> OwnProposal? {
+  bytes = try codec.from_base64_exact(text, codec.base64_url_safe)
+  json.try_decode<OwnProposal>(try bytes.utf8())
+}
 
 // The page shows tenths of a meter and of a tonne, so it would misreport anything finer.
 fn is_in_steps(wagon: Wagon) -> Bool {

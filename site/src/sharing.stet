@@ -5,15 +5,25 @@ import router
 import url
 import widgets/toasts
 import ./design
-import ./proposal { Proposal }
+import ./proposal { OwnProposal, Proposal }
 
 const parameter = "offer"
+
+// An own line goes after the #, since that isn't sent to the host, which may refuse a long request.
+const own_prefix = "own="
+
+fn link_ending() -> Text {
+  if design.line == :own {
+    return "#{own_prefix}{OwnProposal { own: design.own, wagon: design.wagon }.pack()}"
+  }
+
+  "?" + url.build_query([url.Param { name: parameter, value: json.encode(design.current) }])
+}
 
 pub action copy_link() {
   skip if running
 
-  query = url.build_query([url.Param { name: parameter, value: json.encode(design.current) }])
-  if await Clipboard.write("{window.location.origin}{window.location.pathname}?{query}") {
+  if await Clipboard.write("{window.location.origin}{window.location.pathname}{link_ending()}") {
     toasts.show("The link to this offer is copied.", kind: :success)
   } else {
     toasts.show("This browser wouldn't copy the link.", kind: :error)
@@ -23,13 +33,25 @@ pub action copy_link() {
 // Returns true if the page was opened by a link to an offer, and now shows it. The link then leaves
 // the address, or a reload would throw away the changes made since.
 pub fn follow_link() -> Bool {
+  if router.fragment().strip_prefix(own_prefix) is some(packed) { return follow_own_link(packed) }
   text = router.query(parameter) else return false
   router.replace("?")
-  shared = json.try_decode<Proposal>(text) else {
-    toasts.show("That link doesn't hold a wagon that can be built.", kind: :error, duration: 0s)
-    return false
-  }
+  shared = json.try_decode<Proposal>(text) else return refuse("a wagon that can be built")
 
-  design.open(shared)
+  // It would be judged on the reader's own line, and not the sender's.
+  if shared.line == :own { return refuse("the line that it's for") }
+  design.open(shared, design.own)
   true
+}
+
+fn follow_own_link(packed: Str) -> Bool {
+  router.replace("?")
+  shared = OwnProposal.unpack(packed) else return refuse("a line and a wagon that can be built")
+  design.open(Proposal { line: :own, wagon: shared.wagon }, shared.own)
+  true
+}
+
+fn refuse(missing: Str) -> Bool {
+  toasts.show("That link doesn't hold {missing}.", kind: :error, duration: 0s)
+  false
 }

@@ -1,9 +1,14 @@
+import codec
 import random
 import test_tabs { BrowserTab, css, open_blank_tab, open_tab }
+import ./fleet { Model }
 import ./format
 import ./lines { Line }
+import ./rules/examples { coil, gate, spur, spur_table }
+import ./rules/line_table
+import ./rules/own_line { Entry, OwnLine }
 import ./rules/wagon { Wagon }
-import ./steps { reading, slide }
+import ./steps { fill, open_own_line, paste_rows, reading, slide, table_of }
 
 with test_tabs
 
@@ -286,4 +291,116 @@ test "each tab keeps its own wagon, and only changing a wagon replaces the saved
   }
 
   expect readings(open_tab("/")) == kept
+}
+
+fn own_link_to(value: Str) -> Text { "/#own={codec.base64_url(value)}" }
+
+fn offer_on(own: OwnLine) -> Text { json.encode(OwnProposal { own, wagon: Model.pony.wagon() }) }
+
+const theirs = OwnLine { name: "Their 100% #1 & more", entries: [Entry { ..gate, name: "Wicket" }] }
+const their_table = line_table.write(theirs.entries)
+
+fn open_with_spur() -> BrowserTab {
+  tab = open_tab("/")
+  paste_rows(tab, spur_table)
+  tab
+}
+
+test "a link to the largest own line opens the same sheet, and sends none of it to the host" {
+  set_time_limit(2m)
+  widest = "🚂".repeat(40)
+  own = each(coil, OwnLine {
+    name: widest,
+    entries: coil.entries.map(it => Entry { ..it, name: widest }),
+  })
+
+  tab = open_own_line(own, Model.long.wagon(), "Offer sheet")
+  tab.click("Copy link")
+  link = url.parse(tab.copied() else "") else panic("that isn't a link")
+  expect link.path == "/" and link.query is none
+  customer = open_tab("/#{link.fragment else ""}", browser: "customer")
+  expect customer.texts(css(".sheet")) == tab.texts(css(".sheet"))
+  expect customer.count(css(".entered tbody tr")) == 30
+}
+
+test "a link to a fixed line neither carries an own line nor replaces one" {
+  tab = open_with_spur()
+  tab.click("Greyfell Pass")
+  tab.click("Offer sheet")
+  tab.click("Copy link")
+  link = tab.copied() else panic("nothing was copied")
+  expect link.ends_with(link_to(json.encode(Proposal { line: :pass, wagon: Model.long.wagon() })))
+  tab.visit(link_to(written()))
+  expect table_of(tab) == spur_table
+}
+
+test "a tab keeps the sender's line, and a new tab still has your own" {
+  open_with_spur().close()
+  tab = open_tab(own_link_to(offer_on(theirs)))
+  expect tab.is_visible("Lease offer for Their 100% #1 & more")
+  slide(tab, "Deck height", 980)
+  tab.reload()
+  expect table_of(tab) == their_table and reading(tab, "Deck height") == "980 mm"
+  expect table_of(open_tab("/")) == spur_table
+}
+
+test "a link opens in a tab that already has the page" {
+  test_tabs.browser_only()
+  tab = open_with_spur()
+  tab.visit(own_link_to(offer_on(theirs)))
+  expect tab.is_visible("Lease offer for Their 100% #1 & more") and not tab.address().has('#')
+}
+
+test "undoing and redoing a link leaves the line that was last edited" {
+  open_with_spur().close()
+  tab = open_tab(own_link_to(offer_on(theirs)))
+  tab.click("Undo")
+  expect table_of(tab) == spur_table and readings(tab) == first_wagon and tab.is_disabled("Undo")
+  tab.click("Redo")
+  expect table_of(tab) == their_table and table_of(open_tab("/")) == spur_table
+}
+
+test "editing the sender's line saves it, and undoing past the link saves your own again" {
+  open_with_spur().close()
+  tab = open_tab(own_link_to(offer_on(theirs)))
+  tab.click("Edit line")
+  fill(tab, "Name of section 1", "Postern")
+  expect table_of(open_tab("/")) == their_table.replace("Wicket", "Postern")
+  for _ in 0..2 { tab.click("Undo") }
+  expect table_of(open_tab("/")) == spur_table
+}
+
+fn offer_of_size(sections: Int) -> Text {
+  one = offer_on(theirs)
+  entry = (one.cut('[').1 else panic("there's a list")).cut(']').0
+  one.replace(entry, List.filled(sections, entry).join(","))
+}
+
+expect json.try_decode<OwnProposal>(offer_of_size(30)) is not none
+
+test "a link whose line breaks a limit is refused" {
+  set_time_limit(2m)
+  good = offer_on(spur)
+  mistakes = [
+    ("1750", "1399"), ("1750", "1750.5"), ("915", "99"), ("4200", "8001"), ("2100", "1499"),
+    ("2700", "5001"), ("195", "139"), (`:100,`, `:59,`), (`"radius":100,`, ""),
+    (`"turn":"left"`, `"turn":"straight"`), ("Gate", ""), ("Gate", " Gate"), ("Gate", `Ga\tte`),
+    ("Own line", ""), ("1150", "1155"),
+  ]
+
+  values = mistakes.map(((from, to)) => good.replace(from, to))
+    + [good.replace("Gate", "a".repeat(41)), offer_of_size(0), offer_of_size(31)]
+
+  for link in values.map(it => own_link_to(it)) + [Text(own_link_to(good)[..200]), "/#own=%"] {
+    tab = open_tab(link)
+    expect tab.is_visible("That link doesn't hold a line and a wagon that can be built.")
+    expect readings(tab) == first_wagon and chosen_line(tab) == ["Alder Valley"]
+    tab.close()
+  }
+}
+
+test "a link that names the own line without carrying it is refused" {
+  tab = open_tab(link_to(written().replace("docks", "own")))
+  expect tab.is_visible("That link doesn't hold the line that it's for.")
+  expect readings(tab) == first_wagon and chosen_line(tab) == ["Alder Valley"]
 }
