@@ -1,4 +1,6 @@
 import test_tabs { css, open_tab }
+import ./rules/examples { tabbed }
+import ./steps { paste_rows }
 
 with test_tabs
 
@@ -40,6 +42,24 @@ test "none of the wagon's controls is under what's pinned when the keyboard reac
   tab.click("Go to Raven Tunnel")
   expect tab.count(css(".signpost .fault")) == 4
 
+  expect_controls_in_sight(tab)
+}
+
+test "nor is one under an own line's deeper drawing, with the longest name" {
+  set_time_limit(2m)
+  (width, height) = each((560, 700), (360, 740))
+  tab = open_tab("/")
+  tab.resize(width, height)
+  paste_rows(tab, tabbed([
+    "{"Ш".repeat(40)}|left|60|14|1400|8000|1400|8000|3000",
+    "Wide|straight||25|5000|100|5000|100",
+  ]))
+  tab.click("Trial run")
+  expect tab.count(css(".signpost .fault")) == 4
+  expect_controls_in_sight(tab)
+}
+
+fn expect_controls_in_sight(tab: test_tabs.BrowserTab) {
   tab.focus("Take off B")
   while not tab.is_focused("Undo") {
     focused = tab.bounding_box(css(":focus"))

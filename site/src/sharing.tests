@@ -345,8 +345,8 @@ test "a tab keeps the sender's line, and a new tab still has your own" {
 }
 
 test "a link opens in a tab that already has the page" {
-  test_tabs.browser_only()
   tab = open_with_spur()
+  _ = tab.bounding_box("Undo")  // Asking for layout moves the test to a real browser.
   tab.visit(own_link_to(offer_on(theirs)))
   expect tab.is_visible("Lease offer for Their 100% #1 & more") and not tab.address().has('#')
 }

@@ -19,7 +19,8 @@ pub live is_at_structure = {
   @stretch.structure_start() - half <= @distance <= @stretch.structure_end() + half
 }
 
-// A line opens at its tightest spot, since that's the first thing to see. So does one whose sections have changed, since the wagon's place may be gone.
+// A line opens at its tightest spot, since that's the first thing to see. So does one whose
+// sections have changed, since the wagon's place may be gone.
 task open_line {
   restart on design.line, design.route.sections
 

@@ -1,5 +1,7 @@
 import test_tabs { css, open_tab, wait }
-import ./steps { number }
+import ./fleet { Model }
+import ./rules/examples { coil, spur, tabbed }
+import ./steps { number, open_own_line, paste_rows }
 
 with test_tabs
 
@@ -134,4 +136,81 @@ test "the dot on the map is on the section that the wagon is in" {
     dot = tab.bounding_box(css(".route-map .here"))
     expect sections.find_where(it => it.overlaps(dot)) == index
   }
+}
+
+test "on a line that comes full circle, each section's own walls are drawn, up to its roof" {
+  set_time_limit(2m)
+  tab = open_own_line(coil, Model.long.wagon(), "Trial run")
+  for index in [0, 3, 4, 29] {
+    tab.click("Go to {coil.entries[index].name}")
+    picture = tab.bounding_box(css(".top-view"))
+    expect tab.bounding_boxes(css(".top-view .face")).count(it => it.overlaps(picture)) == 2
+    expect not tab.bounding_box(css(".signpost")).overlaps(picture)
+    expect tab.count(css(".top-view .ballast")) == 3
+    expect tab.attribute(css("[data-side=inside] svg > .works .solid"), "d")
+      == "M-1400 9000V-3000H-9000V9000ZM1400 9000V-3000H9000V9000ZM-9000 -9000V-3000H9000V-9000Z"
+  }
+}
+
+test "an own line's diagram has every number in the clear, and the dot on the right section" {
+  tab = open_own_line(coil, Model.long.wagon(), "Trial run")
+  tab.click(css(".route-map text", text: "27"))
+  picture = tab.bounding_box(css(".route-map"))
+  numbers = tab.bounding_boxes(css(".route-map .stop circle"))
+  expect numbers.size == 30
+  for box in numbers {
+    expect box.overlaps(picture) and numbers.count(it => it.overlaps(box)) == 1
+  }
+
+  dot = tab.bounding_box(css(".route-map .here"))
+  expect tab.bounding_boxes(css(".route-map .stop path")).find_where(it => it.overlaps(dot)) == 26
+}
+
+test "a wagon that's running when its section is pasted away is drawn on the new line" {
+  set_time_limit(2m)
+  tab = open_own_line(coil, Model.long.wagon(), "Trial run")
+  tab.set_frame_rate(2)
+  tab.click("Go to {coil.entries[29].name}")
+  tab.click("Run the line")
+  wait(1s)
+  paste_rows(tab, tabbed(["Plain|straight||25|5000|100|5000|100"]))
+  tab.click("Trial run")
+  wait(1s)
+  expect tab.texts(css(".signpost > *, .end-view strong")) == ["Plain", "3,600 mm", "3,600 mm"]
+  expect tab.texts(css(".headline, .summary dd"))[..2] == ["Cleared for the whole line", "67.2 t"]
+  expect tab.count(css(".away")) == 0
+    and seen_from_above(tab, ".top-view .face") == [(0, -52), (0, 52)]
+  picture = tab.bounding_box(css(".top-view"))
+  for wall in tab.bounding_boxes(css(".top-view .face")) {
+    expect picture.y < wall.y and wall.y + wall.height < picture.y + picture.height
+  }
+
+  tab.click("Offer sheet")
+  expect tab.is_visible("The lowest on the line, set by the wheels' rating, and rounded down.")
+}
+
+test "the end views take in the widest and the tallest structures" {
+  (figures, half_width, top) = each(
+    ("1400|100|5000|100", 5_000, 100),
+    ("1400|8000|1400|100", 1_400, 8_000),
+    ("5000|100|1400|100|8000", 5_000, 8_000),
+    ("|||||5000|5000", 5_000, 10_000),
+  )
+
+  tab = open_tab("/")
+  paste_rows(tab, tabbed(["Hall|straight||25|{figures}"]))
+  tab.click("Trial run")
+  box = tab.attribute(css("[data-side=inside] svg"), "viewBox") else panic("there's a picture")
+  [x, y, width, height] = box.words().list().filter_map(it => it.to_int()) else panic("it has four")
+  expect x < -half_width and x + width > half_width and y < -top and y + height > 0
+}
+
+test "Undo during a run can take away the section that the wagon is in" {
+  tab = open_own_line(spur, Model.standard.wagon(), "Edit line")
+  tab.click("Add a section")
+  tab.click("Trial run")
+  tab.click("Go to New section")
+  tab.click("Run the line")
+  tab.click("Undo")
+  expect tab.texts(css(here)) == ["Mill Curve"] and tab.is_visible("Run the line")
 }

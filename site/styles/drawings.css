@@ -24,11 +24,12 @@
 /* From above */
 
 .top-view { aspect-ratio: 4; background: light-dark(#c5d3a6, #26332a) }
+.top-view.deep { aspect-ratio: 40 / 13 }
 .top-view .shade-0 { fill: light-dark(#7fa168, #33503a) }
 .top-view .shade-1 { fill: light-dark(#6a9161, #2d4636) }
 .top-view .shade-2 { fill: light-dark(#97b273, #3e5b3d) }
 .top-view :is(.ballast, .sleepers, .rail, .center-line) { fill: none }
-.top-view .ballast { stroke: light-dark(#c2baa9, #45423c); stroke-width: 2900 }
+.top-view .ballast { stroke: light-dark(#c2baa9, #45423c); stroke-width: 2800 } /* It has to fit between the nearest walls. */
 .top-view .sleepers { stroke: light-dark(#9d8f79, #5f574b); stroke-width: 250 }
 .top-view .rail { stroke: light-dark(#4a4f54, #a3aab0); stroke-width: 80 }
 .top-view .overhang { fill: light-dark(#5b5148, #867a6d); opacity: 0.8 }

@@ -32,9 +32,11 @@
   .summary dl { gap: 12px }
   .summary dd { font-size: 1.1rem }
   .section-strip { gap: 4px }
+  .section-strip.own { grid-template-columns: repeat(3, minmax(0, 1fr)) }
   .section-strip button { padding: 4px; font-size: 0.8rem }
   .section-strip .verdict { gap: 0; white-space: nowrap }
   .top-view { aspect-ratio: 3.2 }
+  .top-view.deep { aspect-ratio: 32 / 13 }
   .callout > g > * { scale: 1.6 }
   .signpost { position: static; padding: 8px 12px 0 }
   .close-ups { gap: 8px }
@@ -52,4 +54,7 @@
 
   /* The focus stops below the drawing, and the verdict, signpost and run bar around it. */
   .app:has(.stage) aside :is(button, input) { scroll-margin-top: calc(100vw / 3.2 + 210px) }
+
+  /* An own line's drawing is deeper, and a section's name can take two lines more. */
+  .app:has(.stage.own) aside :is(button, input) { scroll-margin-top: calc(100vw * 13 / 32 + 260px) }
 }

@@ -37,6 +37,7 @@
 .signpost { position: absolute; top: 8px; left: 8px; display: flex; flex-wrap: wrap; gap: 4px; margin: 0; font-size: 0.85rem }
 .signpost > * { padding: 2px 9px; border-radius: 5px; background: var(--bar); color: white }
 .signpost .fault { background: #c22f22 }
+.stage.own .signpost { position: static; padding: 8px 12px 0 } /* A long name would hide a wall or a figure. */
 
 .app main { display: grid; gap: 12px; align-content: start; min-width: 0; padding: 14px 20px 32px }
 
@@ -51,6 +52,7 @@
   display: grid; grid-template-columns: repeat(auto-fit, minmax(104px, 1fr)); gap: 6px;
   margin: 0; padding: 0; list-style: none;
 }
+.section-strip.own { grid-template-columns: repeat(auto-fit, minmax(118px, 1fr)) }
 .section-strip li { display: grid; margin: 0 }
 .section-strip button {
   display: grid; align-content: space-between; justify-content: start; gap: 1px; padding: 6px 8px; text-align: start;
@@ -59,6 +61,9 @@
 .section-strip button:hover, .section-strip button.fails { background: var(--wash) }
 .section-strip button[aria-current=true] { box-shadow: 0 0 0 2px var(--ink) }
 .section-strip button > :first-child { font-size: 0.82rem; line-height: 1.25 }
+
+/* A long line's names are cut short here, and are whole on the signpost. */
+.section-strip:has(li:nth-child(13)) button > :first-child { overflow: hidden; text-overflow: ellipsis; white-space: nowrap }
 .section-strip .verdict { display: flex; align-items: center; gap: 3px; font-weight: 650; color: var(--tone) }
 
 .run-bar { display: flex; align-items: center; gap: 14px; padding: 8px 12px }

@@ -11,10 +11,24 @@ import ./landscape { half_gauge }
 import ./patterns { lens_radius }
 import ./track { Point, toward }
 
-// This is well outside the picture.
-const far = 9_000
 const lens_power = 4.0
 const lens_height = 2_500.0
+
+// The deck's side is drawn this far down from its top.
+const deck_depth = 520
+
+// How many times its usual size the picture has to be, to have all of the structure in it.
+fn zoom(section: Section) -> F64 {
+  top = match section.structure {
+    :tunnel(arch) => arch.shoulder + arch.radius
+    :walls(walls) => walls.roof else max(walls.inside.height, walls.outside.height)
+  }
+
+  max(1.0, max((landscape.furthest_face(section.structure) + 800.0) / 3_000.0, F64(top + 300) / 5_350.0))
+}
+
+// This is well outside the picture.
+fn far_edge(section: Section) -> Int { (9_000.0 * zoom(section)).to_int_clamped() }
 
 // A part where it is at this moment. `shift` is how far its axis is to the right of the track's.
 data Slice { part: Part, kind: Kind?, shift: F64 }
@@ -38,7 +52,8 @@ fn pinch_point(slices: [Slice], section: Section, side: Side) -> Point {
   slice = slices.first_where(it => it.part == tightest) else panic("every part has a slice")
   height = match section.structure {
     :tunnel(_) => tightest.top
-    :walls(walls) => min(tightest.top, walls.on(side).height)
+    // Beside a very low wall there would be nothing to magnify.
+    :walls(walls) => min(tightest.top, max(walls.on(side).height, design.wagon.frame.height - deck_depth))
   }
 
   Point { x: slice.shift + toward(section.curve, side) * F64(tightest.half_width), y: -F64(height) }
@@ -47,6 +62,7 @@ fn pinch_point(slices: [Slice], section: Section, side: Side) -> Point {
 pub view EndView(side: Side, title: Str, room: Int) {
   live section = trial.stretch.section
   live cut = slices(side)
+  live size = zoom(@section)
 
   <figure
     class="panel end-view"
@@ -57,7 +73,7 @@ pub view EndView(side: Side, title: Str, room: Int) {
     <figcaption><span>{title}</span><strong>{format.millimeters(room)}</strong></figcaption>
     <svg
       class="drawing"
-      viewBox="-3000 -5350 6000 5800"
+      viewBox={[-3_000.0, -5_350.0, 6_000.0, 5_800.0].map(it => (it * @size).to_fixed(0)).join(" ")}
       role="img"
       aria-label="{title}, seen end on"
     >
@@ -65,7 +81,7 @@ pub view EndView(side: Side, title: Str, room: Int) {
       if @section.structure is :walls(_)
           and trial.finding.clearance.roof is some(headroom)
           and headroom < 0 {
-        <TooTall excess={-headroom}/>
+        <TooTall excess={-headroom} size={@size}/>
       }
       <Lens target={pinch_point(@cut, @section, side)}>
         <Scene section={@section} slices={@cut} side={side}/>
@@ -76,12 +92,12 @@ pub view EndView(side: Side, title: Str, room: Int) {
 
 // Marks the top of the load, as far down as it's over the limit of a flat roof. Under an arch it's
 // a corner that's too high, and the magnifier shows that.
-view TooTall(excess: Int) {
+view TooTall(excess: Int, size: F64) {
   live top = -clearance.height(design.wagon)
 
   <g class="too-tall fails">
     <rect x="-1800" y={@top} width="3600" height={excess}/>
-    <text y={@top - 220}>"{format.millimeters(excess)} too tall"</text>
+    <text transform="translate(0 {@top - 220}) scale({size})">"{format.millimeters(excess)} too tall"</text>
   </g>
 }
 
@@ -104,9 +120,10 @@ view Scene(section: Section, slices: List<Slice>, side: Side) {
   live containers =
     slices[1..].sorted_by(it => (toward(section.curve, side) * it.shift).ordered_bits())
 
+  far = far_edge(section)
   <rect class="sky" x={-far} y={-far} width={2 * far} height={2 * far}/>
   <Works section={section}/>
-  <RunningGear diameter={design.wagon.frame.wheels().diameter}/>
+  <RunningGear diameter={design.wagon.frame.wheels().diameter} far={far}/>
   <Deck slice={slices[0]}/>
   for index, slice in @containers key index {
     if slice.kind is some(kind) { <Doors slice={slice} kind={kind}/> }
@@ -117,22 +134,30 @@ view Scene(section: Section, slices: List<Slice>, side: Side) {
 
 // The structure's edge, or a line that's `inset` inside it. Filling it paints what's solid.
 fn outline(section: Section, inset: Int = 0) -> Text {
+  far = far_edge(section)
   match section.structure {
-    :tunnel(arch) => arch_outline(arch, inset)
+    :tunnel(arch) => arch_outline(arch, inset, far)
     :walls(walls) => {
       roof = walls.roof.map(it => "M{-far} {-far}V{inset - it}H{far}V{-far}Z") else ""
-      sides = Side.all.map(side => wall_outline(walls.on(side), toward(section.curve, side), inset))
+
+      // A wall stops at the roof, since a path leaves a hole where two of its shapes overlap.
+      sides = Side.all.map(side => {
+        wall = walls.on(side)
+        height = min(wall.height, walls.roof else wall.height)
+        wall_outline(Wall { ..wall, height }, toward(section.curve, side), inset, far)
+      })
+
       sides.join("") + roof
     }
   }
 }
 
-fn arch_outline(arch: Arch, inset: Int) -> Text {
+fn arch_outline(arch: Arch, inset: Int, far: Int) -> Text {
   radius = arch.radius - inset
   "M{-radius} {far}V{-arch.shoulder}A{radius} {radius} 0 0 1 {radius} {-arch.shoulder}V{far}H{far}V{-far}H{-far}V{far}Z"
 }
 
-fn wall_outline(wall: Wall, sign: F64, inset: Int) -> Text {
+fn wall_outline(wall: Wall, sign: F64, inset: Int, far: Int) -> Text {
   "M{sign * F64(wall.distance - inset)} {far}V{-wall.height - inset}H{sign * F64(far)}V{far}Z"
 }
 
@@ -143,7 +168,7 @@ view Works(section: Section) {
   </g>
 }
 
-view RunningGear(diameter: Int) {
+view RunningGear(diameter: Int, far: Int) {
   <rect class="ground" x={-far} y="300" width={2 * far} height={far}/>
   <rect class="sleeper" x="-1250" y="160" width="2500" height="160" rx="30"/>
   <rect class="steel" x="-1060" y={-diameter / 2 - 70} width="2120" height="140" rx="50"/>
@@ -166,7 +191,7 @@ view Deck(slice: Slice) {
   <g class="slice" transform="translate({slice.shift.to_fixed(0)} {-@part.top})">
     <path
       class="deck"
-      d="M{-@part.half_width} 0H{@part.half_width}V520h-110l-120 -240H{230 - @part.half_width}l-120 240h-110Z"
+      d="M{-@part.half_width} 0H{@part.half_width}V{deck_depth}h-110l-120 -240H{230 - @part.half_width}l-120 240h-110Z"
     />
     <rect class="buffer" x="-1090" y="50" width="430" height="180" rx="80"/>
     <rect class="buffer" x="660" y="50" width="430" height="180" rx="80"/>

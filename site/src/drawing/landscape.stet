@@ -24,6 +24,11 @@ fn face_distance(structure: Structure, side: Side) -> F64 {
   }
 }
 
+// From the middle of the track to the further face.
+pub fn furthest_face(structure: Structure) -> F64 {
+  max(face_distance(structure, :inside), face_distance(structure, :outside))
+}
+
 data Tree { at: Point, radius: F64, shade: Int }
 
 // A section always gets the same trees, and they keep to the open line at its two ends.

@@ -22,21 +22,25 @@ pub view TopView() {
   live nearby = trial.ground.stretches.filter(it => (it.index - @index).abs() <= 1)
   live height = clearance.height(design.wagon)
 
+  // An own line can have further walls and sharper curves, so its picture is deeper.
+  live is_deep = design.line == :own
+
   <svg
     class="drawing top-view"
-    viewBox="-20000 -5000 40000 10000"
+    class.deep={@is_deep}
+    viewBox={if @is_deep { "-20000 -6500 40000 13000" } else { "-20000 -5000 40000 10000" }}
     preserveAspectRatio="xMidYMid slice"
     role="img"
     aria-label="The wagon from above, at {design.section_names[@index]}"
   >
     <g transform={svg.look_from(trial.ground.pose_at(trial.distance))}>
       for stretch in @nearby { <Surroundings ground={trial.ground} stretch={stretch}/> }
-      <Rails ground={trial.ground} from={-run_off} to={0.0}/>
-      <Rails
-        ground={trial.ground}
-        from={trial.ground.length()}
-        to={trial.ground.length() + run_off}
-      />
+
+      // A line can come full circle, so its ends are only drawn with their own sections.
+      if @index <= 1 { <Rails ground={trial.ground} from={-run_off} to={0.0}/> }
+      if @index >= trial.ground.stretches.size - 2 {
+        <Rails ground={trial.ground} from={trial.ground.length()} to={trial.ground.length() + run_off}/>
+      }
       for stretch in @nearby {
         <Rails ground={trial.ground} from={stretch.start} to={stretch.end()}/>
       }

@@ -1,5 +1,6 @@
 // Where the wagon is now, and what that section allows.
 import ../design
+import ../drawing/line_diagram { LineDiagram }
 import ../drawing/route_map { RouteMap }
 import ../format
 import ../rules/weight
@@ -16,7 +17,7 @@ pub view SectionCard() {
         if @finding.is_cleared() { "Cleared" } else { "Excluded" }
       </strong>
     </header>
-    <RouteMap/>
+    if design.line == :own { <LineDiagram/> } else { <RouteMap/> }
     <dl class="facts">
       <div><dt>"Curve"</dt><dd>{format.curve(@finding.section.curve)}</dd></div>
       <div>

@@ -11,7 +11,7 @@ import ./section_card { SectionCard }
 
 pub view TrialRun() {
   <SectionStrip/>
-  <section class="panel stage" aria-label="From above">
+  <section class="panel stage" class.own={design.line == :own} aria-label="From above">
     <TopView/>
     <p class="signpost">
       <strong>{design.section_names[trial.stretch.index]}</strong>
@@ -51,7 +51,7 @@ view RunBar() {
 }
 
 view SectionStrip() {
-  <ol class="section-strip" aria-label="Sections">
+  <ol class="section-strip" class.own={design.line == :own} aria-label="Sections">
     for index, finding in design.quote.findings key index {
       <li>
         <button

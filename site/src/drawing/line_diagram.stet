@@ -1,0 +1,50 @@
+// An own line's sections in order, each in the color of its verdict and bowed the way that it turns.
+// It stands in for the map, where a line that came full circle would lie on top of itself.
+import ../design
+import ../trial
+import ./svg
+import ./track { Point, Stretch, Track }
+
+const width = 280.0
+const row_height = 44.0
+const most_in_row = 10
+
+// `share` runs from 0 at the section's start to 1 at its end.
+fn spot(ground: Track, stretch: Stretch, share: F64) -> Point {
+  rows = ground.stretches.size.ceil_div(most_in_row)
+  in_row = ground.stretches.size.ceil_div(rows)
+  curve = stretch.section.curve
+  bow = if curve == :straight { 0.0 } else { track.toward(curve, :outside) * 16.0 * share * (1.0 - share) }
+  Point {
+    x: width * ((F64(stretch.index % in_row) + share) / F64(in_row) - 0.5),
+    y: row_height * (F64(stretch.index / in_row) - F64(rows - 1) / 2.0) + 10.0 + bow,
+  }
+}
+
+pub view LineDiagram() {
+  <svg class="drawing route-map" viewBox="-150 -70 300 140" role="img" aria-label="Diagram of {design.route.name}">
+    for stretch in trial.ground.stretches {
+      (x, y) = (spot(trial.ground, stretch, 0.5).x, spot(trial.ground, stretch, 0.0).y - 18.0)
+      points = List.filled_by(9, it => spot(trial.ground, stretch, 0.06 + 0.11 * F64(it)))
+      <g
+        class="stop"
+        role="presentation"
+        class.fails={not design.quote.findings[stretch.index].is_cleared()}
+        on.click={trial.visit(stretch.index)}
+      >
+        <path d={svg.line_through(points, places: 1)}/>
+        <circle cx={x} cy={y} r="8"/>
+        <text x={x} y={y + 3.5}>{stretch.index + 1}</text>
+      </g>
+    }
+    <WagonDot/>
+  </svg>
+}
+
+// It's a view of its own so that the rest of the diagram isn't redrawn at every frame.
+view WagonDot() {
+  live share = (trial.distance - trial.stretch.start) / F64(trial.stretch.section.length())
+  live at = spot(trial.ground, trial.stretch, @share)
+
+  <circle class="here" cx={@at.x} cy={@at.y} r="5.5"/>
+}
