@@ -83,7 +83,8 @@ pub fn choose_line(chosen: Line) {
   @last_used.change(it => it.line = chosen)
 }
 
-// Someone else's offer is only shown in this tab, so reading it doesn't replace the saved wagon or line.
+// Someone else's offer is only shown in this tab, so reading it doesn't replace the saved wagon or
+// line.
 pub fn open(shared: Proposal, shared_own: OwnLine) {
   if shared.wagon != @settled or shared_own != @own {
     record()
@@ -151,7 +152,12 @@ pub fn go_forward() {
 fn restore(step: Work, link_saves: Bool = false) {
   if step.own != @own { @replacements += 1 }
   settle(step.wagon)
-  if step.links_opened == @links_opened or link_saves { settle_own(step.own) } else { @own = step.own }
+  if step.links_opened == @links_opened or link_saves {
+    settle_own(step.own)
+  } else {
+    @own = step.own
+  }
+
   @links_opened = step.links_opened
 }
 

@@ -28,6 +28,12 @@ pub fn OwnProposal.unpack(text: Str) -> OwnProposal? {
   json.try_decode<OwnProposal>(try bytes.utf8())
 }
 
+// An own line comes back from storage, or from a link, just as it went in.
+pub proof fn own_line_comes_back(sent: OwnProposal) {
+  claim json.try_decode<OwnLine>(json.encode(sent.own)) == sent.own
+  claim OwnProposal.unpack(sent.pack()) == sent
+}
+
 // The page shows tenths of a meter and of a tonne, so it would misreport anything finer.
 fn is_in_steps(wagon: Wagon) -> Bool {
   claim result

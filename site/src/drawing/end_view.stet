@@ -24,7 +24,10 @@ fn zoom(section: Section) -> F64 {
     :walls(walls) => walls.roof else max(walls.inside.height, walls.outside.height)
   }
 
-  max(1.0, max((landscape.furthest_face(section.structure) + 800.0) / 3_000.0, F64(top + 300) / 5_350.0))
+  max(
+    1.0,
+    max((landscape.furthest_face(section.structure) + 800.0) / 3_000.0, F64(top + 300) / 5_350.0),
+  )
 }
 
 // This is well outside the picture.
@@ -53,7 +56,8 @@ fn pinch_point(slices: [Slice], section: Section, side: Side) -> Point {
   height = match section.structure {
     :tunnel(_) => tightest.top
     // Beside a very low wall there would be nothing to magnify.
-    :walls(walls) => min(tightest.top, max(walls.on(side).height, design.wagon.frame.height - deck_depth))
+    :walls(walls) =>
+      min(tightest.top, max(walls.on(side).height, design.wagon.frame.height - deck_depth))
   }
 
   Point { x: slice.shift + toward(section.curve, side) * F64(tightest.half_width), y: -F64(height) }
@@ -97,7 +101,9 @@ view TooTall(excess: Int, size: F64) {
 
   <g class="too-tall fails">
     <rect x="-1800" y={@top} width="3600" height={excess}/>
-    <text transform="translate(0 {@top - 220}) scale({size})">"{format.millimeters(excess)} too tall"</text>
+    <text transform="translate(0 {@top - 220}) scale({size})">
+      "{format.millimeters(excess)} too tall"
+    </text>
   </g>
 }
 
@@ -121,6 +127,7 @@ view Scene(section: Section, slices: List<Slice>, side: Side) {
     slices[1..].sorted_by(it => (toward(section.curve, side) * it.shift).ordered_bits())
 
   far = far_edge(section)
+
   <rect class="sky" x={-far} y={-far} width={2 * far} height={2 * far}/>
   <Works section={section}/>
   <RunningGear diameter={design.wagon.frame.wheels().diameter} far={far}/>

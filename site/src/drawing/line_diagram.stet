@@ -1,5 +1,5 @@
-// An own line's sections in order, each in the color of its verdict and bowed the way that it turns.
-// It stands in for the map, where a line that came full circle would lie on top of itself.
+// An own line's sections in order, each in the color of its verdict and bowed the way that it
+// turns. It stands in for the map, where a line that came full circle would lie on top of itself.
 import ../design
 import ../trial
 import ./svg
@@ -14,7 +14,12 @@ fn spot(ground: Track, stretch: Stretch, share: F64) -> Point {
   rows = ground.stretches.size.ceil_div(most_in_row)
   in_row = ground.stretches.size.ceil_div(rows)
   curve = stretch.section.curve
-  bow = if curve == :straight { 0.0 } else { track.toward(curve, :outside) * 16.0 * share * (1.0 - share) }
+  bow = if curve == :straight {
+    0.0
+  } else {
+    track.toward(curve, :outside) * 16.0 * share * (1.0 - share)
+  }
+
   Point {
     x: width * ((F64(stretch.index % in_row) + share) / F64(in_row) - 0.5),
     y: row_height * (F64(stretch.index / in_row) - F64(rows - 1) / 2.0) + 10.0 + bow,
@@ -22,7 +27,12 @@ fn spot(ground: Track, stretch: Stretch, share: F64) -> Point {
 }
 
 pub view LineDiagram() {
-  <svg class="drawing route-map" viewBox="-150 -70 300 140" role="img" aria-label="Diagram of {design.route.name}">
+  <svg
+    class="drawing route-map"
+    viewBox="-150 -70 300 140"
+    role="img"
+    aria-label="Diagram of {design.route.name}"
+  >
     for stretch in trial.ground.stretches {
       (x, y) = (spot(trial.ground, stretch, 0.5).x, spot(trial.ground, stretch, 0.0).y - 18.0)
       points = List.filled_by(9, it => spot(trial.ground, stretch, 0.06 + 0.11 * F64(it)))

@@ -37,9 +37,15 @@ pub view TopView() {
       for stretch in @nearby { <Surroundings ground={trial.ground} stretch={stretch}/> }
 
       // A line can come full circle, so its ends are only drawn with their own sections.
-      if @index <= 1 { <Rails ground={trial.ground} from={-run_off} to={0.0}/> }
+      if @index <= 1 {
+        <Rails ground={trial.ground} from={-run_off} to={0.0}/>
+      }
       if @index >= trial.ground.stretches.size - 2 {
-        <Rails ground={trial.ground} from={trial.ground.length()} to={trial.ground.length() + run_off}/>
+        <Rails
+          ground={trial.ground}
+          from={trial.ground.length()}
+          to={trial.ground.length() + run_off}
+        />
       }
       for stretch in @nearby {
         <Rails ground={trial.ground} from={stretch.start} to={stretch.end()}/>

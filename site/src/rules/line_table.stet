@@ -53,6 +53,20 @@ pub fn write(entries: [Entry]) -> Text {
 // A figure as a number of tenths. It's none unless it's plain digits, with a point if wanted, and
 // has nothing finer than tenths.
 pub fn tenths(text: Str) -> Int? {
+  claim never panics
+
+  // Nothing is rounded: every digit is either counted, or a zero after the tenths.
+  spec fraction = (text.cut('.').1 else "").bytes
+  claim if result is some(count) {
+    text.cut('.').0.bytes.parse_digits(10) == count / 10
+      and (if fraction.is_empty() {
+        count % 10 == 0
+      } else {
+        Int(fraction[0]) == Int('0') + count % 10
+      })
+      and every at in 1..fraction.size { fraction[at] == '0' }
+  }
+
   (before, after) = text.cut('.')
   units = try before.bytes.parse_digits(10)
   decimals = (after else "").bytes
@@ -62,6 +76,10 @@ pub fn tenths(text: Str) -> Int? {
 }
 
 pub fn whole(text: Str) -> Int? {
+  claim every count: Int {
+    (result == count) == (tenths(text) is some(it) and it == 10 * count)
+  }
+
   count = try tenths(text)
   if count % 10 == 0 { count / 10 } else { none }
 }
@@ -129,6 +147,9 @@ fn Row.fault(self, column: Column) -> CellFault? {
 
 // It's none just when a cell has a fault.
 fn Row.entry(self) -> Entry? {
+  claim never panics
+  claim (result is none) == any column: Column { @fault(column) is not none }
+
   if Column.all.any(it => @fault(it) is not none) { return none }
   Entry {
     name: @at(:title),
@@ -145,6 +166,51 @@ fn Row.entry(self) -> Entry? {
       })
     },
   }
+}
+
+// A section's cells are read back as that section, so no figure within the limits is refused.
+pub proof fn cells_read_back(entry: Entry) {
+  claim Row { cells: Column.all.map(it => cell(entry, it)) }.entry() == entry
+
+  spec row = Row { cells: Column.all.map(it => cell(entry, it)) }
+  prove every column: Column { row.at(column) == cell(entry, column) }
+  row_reads_back(row, entry)
+}
+
+proof fn row_reads_back(row: Row, entry: Entry) {
+  require every column: Column { row.at(column) == cell(entry, column) }
+  claim row.entry() == entry
+
+  tenths_read_back(entry.axle_tenths)
+  prove tenths(row.at(:axle_limit)) == Int(entry.axle_tenths)
+  prove row.turn() == entry.turn
+  if entry.radius is some(radius) { whole_reads_back(radius) }
+  match entry.profile {
+    :tunnel(bore) => {
+      whole_reads_back(bore.arch)
+      whole_reads_back(bore.shoulder)
+      prove row.is_tunnel()
+    }
+    :walls(sides) => {
+      whole_reads_back(sides.left.distance)
+      whole_reads_back(sides.left.height)
+      whole_reads_back(sides.right.distance)
+      whole_reads_back(sides.right.height)
+      if sides.roof is some(roof) { whole_reads_back(roof) }
+      prove not row.is_tunnel()
+    }
+  }
+
+  prove every column: Column { row.fault(column) is none }
+}
+
+proof fn whole_reads_back(figure: Int) {
+  require 0 <= figure <= 8_000
+  claim whole("{figure}") == figure
+}
+
+proof fn tenths_read_back(count: AxleTenths) {
+  claim tenths("{count / 10}.{count % 10}") == Int(count)
 }
 
 // The entry with this text typed in one of its cells, or none if that's refused.
@@ -180,6 +246,8 @@ fn Row.is_heading(self) -> Bool {
 }
 
 pub fn read(text: Str) -> List<Entry> {
+  claim if succeeds { 1 <= result.size <= 30 }
+
   var entries = List<Entry>(), faults = List<Fault>(), count = 0, is_first = true
   for index, line in text.replace("\r\n", "\n").replace("\r", "\n").lines() {
     row = Row { cells: line.split('\t').list().map(it => Text(unicode.trim(it))) }

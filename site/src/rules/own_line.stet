@@ -2,7 +2,10 @@
 // typed, pasted, saved or sent in a link can't break one.
 import json { Json }
 import unicode
-import ./route { Arch, Curve, Route, Scenery, Section, Structure, Wall, Walls }
+import ./clearance { is_solid }
+import ./offer { examine }
+import ./route { Arch, Curve, Route, Scenery, Section, Side, Structure, Wall, Walls }
+import ./wagon { Wagon }
 
 pub const max_sections = 30
 
@@ -48,7 +51,43 @@ pub data OwnLine { name: Name, entries: List<Entry> } where 1 <= entries.size <=
 
 pub OwnLine is Json
 
+spec fn is_wall(wall: Wall, entered: SideWall) -> Bool {
+  wall.distance == entered.distance and wall.height == entered.height
+}
+
+// Whether a section has just the name and the figures that were entered.
+pub spec fn is_as_entered(section: Section, entry: Entry) -> Bool {
+  is_same_curve = match section.curve {
+    :straight => entry.turn == :straight
+    :left(radius) => entry.turn == :left and entry.radius is some(it) and radius == 1_000 * it
+    :right(radius) => entry.turn == :right and entry.radius is some(it) and radius == 1_000 * it
+  }
+
+  is_same_structure = match entry.profile {
+    :tunnel(bore) => section.structure is :tunnel(arch)
+      and arch.radius == bore.arch
+      and arch.shoulder == bore.shoulder
+    :walls(sides) => section.structure is :walls(walls)
+      and (walls.roof else -1) == (sides.roof else -1)
+      and match entry.turn {
+        :left | :straight =>
+          is_wall(walls.inside, sides.left) and is_wall(walls.outside, sides.right)
+        :right => is_wall(walls.inside, sides.right) and is_wall(walls.outside, sides.left)
+      }
+  }
+
+  section.name == entry.name
+    and section.axle_limit == 100 * entry.axle_tenths
+    and is_same_curve
+    and is_same_structure
+}
+
+// The other rules are proved for every Route, and so for every own line.
 pub fn OwnLine.route(self) -> Route {
+  claim never panics
+  claim result.name == @name and result.sections.size == @entries.size
+  claim every index, entry in @entries { is_as_entered(result.sections[index], entry) }
+
   Route {
     name: @name,
     summary: "The engineer's own line, as it was entered under Edit line.",
@@ -58,6 +97,7 @@ pub fn OwnLine.route(self) -> Route {
 
 pub fn OwnLine.with_entry(self, index: Int, entry: Entry) -> OwnLine {
   require 0 <= index < @entries.size
+  claim result.name == @name and result.entries == @entries.with_item_at(index, entry)
 
   var entries = @entries
   entries[index] = entry
@@ -66,6 +106,9 @@ pub fn OwnLine.with_entry(self, index: Int, entry: Entry) -> OwnLine {
 
 // It's none if the line is full.
 pub fn OwnLine.with_added(self, entry: Entry) -> OwnLine? {
+  claim (result is none) == (@entries.size == 30)
+  claim if result is some(it) { it.name == @name and it.entries == @entries + [entry] }
+
   if @entries.size == max_sections { return none }
   OwnLine { ..self, entries: @entries + [entry] }
 }
@@ -73,6 +116,8 @@ pub fn OwnLine.with_added(self, entry: Entry) -> OwnLine? {
 // It's none for a line's only section.
 pub fn OwnLine.without(self, index: Int) -> OwnLine? {
   require 0 <= index < @entries.size
+  claim (result is none) == (@entries.size == 1)
+  claim if result is some(it) { it.name == @name and it.entries == @entries.without(index) }
 
   if @entries.size == 1 { return none }
   var entries = @entries
@@ -82,6 +127,9 @@ pub fn OwnLine.without(self, index: Int) -> OwnLine? {
 
 pub fn OwnLine.with_moved(self, from: Int, to: Int) -> OwnLine {
   require 0 <= from < @entries.size and 0 <= to < @entries.size
+  claim result.name == @name and result.entries.size == @entries.size
+  claim result.entries[to] == @entries[from]
+    and result.entries.without(to) == @entries.without(from)
 
   var entries = @entries
   moved = entries.remove(from)
@@ -95,10 +143,25 @@ const stock_wall = SideWall { distance: 2_000, height: 4_500 }
 pub const stock_walls = Profile.walls(Sides { left: stock_wall, right: stock_wall })
 pub const stock_tunnel = Profile.tunnel(Bore { arch: 2_100, shoulder: 2_750 })
 
-pub const stock_entry = Entry { name: "New section", turn: :straight, radius: none, axle_tenths: 225, profile: stock_walls }
+pub const stock_entry = Entry {
+  name: "New section",
+  turn: :straight,
+  radius: none,
+  axle_tenths: 225,
+  profile: stock_walls,
+}
 
 pub fn Entry.with_turn(self, turn: Turn) -> Entry {
-  Entry { ..self, turn, radius: if turn == :straight { none } else { some(@radius else stock_radius) } }
+  claim never panics
+  claim result.turn == turn and result.profile == @profile
+  claim result.name == @name and result.axle_tenths == @axle_tenths
+  claim if turn != :straight and @turn != :straight { result.radius == @radius }
+
+  Entry {
+    ..self,
+    turn,
+    radius: if turn == :straight { none } else { some(@radius else stock_radius) },
+  }
 }
 
 pub fn Entry.section(self) -> Section {
@@ -139,6 +202,9 @@ fn Profile.scenery(self) -> Scenery {
 
 // What would be entered for this section, or none if it's outside the limits or between the steps.
 pub fn Entry.of(section: Section) -> Entry? {
+  claim never panics
+  claim if result is some(entry) { is_as_entered(section, entry) }
+
   if section.axle_limit % 100 != 0 or (section.curve.radius() else 0) % 1_000 != 0 { return none }
   turn: Turn = match section.curve {
     :left(_) => :left
@@ -152,6 +218,35 @@ pub fn Entry.of(section: Section) -> Entry? {
     radius: section.curve.radius().map(it => Meters(it / 1_000)),
     axle_tenths: section.axle_limit / 100,
     profile: try Profile.of(section.structure, turn),
+  }
+}
+
+// The harm that must never happen: a copy of a line promises something that the line doesn't.
+pub proof fn copy_is_judged_alike(wagon: Wagon, section: Section, entry: Entry) {
+  require Entry.of(section) == entry
+
+  spec original = examine(wagon, section)
+  spec copied = examine(wagon, entry.section())
+  claim copied.clearance == original.clearance
+    and copied.allowed_payload == original.allowed_payload
+  claim copied.is_cleared() == original.is_cleared()
+}
+
+// Nor is a wall taken to be further off or lower than it was surveyed. Whichever way the line
+// turns, what's behind each wall is solid on its own side, so safety.stet keeps a cleared wagon out
+// of it.
+pub proof fn walls_are_solid(entry: Entry, sides: Sides, distance: Int, level: Int) {
+  require entry.profile == :walls(sides)
+
+  spec section = entry.section()
+  spec left = if section.curve is :right(_) { Side.outside } else { Side.inside }
+  spec right = if left == :inside { Side.outside } else { Side.inside }
+  claim if distance > sides.left.distance and level < sides.left.height {
+    is_solid(section.structure, left, distance, level)
+  }
+
+  claim if distance > sides.right.distance and level < sides.right.height {
+    is_solid(section.structure, right, distance, level)
   }
 }
 

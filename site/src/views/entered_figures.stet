@@ -14,7 +14,16 @@ pub view EnteredFigures(entries: List<Entry>) {
     number: index + 1,
     cells: Column.all.map(it => line_table.cell(entries[index], it)),
   })
-  live columns = Column.all.map(it => data_table.column(it.name, it.label, sortable: false, numeric: not it.unit.is_empty(), has_data: false))
+
+  live columns = Column.all.map(
+    it => data_table.column(
+      it.name,
+      it.label,
+      sortable: false,
+      numeric: not it.unit.is_empty(),
+      has_data: false,
+    )
+  )
   live table = data_table.table(@rows, row => "{row.number}", @columns, query: every_row)
 
   <section class="entered">

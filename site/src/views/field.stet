@@ -4,7 +4,13 @@ import ../design
 import ../rules/line_table { Column }
 import ../rules/own_line { OwnLine }
 
-pub view Field(column: Column, label: Str, accepted: Str, line_with: fn(Text) -> OwnLine?, row: Int = 0) {
+pub view Field(
+  column: Column,
+  label: Str,
+  accepted: Str,
+  line_with: fn(Text) -> OwnLine?,
+  row: Int = 0,
+) {
   var typed: Text? = none
   var is_refused = false
 
@@ -45,7 +51,10 @@ pub view Field(column: Column, label: Str, accepted: Str, line_with: fn(Text) ->
       on.focus={design.end_typing()}
       on.blur={finish()}
       on.keydown.enter={finish()}
-      on.keydown.escape={design.type_own(none); forget()}
+      on.keydown.escape={
+        design.type_own(none)
+        forget()
+      }
     />
   </label>
   if @is_refused {

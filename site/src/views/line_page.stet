@@ -17,7 +17,12 @@ pub view LinePage() {
   <section class="panel editor" aria-labelledby="line-title">
     <h2 id="line-title">"Your own line"</h2>
     <div class="fields">
-      <Field column={:title} label="Name of the line" accepted={design.own.name} line_with={text => renamed(text)}/>
+      <Field
+        column={:title}
+        label="Name of the line"
+        accepted={design.own.name}
+        line_with={text => renamed(text)}
+      />
     </div>
     <div class="row">
       "Replace it with a copy of"
@@ -41,7 +46,9 @@ pub view LinePage() {
   <SectionEditor/>
 }
 
-fn renamed(text: Str) -> OwnLine? { OwnLine { ..design.own, name: try Name.of(unicode.trim(text)) } }
+fn renamed(text: Str) -> OwnLine? {
+  OwnLine { ..design.own, name: try Name.of(unicode.trim(text)) }
+}
 
 fn use_pasted() {
   entries = line_table.read(@pasted) catch refusal {

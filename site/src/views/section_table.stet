@@ -50,7 +50,14 @@ pub view SectionTable(quote: Offer) {
     column("payload", "Payload"),
     column("is_cleared", "Verdict"),
   ]
-  live table = data_table.table(@rows, row => "{row.number}", @columns, query: @query, default_sort: "number", on.query: @query = value)
+  live table = data_table.table(
+    @rows,
+    row => "{row.number}",
+    @columns,
+    query: @query,
+    default_sort: "number",
+    on.query: @query = value,
+  )
 
   <data_table.Table table={@table} label="Clearance left in each section">
     view cell(row, field) {
