@@ -173,7 +173,6 @@ pub proof fn cells_read_back(entry: Entry) {
   claim Row { cells: Column.all.map(it => cell(entry, it)) }.entry() == entry
 
   spec row = Row { cells: Column.all.map(it => cell(entry, it)) }
-  prove every column: Column { row.at(column) == cell(entry, column) }
   row_reads_back(row, entry)
 }
 
