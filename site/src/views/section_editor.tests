@@ -147,6 +147,14 @@ test "sections are put in order by the keyboard, in one step to undo" {
   expect table_of(tab) == spur_table and tab.is_disabled("Undo")
 }
 
+test "a section can be moved on a phone, by tapping its handle and then its new place" {
+  tab = open_spur()
+  tab.resize(360, 740)
+  tab.tap(css(".entries > li:nth-child(3) button:not(.entry *)"))
+  tab.tap(css(".entries > li:nth-child(2) .entry > strong"))
+  expect names(tab) == ["Gate", "Bore", "Mill Curve"]
+}
+
 test "the longest line takes no more sections, and fits a phone on every screen" {
   set_time_limit(2m)
   tab = open_own_line(coil, Model.long.wagon(), "Edit line")
