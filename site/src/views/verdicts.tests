@@ -8,6 +8,7 @@ import ../rules/container { Container }
 import ../rules/examples { carrying, long_frame }
 import ../rules/frame { Frame }
 import ../rules/leeway { Spare }
+import ../rules/line_table
 import ../rules/offer { Fault, Finding, Limit, Offer }
 import ../rules/wagon { Wagon }
 import ../rules/weight { End }
@@ -153,6 +154,13 @@ test "the summary and the offer sheet say what the rules found" {
       ])
       for left in [room.middle, room.ends, room.roof else 0] {
         if left < 0 { shortfalls.push(format.millimeters(left)) }
+      }
+    }
+
+    // An own line's sheet goes on to list what was entered.
+    if line == :own {
+      for index, row in line_table.write(lines.unedited.entries).lines()[1..] {
+        for cell in "{index + 1}. {row}".split('\t') { cells.push(cell) }
       }
     }
 
