@@ -51,7 +51,7 @@ pub fn curve(curve: Curve) -> Text {
   }
 }
 
-fn tenths(count: Int) -> Text { "{minus(count)}{count.abs() / 10}.{count.abs() % 10}" }
+pub fn tenths(count: Int) -> Text { "{minus(count)}{count.abs() / 10}.{count.abs() % 10}" }
 
 fn minus(number: Int) -> Str {
   if number < 0 { "−" } else { "" }
