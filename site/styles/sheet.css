@@ -40,7 +40,7 @@
   /* One page has to hold four containers, and every section excluded for several reasons. */
   .sheet { gap: 10px }
   .sheet :is(section, dt, dd, .hint) { font-size: 12px }
-  .sheet :is(th, td) { height: auto; padding-block: 3px }
+  .sheet :is(th, td) { height: auto; padding: 3px 8px }
 
   /* An own line's sheet runs on over the pages, and splits no row between two. */
   .sheet.own :is(th, td) { padding-inline: 4px; font-size: 11px }

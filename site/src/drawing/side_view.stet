@@ -3,11 +3,12 @@ import ../format
 import ../rules/container { Container, Kind }
 import ../rules/frame { Frame }
 import ../rules/wagon { Wagon }
+import ../units { Units }
 
 // Every wagon is drawn at one scale, in a picture that has room for the longest.
 pub const picture_width = 28_000
 
-pub view Portrait(wagon: Wagon, label: Str) {
+pub view Portrait(wagon: Wagon, label: Str, units: Units = :metric) {
   <svg
     class="drawing side-view"
     viewBox="{-picture_width / 2} -4400 {picture_width} 4700"
@@ -16,7 +17,7 @@ pub view Portrait(wagon: Wagon, label: Str) {
   >
     <Chassis frame={wagon.frame}/>
     for index, container in wagon.containers key index {
-      <ContainerSide container={container} index={index} deck={wagon.frame.height}/>
+      <ContainerSide container={container} index={index} deck={wagon.frame.height} units={units}/>
     }
   </svg>
 }
@@ -54,7 +55,7 @@ view BogieSide(frame: Frame, center: Int) {
   </g>
 }
 
-pub view ContainerSide(container: Container, index: Int, deck: Int, ...g) {
+pub view ContainerSide(container: Container, index: Int, deck: Int, units: Units = :metric, ...g) {
   live kind = container.kind
 
   <g
@@ -67,7 +68,7 @@ pub view ContainerSide(container: Container, index: Int, deck: Int, ...g) {
       <rect class="steel" x={pin - 90} y={@kind.height - 150} width="180" height="150"/>
     }
     <text y={@kind.height / 2 - 100}>"{format.letter(index)} · {@kind.label}"</text>
-    <text class="weight" y={@kind.height / 2 + 620}>{format.load(container.weight)}</text>
+    <text class="weight" y={@kind.height / 2 + 620}>{units.load(container.weight)}</text>
   </g>
 }
 

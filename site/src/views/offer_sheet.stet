@@ -11,12 +11,15 @@ import ../rules/route { Route }
 import ../rules/wagon { Wagon }
 import ../rules/weight
 import ../sharing
+import ../sheet_units
+import ../units { Units }
 import ./entered_figures { EnteredFigures }
 import ./section_table { SectionTable }
 import ./summary
 
 pub view OfferSheet() {
   live quote = design.quote
+  live units = sheet_units.chosen
 
   <article class="panel sheet" class.own={design.line == :own} aria-labelledby="sheet-title">
     <header>
@@ -25,40 +28,56 @@ pub view OfferSheet() {
         <p class="standing" class.fails={not @quote.is_cleared()}>{summary.headline(@quote)}</p>
       </hgroup>
       <div class="row sheet-buttons">
+        <UnitsSwitch/>
         <button on.click={sharing.copy_link()}><Icon name={icons.link}/>"Copy link"</button>
         <button class="primary" on.click={Window.print()}>
           <Icon name={icons.printer}/>"Print"
         </button>
       </div>
     </header>
-    <Portrait wagon={design.wagon} label="The wagon on offer"/>
+    <Portrait wagon={design.wagon} label="The wagon on offer" units={@units}/>
     <div class="sheet-columns">
-      <Payload/>
-      if not design.wagon.containers.is_empty() { <WeightRanges/> }
-      <Particulars wagon={design.wagon}/>
+      <Payload units={@units}/>
+      if not design.wagon.containers.is_empty() { <WeightRanges units={@units}/> }
+      <Particulars wagon={design.wagon} units={@units}/>
     </div>
-    <Exclusions/>
-    <SectionTable quote={@quote}/>
+    <Exclusions units={@units}/>
+    <SectionTable quote={@quote} units={@units}/>
     <p class="hint">
-      "Clearances are what's left after {clearance.sway_margin} mm is kept for sway, and hold for the containers shown. Payloads count the containers' own weight, and hold for a load that's spread as shown. No container may pass its own rating. {provenance(design.line)}"
+      "Clearances are what's left after {@units.size(clearance.sway_margin)} is kept for sway, and hold for the containers shown. Payloads count the containers' own weight, and hold for a load that's spread as shown. No container may pass its own rating. {provenance(design.line, @units)}"
     </p>
+    if @units == :us {
+      <p class="hint">
+        "Tons are short tons of 2,000 lb. Loads are rounded up and limits down, so a load that's just at its limit can read a tenth over it, and figures may not add up exactly."
+      </p>
+    }
     if design.line == :own { <EnteredFigures entries={design.own.entries}/> }
   </article>
 }
 
-fn provenance(line: Line) -> Text {
-  if line != :own { return "The lines and the wagons are made up." }
-  "The line's figures were entered by the engineer, and each curve is taken to run on {route.approach / 1_000} m beyond its structure. The wagons are invented."
+view UnitsSwitch() {
+  <div class="segmented" role="group" aria-label="Units">
+    for choice in Units.all {
+      <button aria-pressed={choice == sheet_units.chosen} on.click={sheet_units.choose(choice)}>
+        {choice.label}
+      </button>
+    }
+  </div>
 }
 
-view Payload() {
+fn provenance(line: Line, units: Units) -> Text {
+  if line != :own { return "The lines and the wagons are made up." }
+  "The line's figures were entered by the engineer, and each curve is taken to run on {units.distance(route.approach)} beyond its structure. The wagons are invented."
+}
+
+view Payload(units: Units) {
   live load = design.wagon.payload()
   live excess = @load - design.quote.payload
   live limit = offer.quote_limit(design.wagon, design.route)
 
   <section class="payload">
     <h3>"Allowed payload"</h3>
-    <p class="figure">{format.limit(design.quote.payload)}</p>
+    <p class="figure">{units.limit(design.quote.payload)}</p>
     <p>
       "The lowest on the line, set by {describe_limit(@limit, design.route)}, and rounded down."
     </p>
@@ -67,10 +86,10 @@ view Payload() {
         "The deck is empty, so this payload is for a centered load, and only the deck has been checked for clearance."
       </p>
     } else if @excess > 0 {
-      <p class="fails">"The {format.load(@load)} on board is {format.load(@excess)} too much."</p>
+      <p class="fails">"The {units.load(@load)} on board is {units.load(@excess)} too much."</p>
     } else {
       spare = leeway.spare(design.wagon, design.route)
-      <p>"The {format.load(@load)} on board leaves {describe_spare(spare)}."</p>
+      <p>"The {units.load(@load)} on board leaves {describe_spare(spare, units)}."</p>
     }
   </section>
 }
@@ -85,20 +104,24 @@ fn describe_limit(limit: Limit, route: Route) -> Text {
   }
 }
 
-fn describe_spare(spare: Spare) -> Text {
-  terms = "{format.limit(spare.weight)} to spare, if it's added in proportion"
+fn describe_spare(spare: Spare, units: Units) -> Text {
+  terms = "{units.limit(spare.weight)} to spare, if it's added in proportion"
   index = spare.stopped_by else return terms
   "{terms}, because of {format.letter(index)}'s rating"
 }
 
-view WeightRanges() {
+view WeightRanges(units: Units) {
   <section class="ranges">
     <h3>"Each container"</h3>
     <ul>
       for index in 0..design.wagon.containers.size {
         letter = format.letter(index)
         if leeway.weight_range(design.wagon, design.route, index) is some(range) {
-          <li>"{letter} may weigh {format.load(range.least)} to {format.limit(range.most)}."</li>
+          if units.range(range.least, range.most) is some(span) {
+            <li>"{letter} may weigh {span}."</li>
+          } else {
+            <li>"{letter}'s range is too narrow to give in tenths of a ton."</li>
+          }
         } else {
           <li class="fails">"Changing {letter} alone won't do."</li>
         }
@@ -110,7 +133,7 @@ view WeightRanges() {
   </section>
 }
 
-view Exclusions() {
+view Exclusions(units: Units) {
   <section class="exclusions">
     <h3>"Excluded sections"</h3>
     if design.quote.is_cleared() { <p>"None. The wagon may run the whole line."</p> }
@@ -119,40 +142,40 @@ view Exclusions() {
         if finding.is_cleared() { continue }
         <li>
           <strong>{design.section_names[index]}</strong>
-          ": {finding.faults.map(it => explain(it, finding, design.wagon)).join("; ")}."
+          ": {finding.faults.map(it => explain(it, finding, design.wagon, units)).join("; ")}."
         </li>
       }
     </ul>
   </section>
 }
 
-fn explain(fault: Fault, finding: Finding, wagon: Wagon) -> Text {
+fn explain(fault: Fault, finding: Finding, wagon: Wagon, units: Units) -> Text {
   room = finding.clearance
   match fault {
-    :middle => "the middle needs {format.millimeters(-room.middle)} more"
-    :ends => "the ends need {format.millimeters(-room.ends)} more"
-    :roof => "it's {format.millimeters(-(room.roof else panic("a roof is too low")))} too tall"
+    :middle => "the middle needs {units.shortfall(room.middle)} more"
+    :ends => "the ends need {units.shortfall(room.ends)} more"
+    :roof => "it's {units.shortfall(room.roof else panic("a roof is too low"))} too tall"
     :axle =>
-      "an axle is {format.load(weight.heaviest_axle(wagon) - finding.axle_limit)} over the limit"
+      "an axle is {units.load(weight.heaviest_axle(wagon) - finding.axle_limit)} over the limit"
     :lopsided => "the load is lopsided"
   }
 }
 
-view Particulars(wagon: Wagon) {
+view Particulars(wagon: Wagon, units: Units) {
   live frame = wagon.frame
 
   <section>
     <h3>"The wagon"</h3>
     <dl class="facts">
-      <div><dt>"Deck length"</dt><dd>{format.meters(@frame.length)}</dd></div>
-      <div><dt>"Deck height"</dt><dd>{format.millimeters(@frame.height)}</dd></div>
-      <div><dt>"Overall height"</dt><dd>{format.millimeters(clearance.height(wagon))}</dd></div>
-      <div><dt>"Bogie spacing"</dt><dd>{format.meters(@frame.spacing)}</dd></div>
+      <div><dt>"Deck length"</dt><dd>{units.length(@frame.length)}</dd></div>
+      <div><dt>"Deck height"</dt><dd>{units.size(@frame.height)}</dd></div>
+      <div><dt>"Overall height"</dt><dd>{units.size(clearance.height(wagon))}</dd></div>
+      <div><dt>"Bogie spacing"</dt><dd>{units.length(@frame.spacing)}</dd></div>
       <div>
         <dt>"Empty weight"</dt>
-        <dd>"{format.load(@frame.tare())} on {2 * @frame.bogie.axles} axles"</dd>
+        <dd>"{units.load(@frame.tare())} on {2 * @frame.bogie.axles} axles"</dd>
       </div>
-      <div><dt>"Heaviest axle"</dt><dd>{format.load(weight.heaviest_axle(wagon))}</dd></div>
+      <div><dt>"Heaviest axle"</dt><dd>{units.load(weight.heaviest_axle(wagon))}</dd></div>
     </dl>
   </section>
 }

@@ -1,9 +1,9 @@
 // The offer's findings, with a row for each section.
 import fields
 import extra/data_table { column }
-import ../format
 import ../rules/offer { Finding, Offer }
 import ../rules/own_line
+import ../units { Units }
 
 // A table's usual page is shorter than the longest line.
 pub const every_row = data_table.Query { page_size: own_line.max_sections }
@@ -23,11 +23,11 @@ data SectionRow {
 
 pub SectionRow is fields.Fields
 
-fn SectionRow.new(index: Int, finding: Finding) -> SectionRow {
+fn SectionRow.new(index: Int, finding: Finding, units: Units) -> SectionRow {
   SectionRow {
     number: index + 1,
     name: finding.section.name,
-    curve: format.curve(finding.section.curve),
+    curve: units.curve(finding.section.curve),
     middle: finding.clearance.middle,
     ends: finding.clearance.ends,
     roof: finding.clearance.roof,
@@ -37,9 +37,9 @@ fn SectionRow.new(index: Int, finding: Finding) -> SectionRow {
   }
 }
 
-pub view SectionTable(quote: Offer) {
+pub view SectionTable(quote: Offer, units: Units) {
   var query = every_row
-  live rows = List.filled_by(quote.findings.size, it => SectionRow(it, quote.findings[it]))
+  live rows = List.filled_by(quote.findings.size, it => SectionRow(it, quote.findings[it], units))
   live columns = [
     column("number", "Section", numeric: false),
     column("curve", "Curve", sortable: false),
@@ -64,23 +64,23 @@ pub view SectionTable(quote: Offer) {
       match field {
         "number" => <span class="section-name">"{row.number}. {row.name}"</span>
         "curve" => "{row.curve}"
-        "middle" => <Room left={row.middle}/>
-        "ends" => <Room left={row.ends}/>
+        "middle" => <Room left={row.middle} units={units}/>
+        "ends" => <Room left={row.ends} units={units}/>
         "roof" => if row.roof is some(roof) {
-          <Room left={roof}/>
+          <Room left={roof} units={units}/>
         } else {
           <span class="muted">"Open sky"</span>
         }
-        "axle_limit" => "{format.limit(row.axle_limit)}"
-        "payload" => "{format.limit(row.payload)}"
+        "axle_limit" => "{units.limit(row.axle_limit)}"
+        "payload" => "{units.limit(row.payload)}"
         else => <Verdict is_cleared={row.is_cleared}/>
       }
     }
   </data_table.Table>
 }
 
-view Room(left: Int) {
-  <span class.fails={left < 0}>{format.millimeters(left)}</span>
+view Room(left: Int, units: Units) {
+  <span class.fails={left < 0}>{units.clearance(left)}</span>
 }
 
 view Verdict(is_cleared: Bool) {
