@@ -1,5 +1,6 @@
 // How the offer sheet's figures are written, in either system of units. A US figure is the one that
 // the metric sheet shows, converted, so that the two sheets can be checked against each other.
+import json { Json }
 import ./format
 import ./rules/route { Curve }
 
@@ -7,6 +8,8 @@ pub table Units | label: Str {
   metric        | "Metric"
   us            | "US"
 }
+
+pub Units is Json
 
 // Each of these is exact.
 const milligrams_in_tenth_ton = 90_718_474
