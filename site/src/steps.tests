@@ -51,3 +51,8 @@ pub fn number(tab: BrowserTab, selector: Str, name: Str) -> Int {
   value = tab.attribute(css(selector), name)?.to_float() else panic("that isn't a number")
   value.round().to_int_clamped()
 }
+
+// The number in a figure such as "−1,096 mm".
+pub fn number_in(figure: Str) -> F64 {
+  figure.cut(' ').0.replace("−", "-").replace(",", "").to_float() else panic("that isn't a figure")
+}

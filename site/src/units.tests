@@ -1,3 +1,5 @@
+import ./steps { number_in }
+
 const us = Units.us
 
 test "a load is rounded up and a limit down, whichever tenth is nearer" {
@@ -32,10 +34,6 @@ test "a size is rounded to the nearest" {
   expect us.distance(28_000) == "91.9 ft" and Units.metric.distance(28_000) == "28 m"
   expect us.curve(:right(250_000)) == "820 ft right" and us.curve(:left(60_000)) == "197 ft left"
   expect us.curve(:left(2_000_000)) == "6562 ft left" and us.curve(:straight) == "Straight"
-}
-
-fn number_in(figure: Str) -> F64 {
-  figure.cut(' ').0.replace("−", "-").replace(",", "").to_float() else panic("that isn't a figure")
 }
 
 test "every weight is within a tenth of the metric figure, on the safe side" {

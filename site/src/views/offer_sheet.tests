@@ -330,16 +330,20 @@ test "a printout is in the chosen units, without the switch" {
 
 test "the longest line's print has every row and column" {
   set_time_limit(2m)
+  (label, quote, last_row) = each(
+    ("Metric", "33.2 t", "60 m left | −881 mm | −359 mm | −1,096 mm | 14.0 t | 33.2 t"),
+    ("US", "36.5 tons", "197 ft left | −34.7 in | −14.2 in | −43.2 in | 15.4 tons | 36.5 tons"),
+  )
   tab = open_own_line(coil, Model.long.wagon(), "Offer sheet")
+  tab.click(label)
   tab.resize(717, 979)
   tab.set_printing(true)
   names = List.filled_by(30, it => "{it + 1}. {coil.entries[it].name}")
   expect tab.texts(css(".section-name")) == names
     and tab.texts(css(".entered td:first-child")) == names
-  expect tab.texts(css(".standing, .figure")) == ["30 of 30 sections excluded", "33.2 t"]
+  expect tab.texts(css(".standing, .figure")) == ["30 of 30 sections excluded", quote]
   expect tab.count(css(".exclusions li")) == 30
-  expect row(tab, names[29])
-    == "{names[29]} | 60 m left | −881 mm | −359 mm | −1,096 mm | 14.0 t | 33.2 t | Excluded"
+  expect row(tab, names[29]) == "{names[29]} | {last_row} | Excluded"
 
   paper = tab.bounding_box(css("body"))
   for box in tab.bounding_boxes(css(".sheet :is(h2, li, th, td)")) {
@@ -435,6 +439,12 @@ test "a range of just one weight isn't written backward" {
   expect ranges(tab)[0] == "A may weigh 8.4 t to 8.4 t."
   tab.click("US")
   expect ranges(tab)[0] == "A's range is too narrow to give in tenths of a ton."
+}
+
+test "in metric, the notes are as they were before there was a switch" {
+  expect notes(open_sheet()) == [
+    "Clearances are what's left after 50 mm is kept for sway, and hold for the containers shown. Payloads count the containers' own weight, and hold for a load that's spread as shown. No container may pass its own rating. The lines and the wagons are made up.",
+  ]
 }
 
 test "switching keeps the table's order" {

@@ -12,7 +12,7 @@ import ../rules/line_table
 import ../rules/offer { Fault, Finding, Limit, Offer }
 import ../rules/wagon { Wagon }
 import ../rules/weight { End }
-import ../steps { open_screen }
+import ../steps { number_in, open_screen }
 
 with test_tabs
 
@@ -166,6 +166,44 @@ test "the summary and the offer sheet say what the rules found" {
 
     expect tab.texts(css(".sheet tbody td")) == cells
     expect tab.texts(css(".sheet tbody .fails")) == shortfalls
+  }
+}
+
+// What a metric figure comes to, and how far from that the sheet may round it.
+fn converted(figure: Str, unit: Str, next_word: Str) -> (F64, Text, F64)? {
+  match unit {
+    "t" => (number_in(figure) / 0.90718474, "tons", 0.1)
+    "mm" => (number_in(figure) / 25.4, "in", 0.1)
+    "m" if next_word is "left" | "right" => (number_in(figure) / 0.3048, "ft", 0.5)
+    "m" => (number_in(figure) / 0.3048, "ft", 0.05)
+    else => none
+  }
+}
+
+fn sheet_words(tab: BrowserTab) -> List<Text> {
+  tab.texts(css(".sheet")).join("").words().list().map(it => Text(it.strip_suffix(".") else it))
+}
+
+test "the US sheet is the metric one word for word, with every figure converted" {
+  set_time_limit(2m)
+  tab = open_screen(each(Sample.all).wagon(), "Offer sheet")
+  for line in Line.all {
+    tab.click(line.route().name)
+    tab.click("Metric")
+    metric = sheet_words(tab)
+    tab.click("US")
+    var us = sheet_words(tab)
+    start = us.find("Tons") else panic("the sheet says what its tons are")
+    us.remove_range(start, start + tab.texts(css(".sheet > .hint"))[1].words().list().size)
+    expect us.size == metric.size
+
+    for at in 1..metric.size - 1 {
+      (exact, unit, slack) = converted(metric[at - 1], metric[at], metric[at + 1]) else continue
+      expect us[at] == unit and (number_in(us[at - 1]) - exact).abs() < slack
+      (us[at - 1], us[at]) = (metric[at - 1], metric[at])
+    }
+
+    expect us == metric
   }
 }
 
