@@ -1,8 +1,9 @@
 // Steps that several files' page tests take.
 import json
 import test_tabs { BrowserTab, css, open_blank_tab }
+import url
 import ./lines { Line }
-import ./proposal { Proposal }
+import ./proposal { OwnProposal, Proposal }
 import ./rules/own_line { OwnLine }
 import ./rules/wagon { Wagon }
 
@@ -18,6 +19,13 @@ pub fn open_own_line(own: OwnLine, wagon: Wagon, screen: Str) -> BrowserTab {
   open_blank_tab().store(:local, "own_line", json.encode(own))
   open_screen(wagon, screen, line: :own)
 }
+
+pub fn fixed_link(line: Line, wagon: Wagon) -> Text {
+  offer = url.Param { name: "offer", value: json.encode(Proposal { line, wagon }) }
+  "/?{url.build_query([offer])}"
+}
+
+pub fn own_link(own: OwnLine, wagon: Wagon) -> Text { "/#own={OwnProposal { own, wagon }.pack()}" }
 
 pub fn paste_rows(tab: BrowserTab, rows: Str) {
   tab.click("Edit line")

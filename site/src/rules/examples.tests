@@ -73,6 +73,20 @@ pub const bore = Entry {
 
 pub const spur = OwnLine { name: "Own line", entries: [gate, mill_curve, bore] }
 
+// This clears any wagon in the fleet.
+pub const wide = OwnLine {
+  name: "Own line",
+  entries: [
+    Entry {
+      name: "Wide",
+      turn: :straight,
+      radius: none,
+      axle_tenths: 250,
+      profile: :tunnel(Bore { arch: 5_000, shoulder: 5_000 }),
+    },
+  ],
+}
+
 // Rows as they're pasted, from ones that have bars for their tabs.
 pub fn tabbed(rows: [Str]) -> Text { rows.join("\n").replace("|", "\t") }
 
