@@ -65,16 +65,24 @@ fn apologize_for(lost: Str) {
   )
 }
 
+// A link loads another page in this tab, which keeps its own offer under the same keys. Back may
+// then bring this page out of the browser's cache, still running, so it keeps its offer again.
 task keep_in_this_tab {
-  restart on @line, @settled
+  restart on @current
 
-  @in_this_tab.set(Proposal { line: @line, wagon: @settled })
+  loop {
+    @in_this_tab.set(@current)
+    await Window.wait_for(["pageshow"])
+  }
 }
 
 task keep_own_in_this_tab {
   restart on @own
 
-  @own_in_this_tab.set(@own)
+  loop {
+    @own_in_this_tab.set(@own)
+    await Window.wait_for(["pageshow"])
+  }
 }
 
 pub fn choose_line(chosen: Line) {
