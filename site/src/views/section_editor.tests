@@ -1,11 +1,18 @@
 import test_tabs { BrowserTab, css, open_tab }
 import ../fleet { Model }
-import ../rules/examples { coil, spur, spur_table, tabbed }
+import ../rules/examples { bore, coil, gate, mill_curve, spur, spur_table, tabbed }
 import ../steps { fill, open_own_line, paste_rows, reading, slide, table_of }
 
 with test_tabs
 
 fn open_spur() -> BrowserTab { open_own_line(spur, Model.standard.wagon(), "Edit line") }
+
+fn move_down(tab: BrowserTab, number: Int, places: Int) {
+  tab.focus("Name of section {number}")
+  for key in ["shift+tab", "space"] { tab.press(key) }
+  for _ in 0..places { tab.press("down") }
+  tab.press("space")
+}
 
 fn quote(tab: BrowserTab) -> Text { tab.texts(css(".summary dd"))[0] }
 
@@ -56,6 +63,30 @@ test "a section can gain or lose its curve, and change between walls and a tunne
     "Mill Curve|straight||21.0||||||2100|2750",
     "Bore|right|150|19.5|2000|4500|2000|4500|||",
   ])
+}
+
+test "trying another structure or turn, and going back, leaves the survey as it was" {
+  tab = open_own_line(spur, Model.long.wagon(), "Edit line")
+  fill(tab, "Roof of section 1", "3900")
+  before = table_of(tab)
+  for choice in ["tunnel", "walls"] { tab.type("Structure of section 1", choice) }
+  for choice in ["straight", "right"] { tab.type("Turn of section 3", choice) }
+  expect table_of(tab) == before
+  tab.click("Offer sheet")
+  reasons = tab.texts(css(".exclusions li"))
+  expect reasons.size == 3
+  expect (reasons[0], reasons[2])
+    == ("Gate: it's 196 mm too tall.", "Bore: the middle needs 18 mm more.")
+}
+
+test "a section's earlier figures move with it" {
+  tab = open_spur()
+  for number in 1..=2 { tab.type("Structure of section {number}", "tunnel") }
+  expect table_of(tab).lines()[1..3].join("\n")
+    == tabbed(["Gate|straight||22.5||||||2100|2750", "Mill Curve|left|100|21.0||||||2100|2750"])
+  move_down(tab, 1, places: 2)
+  for number in [3, 1] { tab.type("Structure of section {number}", "walls") }
+  expect table_of(tab) == line_table.write([mill_curve, bore, gate])
 }
 
 test "a refused field says what's allowed, and leaves nothing that was typed on the way" {
