@@ -1,6 +1,8 @@
+import random
 import test_tabs { BrowserTab, css, open_tab }
 import ../fleet { Model }
 import ../rules/examples { bore, coil, gate, mill_curve, spur, spur_table, tabbed }
+import ../rules/own_line { Bore, Profile, SideWall, Sides }
 import ../steps { fill, open_own_line, paste_rows, reading, slide, table_of }
 
 with test_tabs
@@ -87,6 +89,94 @@ test "a section's earlier figures move with it" {
   move_down(tab, 1, places: 2)
   for number in [3, 1] { tab.type("Structure of section {number}", "walls") }
   expect table_of(tab) == line_table.write([mill_curve, bore, gate])
+}
+
+// All that a section has been, the latest last.
+data Past { versions: List<Entry> }
+
+fn Past.now(self) -> Entry { @versions.last() else panic("a section has been something") }
+
+fn Past.turned(self, turn: Turn) -> Entry {
+  if turn == :straight { return Entry { ..@now(), turn, radius: none } }
+  curves = @versions.filter(it => it.turn != :straight)
+  curve = curves.last_where(it => it.turn == turn) else curves.last()
+  Entry { ..@now(), turn, radius: curve?.radius else 300 }
+}
+
+fn Past.rebuilt(self, is_tunnel: Bool) -> Entry {
+  wall = SideWall { distance: 2_000, height: 4_500 }
+  stock: Profile = if is_tunnel {
+    :tunnel(Bore { arch: 2_100, shoulder: 2_750 })
+  } else {
+    :walls(Sides { left: wall, right: wall })
+  }
+
+  last = @versions.last_where(it => (it.profile is :tunnel(_)) == is_tunnel)
+  Entry { ..@now(), profile: last?.profile else stock }
+}
+
+fn latest(sections: [Past]) -> List<Entry> { sections.map(it => it.now()) }
+
+type Edit = turn | structure | radius | width | add | remove | move | look_away | paste | undo
+
+const drawn_edits: List<Edit> = Edit.all.list() + [:turn, :turn, :turn, :structure, :structure]
+
+test "a choice always has the figures that its section last had with it, or else stock ones" {
+  set_time_limit(3m)
+  var dice = random.new(u64(each(0..3)))
+  pasted = spur.entries.map(it => Past { versions: [it] })
+  tab = open_spur()
+  var sections = copy pasted, undoable = List<List<Past>>()
+  for count in 0..50 {
+    (before, at) = (copy sections, dice.below(sections.size))
+    (past, of) = (before[at], "of section {at + 1}")
+    is_tunnel = past.now().profile is :tunnel(_)
+    step = drawn_edits[dice.below(drawn_edits.size)]
+    match step {
+      :turn => {
+        turn = Turn.all[dice.below(3)]
+        tab.type("Turn {of}", turn.name)
+        sections[at].versions.push(past.turned(turn))
+      }
+      :structure => {
+        tab.type("Structure {of}", if is_tunnel { "walls" } else { "tunnel" })
+        sections[at].versions.push(past.rebuilt(not is_tunnel))
+      }
+      :radius | :width => {
+        column: Column = if step == :radius { :radius } else if is_tunnel { :arch } else { :left }
+        entry = line_table.with_cell(past.now(), column, "{1_800 + count}") else continue
+        fill(tab, "{column.label} {of}", "{1_800 + count}")
+        sections[at].versions.push(entry)
+      }
+      :add => {
+        if sections.size == 4 { continue }
+        tab.click("Add a section")
+        sections.push(Past { versions: [own_line.stock_entry] })
+      }
+      :remove => {
+        if sections.size <= 2 { continue }
+        tab.click("Remove section {at + 1}")
+        _ = sections.remove(at)
+      }
+      :move => {
+        if at == sections.size - 1 or past.now() == before[at + 1].now() { continue }
+        move_down(tab, at + 1, places: 1)
+        sections.swap(at, at + 1)
+      }
+      :look_away => tab.click("Offer sheet")
+      :paste => {
+        paste_rows(tab, spur_table)
+        sections = copy pasted
+      }
+      :undo => {
+        sections = undoable.pop() else continue
+        tab.click("Undo")
+      }
+    }
+
+    if step != :undo and latest(sections) != latest(before) { undoable.push(before) }
+    expect table_of(tab) == line_table.write(latest(sections))
+  }
 }
 
 test "a refused field says what's allowed, and leaves nothing that was typed on the way" {
