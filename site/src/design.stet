@@ -11,7 +11,8 @@ import ./format
 import ./lines { Line }
 import ./proposal { Proposal }
 import ./rules/offer { Offer }
-import ./rules/own_line { Entry, OwnLine }
+import ./rules/own_line { Entry, OwnLine, max_sections }
+import ./rules/set_aside { SetAside }
 import ./rules/wagon { Wagon }
 
 // A new tab opens with the wagon that was last changed, in any tab.
@@ -29,17 +30,24 @@ pub var settled = @in_this_tab.value.wagon
 pub var own: OwnLine = @own_in_this_tab.value
 var draft: Wagon? = none
 
+// What the editor knows of a section besides its figures. It's neither saved nor sent in a link.
+pub data Note { id: Int, set_aside: SetAside = SetAside {} }
+
+// There's one for each place that a line can have, and each moves with its section.
+const blank_notes = List.filled_by(max_sections, id => Note { id })
+pub var notes = blank_notes
+
 // What Undo puts back. `links_opened` tells a step that opened a link from an edit.
-data Work { wagon: Wagon, own: OwnLine, links_opened: Int }
+data Work { wagon: Wagon, own: OwnLine, notes: List<Note>, links_opened: Int }
 
 var history = undo.History<Work>.new()
 var links_opened = 0
 var has_saved_own = false
-live work = Work { wagon: @settled, own: @own, links_opened: @links_opened }
+live work = Work { wagon: @settled, own: @own, notes: @notes, links_opened: @links_opened }
 
 // Typing in a field changes the line and saves it at each key, but is one step to undo.
 var before_typing: Work? = none
-live has_typed = @before_typing is some(before) and before != @work
+live has_typed = @before_typing is some(before) and before.own != @own
 
 // It counts the times that the whole line was replaced, which clears what was typed in its fields.
 pub var replacements = 0
@@ -99,6 +107,7 @@ pub fn open(shared: Proposal, shared_own: OwnLine) {
     @links_opened += 1
   }
 
+  if shared_own != @own { start_afresh(blank_notes) }
   (@line, @settled, @own) = (shared.line, shared.wagon, shared_own)
 }
 
@@ -114,11 +123,38 @@ pub fn change(next: Wagon) {
 // A paste, or a copy of a fixed line.
 pub fn replace_entries(entries: List<Entry>) {
   change_own(OwnLine { ..@own, entries })
-  @replacements += 1
+  start_afresh(blank_notes)
   choose_line(:own)
 }
 
-pub fn change_own(next: OwnLine) {
+// The whole own line is being replaced by one that has these notes.
+fn start_afresh(its_notes: List<Note>) {
+  @notes = its_notes
+  @replacements += 1
+}
+
+pub fn add_section() { change_own(@own.with_added(own_line.stock_entry) else return) }
+
+pub fn remove_section(index: Int) {
+  change_own(@own.without(index) else return)
+  freed = @notes.remove(index)
+  @notes.push(Note { id: freed.id })
+}
+
+pub fn move_section(from: Int, to: Int) {
+  change_own(@own.with_moved(from, to))
+  moved = @notes.remove(from)
+  @notes.insert(to, moved)
+}
+
+// Gives a section another turn or structure.
+pub fn change_section(index: Int, next: Entry) {
+  set_aside = @notes[index].set_aside.including(@own.entries[index])
+  change_own(@own.with_entry(index, next))
+  @notes[index].set_aside = set_aside
+}
+
+fn change_own(next: OwnLine) {
   if next != @own { record() }
   settle_own(next)
 }
@@ -158,7 +194,7 @@ pub fn go_forward() {
 // Undoing or redoing a link is no more an edit than opening it was. But once this tab has saved a
 // line, that may have been the sender's, so going back past the link saves the earlier one again.
 fn restore(step: Work, link_saves: Bool = false) {
-  if step.own != @own { @replacements += 1 }
+  if step.own != @own { start_afresh(step.notes) }
   settle(step.wagon)
   if step.links_opened == @links_opened or link_saves {
     settle_own(step.own)

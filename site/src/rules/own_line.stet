@@ -138,30 +138,17 @@ pub fn OwnLine.with_moved(self, from: Int, to: Int) -> OwnLine {
 }
 
 // A new section, curve or structure starts with these, to be typed over.
-const stock_radius: Meters = 300
+pub const stock_radius: Meters = 300
 const stock_wall = SideWall { distance: 2_000, height: 4_500 }
-pub const stock_walls = Profile.walls(Sides { left: stock_wall, right: stock_wall })
-pub const stock_tunnel = Profile.tunnel(Bore { arch: 2_100, shoulder: 2_750 })
+pub const stock_walls = Sides { left: stock_wall, right: stock_wall }
+pub const stock_tunnel = Bore { arch: 2_100, shoulder: 2_750 }
 
 pub const stock_entry = Entry {
   name: "New section",
   turn: :straight,
   radius: none,
   axle_tenths: 225,
-  profile: stock_walls,
-}
-
-pub fn Entry.with_turn(self, turn: Turn) -> Entry {
-  claim never panics
-  claim result.turn == turn and result.profile == @profile
-  claim result.name == @name and result.axle_tenths == @axle_tenths
-  claim if turn != :straight and @turn != :straight { result.radius == @radius }
-
-  Entry {
-    ..self,
-    turn,
-    radius: if turn == :straight { none } else { some(@radius else stock_radius) },
-  }
+  profile: :walls(stock_walls),
 }
 
 pub fn Entry.section(self) -> Section {

@@ -5,40 +5,30 @@ import ../design
 import ../format
 import ../rules/line_table { Column }
 import ../rules/own_line { Entry, OwnLine, Turn, max_sections }
+import ../rules/set_aside { Structure }
 import ./field { Field }
 
+// A row's id moves with its section, so the focus and any refused text do too.
 data Listed { id: Int, index: Int, name: Text, entry: Entry }
 
 pub view SectionEditor() {
-  // There's an id for each place that a line can have. One moves with its section, so the focus and
-  // any refused text do too.
-  var ids = List.filled_by(max_sections, it => Int(it))
-
   live route = design.own.route()
   live listed = List.filled_by(design.own.entries.size, index => Listed {
-    id: @ids[index],
+    id: design.notes[index].id,
     index,
     name: format.section_name(@route, index),
     entry: design.own.entries[index],
   })
 
   fn add() {
-    design.change_own(design.own.with_added(own_line.stock_entry) else return)
+    design.add_section()
     Window.focus("field-{design.own.entries.size}-title")
   }
 
   fn remove(index: Int) {
-    design.change_own(design.own.without(index) else return)
-    freed = @ids.remove(index)
-    @ids.push(freed)
+    design.remove_section(index)
     last = design.own.entries.size - 1
     Window.focus(if last == 0 { "add-section" } else { "remove-{min(index, last)}" })
-  }
-
-  fn move(from: Int, to: Int) {
-    design.change_own(design.own.with_moved(from, to))
-    moved = @ids.remove(from)
-    @ids.insert(to, moved)
   }
 
   <section class="panel editor" aria-labelledby="sections-title">
@@ -55,7 +45,7 @@ pub view SectionEditor() {
       name={it => it.name}
       label="Sections"
       by_handle_only={true}
-      on.move={move(value.from.index, value.to.index)}
+      on.move={design.move_section(value.from.index, value.to.index)}
     >
       view row(it) {
         <div class="entry">
@@ -83,18 +73,9 @@ pub view SectionEditor() {
   </section>
 }
 
-fn change_entry(index: Int, entry: Entry) { design.change_own(design.own.with_entry(index, entry)) }
-
-type Structure = walls | tunnel
-
 view EntryFields(index: Int, entry: Entry) {
-  live structure: Structure = if entry.profile is :tunnel(_) { :tunnel } else { :walls }
-
-  fn rebuild(chosen: Structure) {
-    if chosen == @structure { return }
-    profile = if chosen == :tunnel { own_line.stock_tunnel } else { own_line.stock_walls }
-    change_entry(index, Entry { ..entry, profile })
-  }
+  live structure = set_aside.structure_of(entry)
+  live aside = design.notes[index].set_aside
 
   <div class="fields">
     <Cell index={index} entry={entry} column={:title}/>
@@ -103,7 +84,7 @@ view EntryFields(index: Int, entry: Entry) {
       <select
         aria-label="Turn of section {index + 1}"
         value={entry.turn}
-        on.change={change_entry(index, entry.with_turn(value))}
+        on.change={design.change_section(index, @aside.turn(entry, value))}
       >
         for turn in Turn.all { <option value={turn.name}>{turn.name}</option> }
       </select>
@@ -121,7 +102,7 @@ view EntryFields(index: Int, entry: Entry) {
       <select
         aria-label="Structure of section {index + 1}"
         value={@structure}
-        on.change={rebuild(value)}
+        on.change={design.change_section(index, @aside.rebuild(entry, value))}
       >
         for choice in Structure.all { <option value={choice.name}>{choice.name}</option> }
       </select>

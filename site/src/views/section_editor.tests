@@ -1,3 +1,4 @@
+import json
 import random
 import test_tabs { BrowserTab, css, open_tab }
 import ../fleet { Model }
@@ -78,7 +79,7 @@ test "trying another structure or turn, and going back, leaves the survey as it 
   reasons = tab.texts(css(".exclusions li"))
   expect reasons.size == 3
   expect (reasons[0], reasons[2])
-    == ("Gate: it's 196 mm too tall.", "Bore: the middle needs 18 mm more.")
+    == ("Gate: it's 196 mm too tall.", "Bore: the middle needs 18 mm more; it's 27 mm too tall.")
 }
 
 test "a section's earlier figures move with it" {
@@ -163,7 +164,7 @@ test "a choice always has the figures that its section last had with it, or else
         move_down(tab, at + 1, places: 1)
         sections.swap(at, at + 1)
       }
-      :look_away => tab.click("Offer sheet")
+      :look_away => for screen in ["Offer sheet", "Edit line"] { tab.click(screen) }
       :paste => {
         paste_rows(tab, spur_table)
         sections = copy pasted
@@ -175,8 +176,11 @@ test "a choice always has the figures that its section last had with it, or else
     }
 
     if step != :undo and latest(sections) != latest(before) { undoable.push(before) }
-    expect table_of(tab) == line_table.write(latest(sections))
+    kept = json.decode<OwnLine>(tab.stored(:session, "shown_own_line") else "")
+    expect kept.entries == latest(sections)
   }
+
+  expect table_of(tab) == line_table.write(latest(sections))
 }
 
 test "a refused field says what's allowed, and leaves nothing that was typed on the way" {
