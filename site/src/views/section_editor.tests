@@ -204,6 +204,35 @@ test "a refused field says what's allowed, and leaves nothing that was typed on 
     and quote(tab) == "56.6 t"
 }
 
+const left_refused =
+  "Left must be a whole number from 1400 to 5000 mm, in plain digits. Until then, it stays 1700."
+
+fn warnings(tab: BrowserTab) -> List<Text> {
+  tab.click("Offer sheet")
+  tab.texts(css(".sheet .refusals li"))
+}
+
+test "a refused figure stays until it's mended, and the own line's sheet warns of it" {
+  warning = "Gate's Left was refused, and 1700 mm was used instead."
+  tab = open_spur()
+  tab.type("Left of section 1", "1390")
+  expect warnings(tab) == [warning]
+  expect tab.texts(css(".standing")) == ["Cleared for the whole line"]
+  tab.set_printing(true)
+  expect tab.is_visible(warning)
+  expect tab.bounding_box(css(".refusals")).y - tab.bounding_box(css(".standing")).y < 60.0
+  tab.set_printing(false)
+  tab.click("Alder Valley")
+  expect tab.count(css(".refusals")) == 0
+
+  tab.click("Edit line")
+  expect tab.value("Left of section 1") == "1390" and tab.texts(css(".refused")) == [left_refused]
+  tab.type("Left of section 1", "1400")
+  expect warnings(tab) == [] and tab.count(css(".refusals")) == 0
+  first_row = tab.texts(css(".sheet tbody tr:has(.section-name):first-child td"))
+  expect (first_row[0], first_row[2]) == ("1. Gate", "0 mm") and first_row.has("Cleared")
+}
+
 test "typing in a field is one step to undo, and is saved before the field is left" {
   tab = open_spur()
   for text in ["1", "12", "120", "1200"] { tab.type("Radius of section 2", text) }
