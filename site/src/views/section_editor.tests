@@ -3,6 +3,7 @@ import random
 import test_tabs { BrowserTab, css, open_tab }
 import ../fleet { Model }
 import ../rules/examples { bore, coil, gate, mill_curve, spur, spur_table, tabbed }
+import ../rules/line_table { Column }
 import ../rules/own_line { Bore, Profile, SideWall, Sides }
 import ../steps { fill, open_own_line, paste_rows, reading, slide, table_of }
 
@@ -231,6 +232,88 @@ test "a refused figure stays until it's mended, and the own line's sheet warns o
   expect warnings(tab) == [] and tab.count(css(".refusals")) == 0
   first_row = tab.texts(css(".sheet tbody tr:has(.section-name):first-child td"))
   expect (first_row[0], first_row[2]) == ("1. Gate", "0 mm") and first_row.has("Cleared")
+}
+
+// A field that a test has typed something wrong in. `section` is its name, or "" for the line's.
+data Mistake { section: Text, column: Column }
+
+fn Mistake.text(self) -> Str {
+  if @column == :title { " " } else { "9" }
+}
+
+fn Mistake.label(self, entries: [Entry]) -> Text {
+  at = entries.find_where(it => it.name == @section) else return "Name of the line"
+  "{@column.label} of section {at + 1}"
+}
+
+fn Mistake.accepted(self, entries: [Entry]) -> Text {
+  line_table.cell(entries.first_where(it => it.name == @section) else return spur.name, @column)
+}
+
+fn Mistake.is_named_by(self, warning: Str, entries: [Entry]) -> Bool {
+  owner = if @section.is_empty() { "The line" } else { @section }
+  warning.starts_with("{owner}'s {@column.label} was refused")
+    and warning.contains(@accepted(entries))
+}
+
+fn fields_of(entries: [Entry]) -> List<Mistake> {
+  cells = entries.flat_map(
+    entry => Column.all
+      .filter(it => it != :turn and line_table.cell(entry, it) != "")
+      .map(column => Mistake { section: entry.name, column })
+  )
+
+  [Mistake { section: "", column: :title }] + cells
+}
+
+type Slip = refuse | refuse_another | mend | give_up | reorder | replace_section | change_wagon
+
+test "the editor and the sheet both have just the refusals that aren't mended or given up" {
+  set_time_limit(3m)
+  var dice = random.new(u64(each(0..2)))
+  tab = open_spur()
+  var entries = copy spur.entries, pending = List<Mistake>()
+  for count in 0..20 {
+    (fields, at) = (fields_of(entries), dice.below(entries.size))
+    step = if pending.size < 2 { Slip.refuse } else { Slip.all[dice.below(Slip.all.size)] }
+    match step {
+      :refuse | :refuse_another => {
+        field = fields[dice.below(fields.size)]
+        tab.type(field.label(entries), field.text())
+        if not pending.has(field) { pending.push(field) }
+      }
+      :mend => {
+        field = pending.remove(dice.below(pending.size))
+        tab.type(field.label(entries), field.accepted(entries))
+      }
+      :give_up => tab.press_in(pending.remove(dice.below(pending.size)).label(entries), "escape")
+      :reorder => {
+        move_down(tab, 1, places: 2)
+        entries = entries[1..].list() + [entries[0]]
+      }
+      :replace_section => {
+        tab.click("Remove section {at + 1}")
+        gone = entries.remove(at)
+        pending.retain(it => it.section != gone.name)
+        tab.click("Add a section")
+        fill(tab, "Name of section 3", "S{count}")
+        entries.push(Entry { ..own_line.stock_entry, name: "S{count}" })
+      }
+      :change_wagon => {
+        slide(tab, "Deck height", 900)
+        tab.click("Undo")
+      }
+    }
+
+    warned = warnings(tab)
+    expect warned.size == pending.size
+    expect pending.all(field => warned.any(it => field.is_named_by(it, entries)))
+    tab.click("Edit line")
+    expect tab.count(css(".refused")) == pending.size
+    for field in pending { expect tab.value(field.label(entries)) == field.text() }
+  }
+
+  expect table_of(tab) == line_table.write(entries)
 }
 
 test "typing in a field is one step to undo, and is saved before the field is left" {
