@@ -137,8 +137,10 @@ pub fn add_section() { change_own(@own.with_added(own_line.stock_entry) else ret
 
 pub fn remove_section(index: Int) {
   change_own(@own.without(index) else return)
-  freed = @notes.remove(index)
-  @notes.push(Note { id: freed.id })
+
+  // The place that's freed gets a new id, so a later section there has none of this one's text.
+  @notes.push(Note { id: 1 + (@notes.map(it => it.id).max() else panic("there are notes")) })
+  _ = @notes.remove(index)
 }
 
 pub fn move_section(from: Int, to: Int) {

@@ -14,7 +14,8 @@
 .sheet-columns .facts { gap: 0; padding: 0 }
 .sheet .figure { font-size: 2.6rem; font-weight: 700; line-height: 1.15 }
 .sheet ul { margin: 0; padding: 0; list-style: none }
-.ranges li { margin: 0 }
+.sheet.panel .refusals { display: block; margin: 0 }
+.ranges li, .refusals li { margin: 0 }
 .sheet .ranges .hint { margin-top: 4px }
 .exclusions li { margin: 0 0 4px }
 .exclusions strong { color: var(--bad) }
@@ -36,6 +37,9 @@
   .app main { padding: 0 }
   .sheet.panel { padding: 0; border: none; background: none; overflow: visible; font-size: 12px }
   .sheet .side-view { print-color-adjust: exact }
+
+  /* Printers leave out backgrounds. */
+  .sheet.panel .refusals { border: 2px solid }
 
   /* One page has to hold four containers, and every section excluded for several reasons. */
   .sheet { gap: 10px }

@@ -44,6 +44,11 @@ pub fn cell(entry: Entry, column: Column) -> Text {
   }
 }
 
+// Whether a section's turn and structure leave this column any use.
+pub fn has_field(entry: Entry, column: Column) -> Bool {
+  if column == :roof { entry.profile is :walls(_) } else { not cell(entry, column).is_empty() }
+}
+
 pub fn write(entries: [Entry]) -> Text {
   names = Column.all.map(it => it.label).join("\t")
   rows = entries.map(entry => Column.all.map(it => cell(entry, it)).join("\t"))

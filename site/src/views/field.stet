@@ -1,65 +1,70 @@
 // A text field of the own line. `accepted` is what the line has there, and `line_with` gives the
 // line with other text there, or none if that's refused.
 import ../design
-import ../rules/line_table { Column }
+import ../refusals { Place }
 import ../rules/own_line { OwnLine }
 
 pub view Field(
-  column: Column,
+  place: Place,
   label: Str,
   accepted: Str,
   line_with: fn(Text) -> OwnLine?,
   row: Int = 0,
 ) {
+  // Accepted text shows as it was typed until the field is left.
   var typed: Text? = none
-  var is_refused = false
+
+  live column = place.column
+  live refused = refusals.texts.get(place).map(it => Text(it))
 
   fn hear(text: Str) {
     next = line_with(text)
-    (@typed, @is_refused) = (Text(text), next is none)
+    @typed = Text(text)
+    if next is none { refusals.remember(place, text) } else { refusals.forget(place) }
     design.type_own(next)
   }
 
   // Text that's refused stays, to be mended.
   fn finish() {
     design.end_typing()
-    if not @is_refused { @typed = none }
+    @typed = none
   }
 
-  fn forget() { (@typed, @is_refused) = (none, false) }
+  fn give_up() {
+    design.type_own(none)
+    refusals.forget(place)
+    @typed = none
+  }
 
   task follow_line {
     restart on design.replacements
 
-    forget()
+    @typed = none
   }
 
-  <label class="column-{column.name}">
+  <label class="column-{@column.name}">
     <span>
-      if column.unit.is_empty() { {column.label} } else { "{column.label}, {column.unit}" }
+      if @column.unit.is_empty() { {@column.label} } else { "{@column.label}, {@column.unit}" }
     </span>
     <input
-      id="field-{row}-{column.name}"
+      id="field-{row}-{@column.name}"
       aria-label={label}
-      aria-invalid={@is_refused}
-      aria-describedby="refused-{row}-{column.name}"
-      inputmode={if column == :title { "text" } else { "decimal" }}
-      placeholder={if column == :roof { "Open sky" } else { "" }}
+      aria-invalid={@refused is not none}
+      aria-describedby="refused-{row}-{@column.name}"
+      inputmode={if @column == :title { "text" } else { "decimal" }}
+      placeholder={if @column == :roof { "Open sky" } else { "" }}
       autocomplete="off"
-      value={@typed else accepted}
+      value={@refused else (@typed else accepted)}
       on.input={hear(value)}
       on.focus={design.end_typing()}
       on.blur={finish()}
       on.keydown.enter={finish()}
-      on.keydown.escape={
-        design.type_own(none)
-        forget()
-      }
+      on.keydown.escape={give_up()}
     />
   </label>
-  if @is_refused {
-    <p class="refused" id="refused-{row}-{column.name}" role="alert">
-      "{column.label} {column.advice()}. Until then, it stays {if accepted.is_empty() { "blank" } else { accepted }}."
+  if @refused is not none {
+    <p class="refused" id="refused-{row}-{@column.name}" role="alert">
+      "{@column.label} {@column.advice()}. Until then, it stays {if accepted.is_empty() { "blank" } else { accepted }}."
     </p>
   }
 }

@@ -4,6 +4,7 @@ import unicode
 import widgets/toasts
 import ../design
 import ../lines
+import ../refusals
 import ../rules/line_table { Column, Fault }
 import ../rules/own_line { Name, OwnLine }
 import ./field { Field }
@@ -18,7 +19,7 @@ pub view LinePage() {
     <h2 id="line-title">"Your own line"</h2>
     <div class="fields">
       <Field
-        column={:title}
+        place={refusals.line_name}
         label="Name of the line"
         accepted={design.own.name}
         line_with={text => renamed(text)}

@@ -4,6 +4,7 @@ import ../design
 import ../drawing/side_view { Portrait }
 import ../format
 import ../lines { Line }
+import ../refusals
 import ../rules/clearance
 import ../rules/leeway { Spare }
 import ../rules/offer { Fault, Finding, Limit }
@@ -35,6 +36,7 @@ pub view OfferSheet() {
         </button>
       </div>
     </header>
+    if design.line == :own and not refusals.warnings.is_empty() { <Refusals/> }
     <Portrait wagon={design.wagon} label="The wagon on offer" units={@units}/>
     <div class="sheet-columns">
       <Payload units={@units}/>
@@ -53,6 +55,13 @@ pub view OfferSheet() {
     }
     if design.line == :own { <EnteredFigures entries={design.own.entries}/> }
   </article>
+}
+
+view Refusals() {
+  <div class="alert warning refusals" role="alert">
+    <strong>"This verdict doesn't use all that was typed under Edit line."</strong>
+    <ul>for index, warning in refusals.warnings key index { <li>{warning}</li> }</ul>
+  </div>
 }
 
 view UnitsSwitch() {

@@ -3,6 +3,7 @@ import icons { Icon }
 import extra/sortable { Sortable }
 import ../design
 import ../format
+import ../refusals
 import ../rules/line_table { Column }
 import ../rules/own_line { Entry, OwnLine, Turn, max_sections }
 import ../rules/set_aside { Structure }
@@ -122,7 +123,7 @@ fn with_cell(index: Int, column: Column, text: Str) -> OwnLine? {
 
 view Cell(index: Int, entry: Entry, column: Column) {
   <Field
-    column={column}
+    place={refusals.place_of(index, column)}
     row={index + 1}
     label="{column.label} of section {index + 1}"
     accepted={line_table.cell(entry, column)}

@@ -2,10 +2,10 @@ import json
 import random
 import test_tabs { BrowserTab, css, open_tab }
 import ../fleet { Model }
-import ../rules/examples { bore, coil, gate, mill_curve, spur, spur_table, tabbed }
+import ../rules/examples { bore, coil, gate, mill_curve, spur, spur_table, tabbed, wide }
 import ../rules/line_table { Column }
 import ../rules/own_line { Bore, Profile, SideWall, Sides }
-import ../steps { fill, open_own_line, paste_rows, reading, slide, table_of }
+import ../steps { fill, open_own_line, own_link, paste_rows, reading, slide, table_of }
 
 with test_tabs
 
@@ -232,6 +232,50 @@ test "a refused figure stays until it's mended, and the own line's sheet warns o
   expect warnings(tab) == [] and tab.count(css(".refusals")) == 0
   first_row = tab.texts(css(".sheet tbody tr:has(.section-name):first-child td"))
   expect (first_row[0], first_row[2]) == ("1. Gate", "0 mm") and first_row.has("Cleared")
+}
+
+test "the warning names shared sections, names and open sky, and is metric on a US sheet" {
+  tab = open_spur()
+  for (label, text) in [
+    ("Name of section 1", "Bore"), ("Axle limit of section 3", "19.55"), ("Roof of section 2", "x"),
+    ("Radius of section 2", "59"), ("Name of section 2", " "), ("Name of the line", " "),
+  ] {
+    fill(tab, label, text)
+  }
+
+  tab.click("Offer sheet")
+  tab.click(each("Metric", "US"))
+  expect warnings(tab) == [
+    "The line's Name was refused, and “Own line” was used instead.",
+    "Mill Curve's Name was refused, and “Mill Curve” was used instead.",
+    "Mill Curve's Radius was refused, and 100 m was used instead.",
+    "Mill Curve's Roof was refused, and open sky was used instead.",
+    "Bore (section 3)'s Axle limit was refused, and 19.5 t was used instead.",
+  ]
+}
+
+test "refused text goes and comes back with its field" {
+  (field, choice, away, back) =
+    each(("Roof", "Structure", "tunnel", "walls"), ("Radius", "Turn", "straight", "left"))
+  tab = open_spur()
+  fill(tab, "{field} of section 2", "9")
+  tab.type("{choice} of section 2", away)
+  expect tab.count(css(".refused")) == 0 and warnings(tab) == []
+  tab.click("Edit line")
+  tab.type("{choice} of section 2", back)
+  expect tab.value("{field} of section 2") == "9" and warnings(tab).size == 1
+}
+
+test "a line that a link brings has none of the refusals or earlier figures of the one before" {
+  tab = open_spur()
+  _ = tab.bounding_box("Undo")  // In a real browser, this link doesn't load the page again.
+  tab.type("Structure of section 1", "tunnel")
+  fill(tab, "Axle limit of section 1", "9")
+  tab.visit(own_link(wide, Model.long.wagon()))
+  expect tab.is_enabled("Undo") and warnings(tab) == []
+  tab.click("Edit line")
+  tab.type("Structure of section 1", "walls")
+  expect (tab.value("Axle limit of section 1"), tab.value("Left of section 1")) == ("25.0", "2000")
 }
 
 // A field that a test has typed something wrong in. `section` is its name, or "" for the line's.
