@@ -1,8 +1,11 @@
 // Only keeping, undoing or redoing an edit can replace the own line that a new tab opens with.
+import json
 import test_tabs { BrowserTab, open_tab }
 import ./fleet { Model }
 import ./rules/examples { spur_table, wide }
-import ./steps { own_link, paste_rows, table_of }
+import ./lines
+import ./rules/own_line { OwnLine }
+import ./steps { fill, open_own_line, own_link, paste_rows, table_of }
 
 with test_tabs
 
@@ -33,4 +36,47 @@ test "typing that's refused or given up leaves the line that another tab saved" 
   tab.type(axle_limit, "21")
   tab.press("escape")
   expect table_in_new_tab() == spur_table
+}
+
+fn saved_own(tab: BrowserTab) -> OwnLine {
+  json.decode<OwnLine>(tab.stored(:local, "own_line") else return lines.unedited)
+}
+
+fn shown_own(tab: BrowserTab) -> OwnLine {
+  json.decode<OwnLine>(tab.stored(:session, "shown_own_line") else panic("a tab keeps its line"))
+}
+
+type Ending = tab_key | enter | other_screen | escape | refused | refused_then_escape | typed_back
+
+// The other tab saves nothing new, or another line, or the very one that's typed here on the way.
+test "typing replaces the saved line just when it's kept, whatever another tab has saved" {
+  set_time_limit(3m)
+  ending = each(Ending.all)
+  (others, is_meanwhile) = each(("25", false), ("19", false), ("21", false), ("21", true))
+  tab = open_own_line(wide, Model.pony.wagon(), "Edit line")
+  other = open_tab("/")
+  other.click("Edit line")
+  if is_meanwhile { tab.type(axle_limit, "20") }
+  fill(other, axle_limit, others)
+  before = shown_own(other)
+
+  tab.type(axle_limit, "21.5")
+  match ending {
+    :tab_key => tab.press("tab")
+    :enter => tab.press("enter")
+    :other_screen => tab.click("Fleet")
+    :escape => tab.press("escape")
+    :refused => fill(tab, axle_limit, "21.55")
+    :refused_then_escape => {
+      tab.type(axle_limit, "21.55")
+      tab.press("escape")
+    }
+    :typed_back => fill(tab, axle_limit, "25")
+  }
+
+  if ending is :tab_key | :enter | :other_screen {
+    expect saved_own(tab) == shown_own(tab) and saved_own(tab).entries[0].axle_tenths == 215
+  } else {
+    expect saved_own(tab) == before and shown_own(tab) == wide
+  }
 }
