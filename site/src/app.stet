@@ -30,9 +30,10 @@ table Screen | label: Str {
 
 var screen = Screen.trial_run
 
-// A gesture can't outlast the screen that it began on.
+// A gesture or typing can't outlast the screen that it began on.
 fn show(next: Screen) {
   design.drop_preview()
+  design.end_typing()
   @screen = next
 }
 

@@ -14,6 +14,7 @@ import ./rules/offer { Offer }
 import ./rules/own_line { Entry, OwnLine, max_sections }
 import ./rules/set_aside { SetAside }
 import ./rules/wagon { Wagon }
+import ./saved_line
 
 // A new tab opens with the wagon that was last changed, in any tab.
 live last_used = storage.slot("proposal", Proposal { line: :valley, wagon: Model.long.wagon() })
@@ -21,9 +22,8 @@ live last_used = storage.slot("proposal", Proposal { line: :valley, wagon: Model
 // From then on a tab has its own, even after a reload, so two tabs can compare two wagons.
 live in_this_tab = storage.slot("shown", @last_used.value, area: :session)
 
-// The own line is kept in the same way, but apart, so that saving a wagon can't replace it.
-live last_edited = storage.slot("own_line", lines.unedited)
-live own_in_this_tab = storage.slot("shown_own_line", @last_edited.value, area: :session)
+// So it is with the own line.
+live own_in_this_tab = storage.slot("shown_own_line", saved_line.value, area: :session)
 
 pub var line = @in_this_tab.value.line
 pub var settled = @in_this_tab.value.wagon
@@ -45,9 +45,13 @@ var links_opened = 0
 var has_saved_own = false
 live work = Work { wagon: @settled, own: @own, notes: @notes, links_opened: @links_opened }
 
-// Typing in a field changes the line and saves it at each key, but is one step to undo.
-var before_typing: Work? = none
-live has_typed = @before_typing is some(before) and before.own != @own
+// Typing in a field changes the line at each key, but is one step to undo. It's saved at each key
+// only while it's the saved line that's being typed in, since giving up then puts that line back.
+// Any other saved line stays until the typing is kept.
+data Typing { before: Work, is_in_saved_line: Bool = true }
+
+var typing: Typing? = none
+live has_typed = @typing is some(typing) and typing.before.own != @own
 
 // It counts the times that the whole line was replaced, which clears what was typed in its fields.
 pub var replacements = 0
@@ -62,7 +66,7 @@ pub live can_redo = not @has_typed and @history.can_redo()
 
 task report_unreadable {
   if @last_used.is_unreadable { apologize_for("wagon") }
-  if @last_edited.is_unreadable or @own_in_this_tab.is_unreadable { apologize_for("line") }
+  if saved_line.is_unreadable or @own_in_this_tab.is_unreadable { apologize_for("line") }
 }
 
 fn apologize_for(lost: Str) {
@@ -164,14 +168,21 @@ fn change_own(next: OwnLine) {
 // `next` is none while what's typed is refused. The line is then as it was before the typing began,
 // so that 22.55 doesn't leave the 22.5 that was typed on the way.
 pub fn type_own(next: OwnLine?) {
-  before = @before_typing else @work
-  @before_typing = before
-  settle_own(next else before.own)
+  so_far = @typing else Typing { before: @work }
+  is_in_saved_line = so_far.is_in_saved_line and saved_line.is_saved(@own)
+  shown = next else so_far.before.own
+  @typing = Typing { ..so_far, is_in_saved_line }
+  if is_in_saved_line { settle_own(shown) } else { show_own(shown) }
 }
 
+// Whatever has been typed and accepted is kept.
 pub fn end_typing() {
-  if @before_typing is some(before) and @has_typed { @history.record(before) }
-  @before_typing = none
+  if @typing is some(typing) and @has_typed {
+    @history.record(typing.before)
+    save_own(@own)
+  }
+
+  @typing = none
 }
 
 fn record() {
@@ -216,11 +227,20 @@ fn settle(next: Wagon) {
   if is_changed { @last_used.set(@current) }
 }
 
-// The same goes for the own line. It's chosen when it changes, so that the change can be seen.
+// The same goes for the own line.
 fn settle_own(next: OwnLine) {
+  if next != @own { save_own(next) }
+  show_own(next)
+}
+
+fn save_own(next: OwnLine) {
+  saved_line.save(next)
+  @has_saved_own = true
+}
+
+// The own line is chosen when it changes, so that the change can be seen.
+fn show_own(next: OwnLine) {
   if next == @own { return }
   @own = next
-  @last_edited.set(next)
-  @has_saved_own = true
   choose_line(:own)
 }
