@@ -5,18 +5,11 @@ import ./fleet { Model }
 import ./lines { Line }
 import ./rules/examples { spur_table, wide }
 import ./rules/own_line { OwnLine }
-import ./steps { fill, fixed_link, own_link, paste_rows, slide, table_of }
+import ./steps { fill, fixed_link, open_in_chromium, own_link, paste_rows, slide, table_of }
 
 with test_tabs
 
 const pony_link = fixed_link(:docks, Model.pony.wagon())
-
-// Back has to find the earlier page in the back/forward cache, as it does for people.
-fn open_in_chromium(address: Str) -> BrowserTab {
-  tab = open_tab(address)
-  _ = tab.bounding_box("Undo")  // Asking for layout moves the test to a real browser.
-  tab
-}
 
 fn verdict(tab: BrowserTab) -> List<Text> {
   tab.texts(css(".top-bar [aria-pressed=true], .headline, .summary dd"))[..3]

@@ -1,11 +1,12 @@
 // Only keeping, undoing or redoing an edit can replace the own line that a new tab opens with.
 import json
-import test_tabs { BrowserTab, open_tab }
+import test_tabs { BrowserTab, css, open_tab }
 import ./fleet { Model }
 import ./rules/examples { spur_table, wide }
 import ./lines
+import ./rules/line_table
 import ./rules/own_line { OwnLine }
-import ./steps { fill, open_own_line, own_link, paste_rows, table_of }
+import ./steps { fill, open_in_chromium, open_own_line, own_link, paste_rows, table_of }
 
 with test_tabs
 
@@ -35,6 +36,31 @@ test "typing that's refused or given up leaves the line that another tab saved" 
   expect table_in_new_tab() == spur_table
   tab.type(axle_limit, "21")
   tab.press("escape")
+  expect table_in_new_tab() == spur_table
+}
+
+test "undoing and redoing a link leaves the line that another tab saved" {
+  tab = open_in_chromium("/")
+  tab.click("Edit line")
+  tab.click("Copy Saltmarsh Docks")
+  copied = table_of(tab)
+  save_spur()
+  tab.visit(wide_link)
+  tab.click("Undo")
+  expect table_of(tab) == copied and table_in_new_tab() == spur_table
+  tab.click("Redo")
+  expect table_of(tab) == line_table.write(wide.entries) and table_in_new_tab() == spur_table
+}
+
+test "an edit to a link's line replaces the saved one, until it and the link are undone" {
+  save_spur()
+  tab = open_tab(wide_link)
+  tab.click("Edit line")
+  fill(tab, axle_limit, "21")
+  later = open_tab("/")
+  expect table_of(later) == line_table.write(wide.entries).replace("25.0", "21.0")
+  expect later.texts(css(".summary dd"))[0] == "61.2 t"
+  for _ in 0..2 { tab.click("Undo") }
   expect table_in_new_tab() == spur_table
 }
 

@@ -1,6 +1,6 @@
 // Steps that several files' page tests take.
 import json
-import test_tabs { BrowserTab, css, open_blank_tab }
+import test_tabs { BrowserTab, css, open_blank_tab, open_tab }
 import url
 import ./lines { Line }
 import ./proposal { OwnProposal, Proposal }
@@ -18,6 +18,13 @@ pub fn open_screen(wagon: Wagon, screen: Str, line: Line = :valley) -> BrowserTa
 pub fn open_own_line(own: OwnLine, wagon: Wagon, screen: Str) -> BrowserTab {
   open_blank_tab().store(:local, "own_line", json.encode(own))
   open_screen(wagon, screen, line: :own)
+}
+
+// Only a real browser has a back/forward cache, or follows a link after a # without loading again.
+pub fn open_in_chromium(address: Str) -> BrowserTab {
+  tab = open_tab(address)
+  _ = tab.bounding_box("Undo")  // Asking for layout moves the test to a real browser.
+  tab
 }
 
 pub fn fixed_link(line: Line, wagon: Wagon) -> Text {
