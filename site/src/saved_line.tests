@@ -1,8 +1,9 @@
 // Only keeping, undoing or redoing an edit can replace the own line that a new tab opens with.
 import json
+import random
 import test_tabs { BrowserTab, css, open_tab }
 import ./fleet { Model }
-import ./rules/examples { spur_table, wide }
+import ./rules/examples { spur, spur_table, wide }
 import ./lines
 import ./rules/line_table
 import ./rules/own_line { OwnLine }
@@ -104,5 +105,77 @@ test "typing replaces the saved line just when it's kept, whatever another tab h
     expect saved_own(tab) == shown_own(tab) and saved_own(tab).entries[0].axle_tenths == 215
   } else {
     expect saved_own(tab) == before and shown_own(tab) == wide
+  }
+}
+
+// A step that a tab can undo. A link has the number that its edits are marked with.
+type Done = edit_of_line | change_of_wagon | link(Int)
+
+data Player { tab: BrowserTab, done: List<Done> = [], undone: List<Done> = [] }
+
+fn Player.take_step(edit self, step: Done) {
+  @done.push(step)
+  @undone.clear()
+}
+
+// The line that an edit saved, and the link that the edited line came in, if any.
+data Save { own: OwnLine, link: Done? = none }
+
+fn Player.save(self) -> Save {
+  Save { own: shown_own(@tab), link: @done.last_where(it => it is :link(_)) }
+}
+
+type Move = keep_edit | give_up | change_wagon | open_link | undo | redo
+
+const drawn_moves: List<Move> = Move.all.list() + [:open_link, :undo, :undo, :undo]
+
+// `saves` has what each kept, undone or redone edit saved. Undoing a link adds nothing to it, and
+// can only take off the latest saves if they were all of that link's line.
+test "the saved line is the last that an edit saved, however two tabs undo their links" {
+  set_time_limit(3m)
+  var dice = random.new(u64(each(0..3)))
+  save_spur()
+  var players = List.filled_by(2, _ => Player { tab: open_in_chromium("/") })
+  var saves = [Save { own: spur }].list()
+  for turn in 0..50 {
+    edit player = players[if dice.below(4) == 0 { 1 } else { 0 }]
+    tab = copy player.tab
+    match drawn_moves[dice.below(drawn_moves.size)] {
+      :keep_edit => {
+        tab.click("Edit line")
+        fill(tab, "Name of section 1", "{turn}")
+        player.take_step(:edit_of_line)
+        saves.push(player.save())
+      }
+      :give_up => {
+        tab.click("Edit line")
+        tab.type(axle_limit, "18")
+        tab.press("escape")
+      }
+      :change_wagon => {
+        tab.click(css("[aria-label='Axles in each bogie'] [aria-pressed=false]"))
+        player.take_step(:change_of_wagon)
+      }
+      :open_link => {
+        tab.visit(own_link(OwnLine { ..wide, name: "Sent {turn}" }, Model.long.wagon()))
+        player.take_step(:link(turn))
+      }
+      :undo => {
+        if tab.is_disabled("Undo") { continue }
+        tab.click("Undo")
+        step = player.done.pop() else panic("there was a step to undo")
+        if step == :edit_of_line { saves.push(player.save()) }
+        while saves.last()?.link == step { _ = saves.pop() }
+        player.undone.push(step)
+      }
+      :redo => {
+        step = player.undone.pop() else continue
+        tab.click("Redo")
+        player.done.push(if step is :link(_) { :link(turn) } else { step })
+        if step == :edit_of_line { saves.push(player.save()) }
+      }
+    }
+
+    expect saved_own(tab) == saves.last()?.own
   }
 }
