@@ -37,12 +37,12 @@ pub data Note { id: Int, set_aside: SetAside = SetAside {} }
 const blank_notes = List.filled_by(max_sections, id => Note { id })
 pub var notes = blank_notes
 
-// What Undo puts back. `links_opened` tells a step that opened a link from an edit.
+// What Undo puts back. `links_opened` counts the links that replaced the own line, which tells such
+// a step from an edit.
 data Work { wagon: Wagon, own: OwnLine, notes: List<Note>, links_opened: Int }
 
 var history = undo.History<Work>.new()
 var links_opened = 0
-var has_saved_own = false
 live work = Work { wagon: @settled, own: @own, notes: @notes, links_opened: @links_opened }
 
 // Typing in a field changes the line at each key, but is one step to undo. It's saved at each key
@@ -106,12 +106,12 @@ pub fn choose_line(chosen: Line) {
 // Someone else's offer is only shown in this tab, so reading it doesn't replace the saved wagon or
 // line.
 pub fn open(shared: Proposal, shared_own: OwnLine) {
-  if shared.wagon != @settled or shared_own != @own {
-    record()
+  if shared.wagon != @settled or shared_own != @own { record() }
+  if shared_own != @own {
     @links_opened += 1
+    start_afresh(blank_notes)
   }
 
-  if shared_own != @own { start_afresh(blank_notes) }
   (@line, @settled, @own) = (shared.line, shared.wagon, shared_own)
 }
 
@@ -179,7 +179,7 @@ pub fn type_own(next: OwnLine?) {
 pub fn end_typing() {
   if @typing is some(typing) and @has_typed {
     @history.record(typing.before)
-    save_own(@own)
+    saved_line.save(@own, @links_opened)
   }
 
   @typing = none
@@ -194,7 +194,8 @@ pub fn go_back() {
   end_typing()
   var earlier = copy @work
   @history.undo(edit earlier)
-  restore(earlier, link_saves: @has_saved_own)
+  if earlier.links_opened != @links_opened { saved_line.withdraw(@links_opened) }
+  restore(earlier)
 }
 
 pub fn go_forward() {
@@ -204,12 +205,11 @@ pub fn go_forward() {
   restore(later)
 }
 
-// Undoing or redoing a link is no more an edit than opening it was. But once this tab has saved a
-// line, that may have been the sender's, so going back past the link saves the earlier one again.
-fn restore(step: Work, link_saves: Bool = false) {
+// Undoing or redoing a link is no more an edit than opening it was, so it doesn't save its line.
+fn restore(step: Work) {
   if step.own != @own { start_afresh(step.notes) }
   settle(step.wagon)
-  if step.links_opened == @links_opened or link_saves {
+  if step.links_opened == @links_opened {
     settle_own(step.own)
   } else {
     @own = step.own
@@ -229,13 +229,8 @@ fn settle(next: Wagon) {
 
 // The same goes for the own line.
 fn settle_own(next: OwnLine) {
-  if next != @own { save_own(next) }
+  if next != @own { saved_line.save(next, @links_opened) }
   show_own(next)
-}
-
-fn save_own(next: OwnLine) {
-  saved_line.save(next)
-  @has_saved_own = true
 }
 
 // The own line is chosen when it changes, so that the change can be seen.
