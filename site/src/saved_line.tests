@@ -65,6 +65,25 @@ test "an edit to a link's line replaces the saved one, until it and the link are
   expect table_in_new_tab() == spur_table
 }
 
+test "whenever another tab saves a line, it's the saved one once a link and its edit are undone" {
+  set_time_limit(2m)
+  moment = each(0..=3)
+  tab = open_in_chromium("/")
+  tab.click("Edit line")
+  tab.click("Copy Saltmarsh Docks")
+  if moment == 0 { save_spur() }
+  tab.visit(wide_link)
+  if moment == 1 { save_spur() }
+  tab.click("Edit line")
+  fill(tab, axle_limit, "21")
+  if moment == 2 { save_spur() }
+  tab.click("Undo")
+  expect saved_own(tab) == wide
+  if moment == 3 { save_spur() }
+  tab.click("Undo")
+  expect saved_own(tab) == spur and shown_own(tab).entries[0].name == "Customs Gate"
+}
+
 fn saved_own(tab: BrowserTab) -> OwnLine {
   json.decode<OwnLine>(tab.stored(:local, "own_line") else return lines.unedited)
 }
