@@ -137,7 +137,9 @@ fn start_afresh(its_notes: List<Note>) {
   @replacements += 1
 }
 
-pub fn add_section() { change_own(@own.with_added(own_line.stock_entry) else return) }
+pub fn add_section() {
+  change_own(@own.with_added(own_line.stock_entry) else return)
+}
 
 pub fn remove_section(index: Int) {
   change_own(@own.without(index) else return)
@@ -209,11 +211,7 @@ pub fn go_forward() {
 fn restore(step: Work) {
   if step.own != @own { start_afresh(step.notes) }
   settle(step.wagon)
-  if step.links_opened == @links_opened {
-    settle_own(step.own)
-  } else {
-    @own = step.own
-  }
+  if step.links_opened == @links_opened { settle_own(step.own) } else { @own = step.own }
 
   @links_opened = step.links_opened
 }

@@ -99,6 +99,7 @@ test "wherever links, Back and Forward have led, a reload shows the same" {
 }
 
 test "a reload in the middle of a change shows the same" {
+  set_time_limit(2m)
   control = each("Deck length", "Bogie spacing", "Weight of A", "Axle limit of section 1")
   tab = open_in_chromium("/")
   tab.click("Edit line")

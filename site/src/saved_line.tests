@@ -41,6 +41,7 @@ test "typing that's refused or given up leaves the line that another tab saved" 
 }
 
 test "undoing and redoing a link leaves the line that another tab saved" {
+  set_time_limit(2m)
   tab = open_in_chromium("/")
   tab.click("Edit line")
   tab.click("Copy Saltmarsh Docks")

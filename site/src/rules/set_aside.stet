@@ -32,7 +32,7 @@ pub fn SetAside.turn(self, entry: Entry, turn: Turn) -> Entry {
   claim result.turn == turn and result.profile == entry.profile
   claim result.name == entry.name and result.axle_tenths == entry.axle_tenths
   claim if entry.turn != :straight
-    and ((turn == :left and @left is none) or (turn == :right and @right is none)) {
+      and ((turn == :left and @left is none) or (turn == :right and @right is none)) {
     result.radius == entry.radius
   }
 

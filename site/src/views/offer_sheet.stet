@@ -60,7 +60,9 @@ pub view OfferSheet() {
 view Refusals() {
   <div class="alert warning refusals" role="alert">
     <strong>"This verdict doesn't use all that was typed under Edit line."</strong>
-    <ul>for index, warning in refusals.warnings key index { <li>{warning}</li> }</ul>
+    <ul>
+      for index, warning in refusals.warnings key index { <li>{warning}</li> }
+    </ul>
   </div>
 }
 
