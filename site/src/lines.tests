@@ -1,5 +1,5 @@
 import json
-import test_tabs { css, open_blank_tab, open_tab }
+import test_tabs { TabStorageArea, css, open_blank_tab, open_tab }
 import ./fleet { Model }
 import ./rules/examples { spur, tabbed }
 import ./rules/line_table
@@ -49,8 +49,9 @@ test "the sheet and the fleet are for the own line that's saved" with test_tabs 
 }
 
 test "a saved line that breaks a limit isn't used, and the page says so" with test_tabs {
+  (area, key) = each((TabStorageArea.local, "own_line"), (TabStorageArea.session, "shown_own_line"))
   tab = open_blank_tab()
-  tab.store(:local, "own_line", json.encode(spur).replace("1750", "1399"))
+  tab.store(area, key, json.encode(spur).replace("1750", "1399"))
   tab.visit("/")
   tab.click("Own line")
   expect tab.is_visible("The line that was saved in this browser can't be read, so it isn't shown.")

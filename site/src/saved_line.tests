@@ -199,3 +199,17 @@ test "the saved line is the last that an edit saved, however two tabs undo their
     expect saved_own(tab) == saves.last()?.own
   }
 }
+
+test "with the storage full, a paste still works and can be undone, and the page says it's unsaved" {
+  verdict = css(".headline, .summary dd")
+  tab = open_tab("/")
+  tab.set_storage_full(true)
+  tab.click("Use best spacing")
+  paste_rows(tab, spur_table)
+  expect tab.is_visible("The line now has the 3 sections that you pasted.")
+  expect tab.is_visible("Your changes couldn't be saved on this device.")
+  expect tab.texts(verdict)[..2] == ["1 of 3 sections excluded", "55.2 t"]
+  tab.click("Undo")
+  expect tab.texts(verdict)[..2] == ["Cleared for the whole line", "57.2 t"]
+  expect table_of(tab) == line_table.write(lines.unedited.entries)
+}

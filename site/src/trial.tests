@@ -1,7 +1,7 @@
 import test_tabs { css, open_tab, wait }
 import ./fleet { Model }
 import ./rules/examples { coil, spur, tabbed }
-import ./steps { number, open_own_line, paste_rows }
+import ./steps { fill, number, open_own_line, paste_rows }
 
 with test_tabs
 
@@ -213,4 +213,21 @@ test "Undo during a run can take away the section that the wagon is in" {
   tab.click("Run the line")
   tab.click("Undo")
   expect tab.texts(css(here)) == ["Mill Curve"] and tab.is_visible("Run the line")
+}
+
+test "renaming the line leaves the run where it is, and changing a section doesn't" {
+  place = css("{here}, .milepost")
+  tab = open_own_line(spur, Model.standard.wagon(), "Trial run")
+  expect tab.texts(css(here)) == ["Mill Curve"]
+  tab.click("Go to Bore")
+  expect tab.texts(place) == ["Bore", "km 0.240"]
+  for (label, text, section, milepost) in [
+    ("Name of the line", "Quarry", "Bore", "km 0.240"),
+    ("Axle limit of section 1", "22", "Mill Curve", "km 0.144"),
+  ] {
+    tab.click("Edit line")
+    fill(tab, label, text)
+    tab.click("Trial run")
+    expect tab.texts(place) == [section, milepost]
+  }
 }

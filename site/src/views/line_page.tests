@@ -1,5 +1,5 @@
 import test_tabs { BrowserTab, css, open_tab }
-import ../rules/examples { coil, gate, spur_table }
+import ../rules/examples { coil, gate, spur_table, tabbed }
 import ../steps { paste_rows, reading, slide, table_of }
 
 with test_tabs
@@ -94,4 +94,30 @@ test "editing the line doesn't save a tab's older wagon over a newer one" {
   paste_rows(older, spur_table)
   older.click("Undo")
   expect reading(open_tab("/"), "Deck height") == "980 mm"
+}
+
+test "renaming the own line chooses it, and Undo takes back just the name" {
+  note =
+    "The verdict above is for Alder Valley, which is fixed. An edit here chooses your own line."
+  tab = open_tab("/")
+  tab.click("Use best spacing")
+  tab.click("Edit line")
+  expect tab.is_visible(note)
+  tab.type("Name of the line", "Quarry")
+  tab.press("enter")
+  expect not tab.is_visible(note) and chosen_line(tab) == ["Quarry"]
+  expect tab.texts(css(".headline, .summary dd"))[..2] == ["Cleared for the whole line", "57.2 t"]
+  tab.click("Undo")
+  expect chosen_line(tab) == ["Own line"] and reading(tab, "Bogie spacing") == "17.8 m"
+}
+
+test "a pasted cell that has to be blank says why" {
+  tab = open_tab("/")
+  paste_rows(tab, tabbed(["Gate|straight|200|22.5|1700|4500|1650|4500||2100||note"]))
+  expect tab.is_disabled("Undo")
+  expect tab.texts(css(".paste-faults li")) == [
+    "Row 1, Radius: must be blank, since the track is straight.",
+    "Row 1, Arch: must be blank, since a section has either walls or an arch.",
+    "Row 1, column 12: must be blank, since Shoulder is the last column.",
+  ]
 }

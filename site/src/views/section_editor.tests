@@ -93,6 +93,23 @@ test "a section's earlier figures move with it" {
   expect table_of(tab) == line_table.write([mill_curve, bore, gate])
 }
 
+test "left and right each keep their own radius, until a reload" {
+  tab = open_spur()
+  tab.type("Turn of section 2", "right")
+  expect tab.value("Radius of section 2") == "100" and tab.is_visible("1 of 3 sections excluded")
+  fill(tab, "Radius of section 2", "400")
+  expect tab.is_visible("Cleared for the whole line")
+  for (turn, radius) in [("left", "100"), ("right", "400"), ("left", "100")] {
+    tab.type("Turn of section 2", turn)
+    expect tab.value("Radius of section 2") == radius
+  }
+
+  tab.reload()
+  tab.click("Edit line")
+  tab.type("Turn of section 2", "right")
+  expect tab.value("Radius of section 2") == "100" and tab.is_visible("1 of 3 sections excluded")
+}
+
 // All that a section has been, the latest last.
 data Past { versions: List<Entry> }
 
@@ -264,6 +281,21 @@ test "refused text goes and comes back with its field" {
   tab.click("Edit line")
   tab.type("{choice} of section 2", back)
   expect tab.value("{field} of section 2") == "9" and warnings(tab).size == 1
+}
+
+test "refused text stays with its section until Undo changes the line" {
+  warning = "Bore's Arch was refused, and 2100 mm was used instead."
+  tab = open_spur()
+  tab.type("Arch of section 3", "1499")
+  tab.click("Three axles")
+  tab.click("Undo")
+  expect warnings(tab) == [warning]
+  tab.click("Edit line")
+  tab.click("Remove section 1")
+  expect tab.value("Arch of section 2") == "1499" and warnings(tab) == [warning]
+  tab.click("Undo")
+  expect warnings(tab) == [] and table_of(tab) == spur_table
+  expect tab.value("Arch of section 3") == "2100"
 }
 
 test "a line that a link brings has none of the refusals or earlier figures of the one before" {
