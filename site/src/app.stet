@@ -5,6 +5,7 @@ import widgets/shortcuts { Command }
 import widgets/tabs
 import widgets/toasts
 import widgets/tooltips
+import ./clipboard { BrowserCopier, Copier }
 import ./design
 import ./drawing/patterns { Patterns }
 import ./fleet { Model }
@@ -19,6 +20,8 @@ import ./views/load_page { LoadPage }
 import ./views/offer_sheet { OfferSheet }
 import ./views/summary { Summary }
 import ./views/trial_run { TrialRun }
+
+with Copier = BrowserCopier {}
 
 table Screen | label: Str {
   trial_run  | "Trial run"

@@ -4,6 +4,7 @@ import json
 import router
 import url
 import widgets/toasts
+import ./clipboard
 import ./design
 import ./proposal { OwnProposal, Proposal }
 import ./sheet_units
@@ -34,11 +35,11 @@ pub action copy_link() {
   skip if running
 
   link = "{window.location.origin}{window.location.pathname}{link_ending()}{units_ending()}"
-  if await Clipboard.write(link) {
-    toasts.show("The link to this offer is copied.", kind: :success)
-  } else {
-    toasts.show("This browser wouldn't copy the link.", kind: :error)
-  }
+  await clipboard.put(
+    link,
+    done: "The link to this offer is copied.",
+    refused: "This browser wouldn't copy the link.",
+  )
 }
 
 // Returns true if the page was opened by a link to an offer, and now shows it. The link then leaves

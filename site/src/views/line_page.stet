@@ -2,6 +2,7 @@
 import icons { Icon }
 import unicode
 import widgets/toasts
+import ../clipboard
 import ../design
 import ../lines
 import ../refusals
@@ -68,11 +69,11 @@ fn use_pasted() {
 action copy_table() {
   skip if running
 
-  if await Clipboard.write(line_table.write(design.own.entries)) {
-    toasts.show("The sections are copied.", kind: :success)
-  } else {
-    toasts.show("This browser wouldn't copy the table.", kind: :error)
-  }
+  await clipboard.put(
+    line_table.write(design.own.entries),
+    done: "The sections are copied.",
+    refused: "This browser wouldn't copy the table.",
+  )
 }
 
 view Spreadsheet() {
