@@ -3,10 +3,7 @@
 // A gesture, such as dragging a slider, shows a draft that's made afresh from the settled wagon at
 // each move. So a container that comes off halfway is back if the slider goes back, and the whole
 // gesture is one step to undo.
-import storage
 import extra/undo
-import widgets/toasts
-import ./fleet { Model }
 import ./format
 import ./lines { Line }
 import ./proposal { Proposal }
@@ -14,20 +11,13 @@ import ./rules/offer { Offer }
 import ./rules/own_line { Entry, OwnLine, max_sections }
 import ./rules/set_aside { SetAside }
 import ./rules/wagon { Wagon }
-import ./saved_line
+import ./saving/saved_line
+import ./saving/saved_wagon
+import ./saving/this_tab
 
-// A new tab opens with the wagon that was last changed, in any tab.
-live last_used = storage.slot("proposal", Proposal { line: :valley, wagon: Model.long.wagon() })
-
-// From then on a tab has its own, even after a reload, so two tabs can compare two wagons.
-live in_this_tab = storage.slot("shown", @last_used.value, area: :session)
-
-// So it is with the own line.
-live own_in_this_tab = storage.slot("shown_own_line", saved_line.value, area: :session)
-
-pub var line = @in_this_tab.value.line
-pub var settled = @in_this_tab.value.wagon
-pub var own: OwnLine = @own_in_this_tab.value
+pub var line = this_tab.proposal.line
+pub var settled = this_tab.proposal.wagon
+pub var own: OwnLine = this_tab.own
 var draft: Wagon? = none
 
 // What the editor knows of a section besides its figures. It's neither saved nor sent in a link.
@@ -64,43 +54,12 @@ pub live quote = Offer(@wagon, @route)
 pub live can_undo = @has_typed or @history.can_undo()
 pub live can_redo = not @has_typed and @history.can_redo()
 
-task report_unreadable {
-  if @last_used.is_unreadable { apologize_for("wagon") }
-  if saved_line.is_unreadable or @own_in_this_tab.is_unreadable { apologize_for("line") }
-}
-
-fn apologize_for(lost: Str) {
-  toasts.show(
-    "The {lost} that was saved in this browser can't be read, so it isn't shown.",
-    kind: :error,
-    duration: 0s,
-  )
-}
-
-// A link loads another page in this tab, which keeps its own offer under the same keys. Back may
-// then bring this page out of the browser's cache, still running, so it keeps its offer again.
-task keep_in_this_tab {
-  restart on @current
-
-  loop {
-    @in_this_tab.set(@current)
-    await Window.wait_for(["pageshow"])
-  }
-}
-
-task keep_own_in_this_tab {
-  restart on @own
-
-  loop {
-    @own_in_this_tab.set(@own)
-    await Window.wait_for(["pageshow"])
-  }
-}
+live kept = this_tab.keep(@current, @own)
 
 pub fn choose_line(chosen: Line) {
   @line = chosen
   drop_preview()
-  @last_used.change(it => it.line = chosen)
+  saved_wagon.choose_line(chosen)
 }
 
 // Someone else's offer is only shown in this tab, so reading it doesn't replace the saved wagon or
@@ -222,7 +181,7 @@ fn settle(next: Wagon) {
   is_changed = next != @settled
   @settled = next
   drop_preview()
-  if is_changed { @last_used.set(@current) }
+  if is_changed { saved_wagon.save(@current) }
 }
 
 // The same goes for the own line.

@@ -1,11 +1,11 @@
 // A reload never changes the wagon, the line or the verdict that a tab shows.
 import random
 import test_tabs { BrowserTab, css, open_tab }
-import ./fleet { Model }
-import ./lines { Line }
-import ./rules/examples { spur_table, wide }
-import ./rules/own_line { OwnLine }
-import ./steps { fill, fixed_link, open_in_chromium, own_link, paste_rows, slide, table_of }
+import ../fleet { Model }
+import ../lines { Line }
+import ../rules/examples { spur_table, wide }
+import ../rules/own_line { OwnLine }
+import ../steps { fill, fixed_link, open_in_chromium, own_link, paste_rows, slide, table_of }
 
 with test_tabs
 

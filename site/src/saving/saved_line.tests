@@ -2,12 +2,12 @@
 import json
 import random
 import test_tabs { BrowserTab, css, open_tab }
-import ./fleet { Model }
-import ./rules/examples { spur, spur_table, wide }
-import ./lines
-import ./rules/line_table
-import ./rules/own_line { OwnLine }
-import ./steps { fill, open_in_chromium, open_own_line, own_link, paste_rows, table_of }
+import ../fleet { Model }
+import ../rules/examples { spur, spur_table, wide }
+import ../lines
+import ../rules/line_table
+import ../rules/own_line { OwnLine }
+import ../steps { fill, open_in_chromium, open_own_line, own_link, paste_rows, table_of }
 
 with test_tabs
 

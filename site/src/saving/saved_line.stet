@@ -1,8 +1,8 @@
 // The own line that a new tab opens with. It's kept apart from the saved wagon, so that saving a
 // wagon can't replace it.
 import storage
-import ./lines
-import ./rules/own_line { OwnLine }
+import ../lines
+import ../rules/own_line { OwnLine }
 
 live last_edited = storage.slot("own_line", lines.unedited)
 
