@@ -7,9 +7,9 @@ import extra/undo
 import ./format
 import ./lines { Line }
 import ./proposal { Proposal }
+import ./rules/edited_line { EditedLine }
 import ./rules/offer { Offer }
-import ./rules/own_line { Entry, OwnLine, max_sections }
-import ./rules/set_aside { SetAside }
+import ./rules/own_line { Entry, OwnLine }
 import ./rules/wagon { Wagon }
 import ./saving/saved_line
 import ./saving/saved_wagon
@@ -17,23 +17,16 @@ import ./saving/this_tab
 
 pub var line = this_tab.proposal.line
 pub var settled = this_tab.proposal.wagon
-pub var own: OwnLine = this_tab.own
+pub var edited = EditedLine(this_tab.own)
 var draft: Wagon? = none
-
-// What the editor knows of a section besides its figures. It's neither saved nor sent in a link.
-pub data Note { id: Int, set_aside: SetAside = SetAside {} }
-
-// There's one for each place that a line can have, and each moves with its section.
-const blank_notes = List.filled_by(max_sections, id => Note { id })
-pub var notes = blank_notes
 
 // What Undo puts back. `links_opened` counts the links that replaced the own line, which tells such
 // a step from an edit.
-data Work { wagon: Wagon, own: OwnLine, notes: List<Note>, links_opened: Int }
+data Work { wagon: Wagon, edited: EditedLine, links_opened: Int }
 
 var history = undo.History<Work>.new()
 var links_opened = 0
-live work = Work { wagon: @settled, own: @own, notes: @notes, links_opened: @links_opened }
+live work = Work { wagon: @settled, edited: @edited, links_opened: @links_opened }
 
 // Typing in a field changes the line at each key, but is one step to undo. It's saved at each key
 // only while it's the saved line that's being typed in, since giving up then puts that line back.
@@ -41,12 +34,13 @@ live work = Work { wagon: @settled, own: @own, notes: @notes, links_opened: @lin
 data Typing { before: Work, is_in_saved_line: Bool = true }
 
 var typing: Typing? = none
-live has_typed = @typing is some(typing) and typing.before.own != @own
+live has_typed = @typing is some(typing) and typing.before.edited.own() != @own
 
 // It counts the times that the whole line was replaced, which clears what was typed in its fields.
 pub var replacements = 0
 
 pub live wagon = @draft else @settled
+pub live own = @edited.own()
 pub live current = Proposal { line: @line, wagon: @wagon }
 pub live route = @line.route(own: @own)
 pub live section_names = List.filled_by(@route.sections.size, it => format.section_name(@route, it))
@@ -68,10 +62,11 @@ pub fn open(shared: Proposal, shared_own: OwnLine) {
   if shared.wagon != @settled or shared_own != @own { record() }
   if shared_own != @own {
     @links_opened += 1
-    start_afresh(blank_notes)
+    @replacements += 1
+    @edited = EditedLine(shared_own)
   }
 
-  (@line, @settled, @own) = (shared.line, shared.wagon, shared_own)
+  (@line, @settled) = (shared.line, shared.wagon)
 }
 
 pub fn preview(next: Wagon) { @draft = next }
@@ -85,53 +80,22 @@ pub fn change(next: Wagon) {
 
 // A paste, or a copy of a fixed line.
 pub fn replace_entries(entries: List<Entry>) {
-  change_own(OwnLine { ..@own, entries })
-  start_afresh(blank_notes)
+  change_own(EditedLine(OwnLine { ..@own, entries }))
+  @replacements += 1
   choose_line(:own)
 }
 
-// The whole own line is being replaced by one that has these notes.
-fn start_afresh(its_notes: List<Note>) {
-  @notes = its_notes
-  @replacements += 1
-}
-
-pub fn add_section() {
-  change_own(@own.with_added(own_line.stock_entry) else return)
-}
-
-pub fn remove_section(index: Int) {
-  change_own(@own.without(index) else return)
-
-  // The place that's freed gets a new id, so a later section there has none of this one's text.
-  @notes.push(Note { id: 1 + (@notes.map(it => it.id).max() else panic("there are notes")) })
-  _ = @notes.remove(index)
-}
-
-pub fn move_section(from: Int, to: Int) {
-  change_own(@own.with_moved(from, to))
-  moved = @notes.remove(from)
-  @notes.insert(to, moved)
-}
-
-// Gives a section another turn or structure.
-pub fn change_section(index: Int, next: Entry) {
-  set_aside = @notes[index].set_aside.including(@own.entries[index])
-  change_own(@own.with_entry(index, next))
-  @notes[index].set_aside = set_aside
-}
-
-fn change_own(next: OwnLine) {
-  if next != @own { record() }
+pub fn change_own(next: EditedLine) {
+  if next.own() != @own { record() }
   settle_own(next)
 }
 
 // `next` is none while what's typed is refused. The line is then as it was before the typing began,
 // so that 22.55 doesn't leave the 22.5 that was typed on the way.
-pub fn type_own(next: OwnLine?) {
+pub fn type_own(next: EditedLine?) {
   so_far = @typing else Typing { before: @work }
   is_in_saved_line = so_far.is_in_saved_line and saved_line.is_saved(@own)
-  shown = next else so_far.before.own
+  shown = next else so_far.before.edited
   @typing = Typing { ..so_far, is_in_saved_line }
   if is_in_saved_line { settle_own(shown) } else { show_own(shown) }
 }
@@ -168,9 +132,10 @@ pub fn go_forward() {
 
 // Undoing or redoing a link is no more an edit than opening it was, so it doesn't save its line.
 fn restore(step: Work) {
-  if step.own != @own { start_afresh(step.notes) }
   settle(step.wagon)
-  if step.links_opened == @links_opened { settle_own(step.own) } else { @own = step.own }
+  if step.edited.own() == @own { return }
+  @replacements += 1
+  if step.links_opened == @links_opened { settle_own(step.edited) } else { @edited = step.edited }
 
   @links_opened = step.links_opened
 }
@@ -185,14 +150,13 @@ fn settle(next: Wagon) {
 }
 
 // The same goes for the own line.
-fn settle_own(next: OwnLine) {
-  if next != @own { saved_line.save(next, @links_opened) }
+fn settle_own(next: EditedLine) {
+  if next.own() != @own { saved_line.save(next.own(), @links_opened) }
   show_own(next)
 }
 
 // The own line is chosen when it changes, so that the change can be seen.
-fn show_own(next: OwnLine) {
-  if next == @own { return }
-  @own = next
-  choose_line(:own)
+fn show_own(next: EditedLine) {
+  if next.own() != @own { choose_line(:own) }
+  @edited = next
 }

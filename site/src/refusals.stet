@@ -4,13 +4,13 @@ import ./design
 import ./format
 import ./rules/line_table { Column }
 
-// `section_id` is from the section's note, or none for the line's own name.
+// `section_id` is none for the line's own name.
 pub data Place { section_id: Int?, column: Column }
 
 pub const line_name = Place { section_id: none, column: :title }
 
 pub fn place_of(index: Int, column: Column) -> Place {
-  Place { section_id: design.notes[index].id, column }
+  Place { section_id: design.edited.sections[index].id, column }
 }
 
 pub var texts = Map<Place, Text>()

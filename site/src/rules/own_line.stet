@@ -95,48 +95,6 @@ pub fn OwnLine.route(self) -> Route {
   }
 }
 
-pub fn OwnLine.with_entry(self, index: Int, entry: Entry) -> OwnLine {
-  require 0 <= index < @entries.size
-  claim result.name == @name and result.entries == @entries.with_item_at(index, entry)
-
-  var entries = @entries
-  entries[index] = entry
-  OwnLine { ..self, entries }
-}
-
-// It's none if the line is full.
-pub fn OwnLine.with_added(self, entry: Entry) -> OwnLine? {
-  claim (result is none) == (@entries.size == 30)
-  claim if result is some(it) { it.name == @name and it.entries == @entries + [entry] }
-
-  if @entries.size == max_sections { return none }
-  OwnLine { ..self, entries: @entries + [entry] }
-}
-
-// It's none for a line's only section.
-pub fn OwnLine.without(self, index: Int) -> OwnLine? {
-  require 0 <= index < @entries.size
-  claim (result is none) == (@entries.size == 1)
-  claim if result is some(it) { it.name == @name and it.entries == @entries.without(index) }
-
-  if @entries.size == 1 { return none }
-  var entries = @entries
-  _ = entries.remove(index)
-  OwnLine { ..self, entries }
-}
-
-pub fn OwnLine.with_moved(self, from: Int, to: Int) -> OwnLine {
-  require 0 <= from < @entries.size and 0 <= to < @entries.size
-  claim result.name == @name and result.entries.size == @entries.size
-  claim result.entries[to] == @entries[from]
-    and result.entries.without(to) == @entries.without(from)
-
-  var entries = @entries
-  moved = entries.remove(from)
-  entries.insert(to, moved)
-  OwnLine { ..self, entries }
-}
-
 // A new section, curve or structure starts with these, to be typed over.
 pub const stock_radius: Meters = 300
 const stock_wall = SideWall { distance: 2_000, height: 4_500 }

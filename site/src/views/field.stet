@@ -2,13 +2,13 @@
 // line with other text there, or none if that's refused.
 import ../design
 import ../refusals { Place }
-import ../rules/own_line { OwnLine }
+import ../rules/edited_line { EditedLine }
 
 pub view Field(
   place: Place,
   label: Str,
   accepted: Str,
-  line_with: fn(Text) -> OwnLine?,
+  line_with: fn(Text) -> EditedLine?,
   row: Int = 0,
 ) {
   // Accepted text shows as it was typed until the field is left.

@@ -6,8 +6,9 @@ import ../clipboard
 import ../design
 import ../lines
 import ../refusals
+import ../rules/edited_line { EditedLine }
 import ../rules/line_table { Column, Fault }
-import ../rules/own_line { Name, OwnLine }
+import ../rules/own_line { Name }
 import ./field { Field }
 import ./section_editor { SectionEditor }
 
@@ -48,8 +49,8 @@ pub view LinePage() {
   <SectionEditor/>
 }
 
-fn renamed(text: Str) -> OwnLine? {
-  OwnLine { ..design.own, name: try Name.of(unicode.trim(text)) }
+fn renamed(text: Str) -> EditedLine? {
+  EditedLine { ..design.edited, name: try Name.of(unicode.trim(text)) }
 }
 
 fn use_pasted() {

@@ -4,30 +4,29 @@ import extra/sortable { Sortable }
 import ../design
 import ../format
 import ../refusals
+import ../rules/edited_line { EditedLine, EditedSection }
 import ../rules/line_table { Column }
-import ../rules/own_line { Entry, OwnLine, Turn, max_sections }
+import ../rules/own_line { Turn, max_sections }
 import ../rules/set_aside { Structure }
 import ./field { Field }
 
-// A row's id moves with its section, so the focus and any refused text do too.
-data Listed { id: Int, index: Int, name: Text, entry: Entry }
+data Listed { index: Int, name: Text, section: EditedSection }
 
 pub view SectionEditor() {
   live route = design.own.route()
   live listed = List.filled_by(design.own.entries.size, index => Listed {
-    id: design.notes[index].id,
     index,
     name: format.section_name(@route, index),
-    entry: design.own.entries[index],
+    section: design.edited.sections[index],
   })
 
   fn add() {
-    design.add_section()
+    design.change_own(design.edited.with_added(own_line.stock_entry) else return)
     Window.focus("field-{design.own.entries.size}-title")
   }
 
   fn remove(index: Int) {
-    design.remove_section(index)
+    design.change_own(design.edited.without(index) else return)
     last = design.own.entries.size - 1
     Window.focus(if last == 0 { "add-section" } else { "remove-{min(index, last)}" })
   }
@@ -42,16 +41,16 @@ pub view SectionEditor() {
     <Sortable
       class="entries"
       items={@listed}
-      id={it => it.id}
+      id={it => it.section.id}
       name={it => it.name}
       label="Sections"
       by_handle_only={true}
-      on.move={design.move_section(value.from.index, value.to.index)}
+      on.move={design.change_own(design.edited.with_moved(value.from.index, value.to.index))}
     >
       view row(it) {
         <div class="entry">
           <strong>{it.index + 1}</strong>
-          <EntryFields index={it.index} entry={it.entry}/>
+          <EntryFields index={it.index} section={it.section}/>
           <button
             id="remove-{it.index}"
             class="ghost icon small"
@@ -74,59 +73,62 @@ pub view SectionEditor() {
   </section>
 }
 
-view EntryFields(index: Int, entry: Entry) {
-  live structure = set_aside.structure_of(entry)
-  live aside = design.notes[index].set_aside
+view EntryFields(index: Int, section: EditedSection) {
+  live structure = set_aside.structure_of(section.entry)
 
   <div class="fields">
-    <Cell index={index} entry={entry} column={:title}/>
+    <Cell index={index} section={section} column={:title}/>
     <label>
       <span>"Turn"</span>
       <select
         aria-label="Turn of section {index + 1}"
-        value={entry.turn}
-        on.change={design.change_section(index, @aside.turn(entry, value))}
+        value={section.entry.turn}
+        on.change={design.change_own(design.edited.with_turn(index, value))}
       >
         for turn in Turn.all { <option value={turn.name}>{turn.name}</option> }
       </select>
     </label>
-    if entry.turn == :straight {
+    if section.entry.turn == :straight {
       <label>
         <span>"Radius, m"</span><input aria-label="Radius of section {index + 1}" disabled/>
       </label>
     } else {
-      <Cell index={index} entry={entry} column={:radius}/>
+      <Cell index={index} section={section} column={:radius}/>
     }
-    <Cell index={index} entry={entry} column={:axle_limit}/>
+    <Cell index={index} section={section} column={:axle_limit}/>
     <label>
       <span>"Structure"</span>
       <select
         aria-label="Structure of section {index + 1}"
         value={@structure}
-        on.change={design.change_section(index, @aside.rebuild(entry, value))}
+        on.change={design.change_own(design.edited.with_structure(index, value))}
       >
         for choice in Structure.all { <option value={choice.name}>{choice.name}</option> }
       </select>
     </label>
     if @structure == :tunnel {
-      for column in line_table.arch_columns { <Cell index={index} entry={entry} column={column}/> }
+      for column in line_table.arch_columns {
+        <Cell index={index} section={section} column={column}/>
+      }
     } else {
-      for column in line_table.wall_columns { <Cell index={index} entry={entry} column={column}/> }
-      <Cell index={index} entry={entry} column={:roof}/>
+      for column in line_table.wall_columns {
+        <Cell index={index} section={section} column={column}/>
+      }
+      <Cell index={index} section={section} column={:roof}/>
     }
   </div>
 }
 
-fn with_cell(index: Int, column: Column, text: Str) -> OwnLine? {
-  design.own.with_entry(index, try line_table.with_cell(design.own.entries[index], column, text))
+fn with_cell(index: Int, column: Column, text: Str) -> EditedLine? {
+  design.edited.with_entry(index, try line_table.with_cell(design.own.entries[index], column, text))
 }
 
-view Cell(index: Int, entry: Entry, column: Column) {
+view Cell(index: Int, section: EditedSection, column: Column) {
   <Field
-    place={refusals.place_of(index, column)}
+    place={refusals.Place { section_id: section.id, column }}
     row={index + 1}
     label="{column.label} of section {index + 1}"
-    accepted={line_table.cell(entry, column)}
+    accepted={line_table.cell(section.entry, column)}
     line_with={text => with_cell(index, column, text)}
   />
 }

@@ -4,7 +4,7 @@ import test_tabs { BrowserTab, css, open_tab }
 import ../fleet { Model }
 import ../rules/examples { bore, coil, gate, mill_curve, spur, spur_table, tabbed, wide }
 import ../rules/line_table { Column }
-import ../rules/own_line { Bore, Profile, SideWall, Sides }
+import ../rules/own_line { Bore, Entry, OwnLine, Profile, SideWall, Sides }
 import ../steps { fill, open_own_line, own_link, paste_rows, reading, slide, table_of }
 
 with test_tabs

@@ -1,0 +1,88 @@
+// The own line as the editor holds it. Only what `own` gives is judged, saved or sent in a link.
+import ./own_line { Entry, Name, OwnLine, Turn, max_sections }
+import ./set_aside { SetAside, Structure }
+
+// The id moves with its section, so the focus and any refused text do too.
+pub data EditedSection { id: Int, entry: Entry, set_aside: SetAside = SetAside {} }
+
+// No id is used twice, so a new section never gets the text that a removed one had refused.
+pub data EditedLine { name: Name, sections: List<EditedSection>, next_id: Int }
+  where 1 <= sections.size <= max_sections
+
+// Its sections start with nothing set aside.
+pub fn EditedLine.new(own: OwnLine) -> EditedLine {
+  claim result.own() == own
+
+  sections = List.filled_by(own.entries.size, id => EditedSection { id, entry: own.entries[id] })
+  EditedLine { name: own.name, sections, next_id: sections.size }
+}
+
+pub fn EditedLine.own(self) -> OwnLine { OwnLine { name: @name, entries: @entries() } }
+
+fn EditedLine.entries(self) -> List<Entry> { @sections.map(it => it.entry) }
+
+pub fn EditedLine.with_entry(self, index: Int, entry: Entry) -> EditedLine {
+  require 0 <= index < @sections.size
+  claim result.name == @name and result.entries() == @entries().with_item_at(index, entry)
+
+  var sections = @sections
+  sections[index].entry = entry
+  EditedLine { ..self, sections }
+}
+
+pub fn EditedLine.with_turn(self, index: Int, turn: Turn) -> EditedLine {
+  section = @sections[index]
+  @with_choice(index, section.set_aside.turn(section.entry, turn))
+}
+
+pub fn EditedLine.with_structure(self, index: Int, structure: Structure) -> EditedLine {
+  section = @sections[index]
+  @with_choice(index, section.set_aside.rebuild(section.entry, structure))
+}
+
+// The figures that the section had are set aside, in case that choice is made again.
+fn EditedLine.with_choice(self, index: Int, entry: Entry) -> EditedLine {
+  require 0 <= index < @sections.size
+  claim result.name == @name and result.entries() == @entries().with_item_at(index, entry)
+
+  before = @sections[index]
+  var next = @with_entry(index, entry)
+  next.sections[index].set_aside = before.set_aside.including(before.entry)
+  next
+}
+
+// It's none if the line is full.
+pub fn EditedLine.with_added(self, entry: Entry) -> EditedLine? {
+  claim (result is none) == (@sections.size == 30)
+  claim if result is some(it) { it.name == @name and it.entries() == @entries() + [entry] }
+
+  if @sections.size == max_sections { return none }
+  added = EditedSection { id: @next_id, entry }
+  EditedLine { ..self, sections: @sections + [added], next_id: @next_id + 1 }
+}
+
+// It's none for a line's only section.
+pub fn EditedLine.without(self, index: Int) -> EditedLine? {
+  require 0 <= index < @sections.size
+  claim (result is none) == (@sections.size == 1)
+  claim if result is some(it) {
+    it.name == @name and it.entries() == @entries().without(index)
+  }
+
+  if @sections.size == 1 { return none }
+  var sections = @sections
+  _ = sections.remove(index)
+  EditedLine { ..self, sections }
+}
+
+pub fn EditedLine.with_moved(self, from: Int, to: Int) -> EditedLine {
+  require 0 <= from < @sections.size and 0 <= to < @sections.size
+  claim result.name == @name and result.sections.size == @sections.size
+  claim result.entries()[to] == @entries()[from]
+    and result.entries().without(to) == @entries().without(from)
+
+  var sections = @sections
+  moved = sections.remove(from)
+  sections.insert(to, moved)
+  EditedLine { ..self, sections }
+}
