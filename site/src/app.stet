@@ -8,10 +8,12 @@ import widgets/tooltips
 import ./clipboard { BrowserCopier, Copier }
 import ./design
 import ./drawing/patterns { Patterns }
+import ./edits
 import ./fleet { Model }
 import ./lines { Line }
 import ./sharing
 import ./trial
+import ./typing
 import ./views/fleet_page { FleetPage }
 import ./views/frame_controls { BogieControls, DeckControls }
 import ./views/line_page { LinePage }
@@ -36,7 +38,7 @@ var screen = Screen.trial_run
 // A gesture or typing can't outlast the screen that it began on.
 fn show(next: Screen) {
   design.drop_preview()
-  design.end_typing()
+  typing.end()
   @screen = next
 }
 
@@ -50,7 +52,7 @@ task open_link {
 }
 
 fn try_model(model: Model) {
-  design.change(model.wagon())
+  edits.change_wagon(model.wagon())
   trial.visit_tightest()
   show(:trial_run)
   Window.focus("run")
@@ -69,8 +71,8 @@ view Page() {
   fn hear(key: KeyEvent) {
     shortcut = @listener.press(key, commands) else return
     match shortcut {
-      :undo => design.go_back()
-      :redo => design.go_forward()
+      :undo => edits.undo()
+      :redo => edits.redo()
     }
   }
 
@@ -136,8 +138,8 @@ view Header() {
         class="ghost icon"
         aria-label="Undo"
         data-tip="Undo"
-        disabled={not design.can_undo}
-        on.click={design.go_back()}
+        disabled={not edits.can_undo}
+        on.click={edits.undo()}
       >
         <Icon name={icons.undo_2}/>
       </button>
@@ -145,8 +147,8 @@ view Header() {
         class="ghost icon"
         aria-label="Redo"
         data-tip="Redo"
-        disabled={not design.can_redo}
-        on.click={design.go_forward()}
+        disabled={not edits.can_redo}
+        on.click={edits.redo()}
       >
         <Icon name={icons.redo_2}/>
       </button>

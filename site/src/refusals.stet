@@ -1,6 +1,7 @@
 // Text that the own line's fields have refused. It outlasts the editor's screen, so that it can be
 // mended later, and the sheet can say that the verdict doesn't rest on it.
 import ./design
+import ./edits
 import ./format
 import ./rules/line_table { Column }
 
@@ -20,7 +21,7 @@ pub fn remember(place: Place, text: Str) { @texts[place] = text }
 pub fn forget(place: Place) { _ = @texts.swap_remove(place) }
 
 task follow_line {
-  restart on design.replacements
+  restart on edits.replacements
 
   @texts = Map()
 }

@@ -6,6 +6,7 @@ import url
 import widgets/toasts
 import ./clipboard
 import ./design
+import ./edits
 import ./proposal { OwnProposal, Proposal }
 import ./sheet_units
 import ./units { Units }
@@ -53,7 +54,7 @@ pub fn follow_link() -> Bool {
 
   // It would be judged on the reader's own line, and not the sender's.
   if shared.line == :own { return refuse("the line that it's for") }
-  design.open(shared, design.own)
+  edits.open_link(shared, design.own)
   sheet_units.choose(named)
   true
 }
@@ -62,7 +63,7 @@ fn follow_own_link(rest: Str) -> Bool {
   (packed, others) = rest.cut('&')
   router.replace("?")
   shared = OwnProposal.unpack(packed) else return refuse("a line and a wagon that can be built")
-  design.open(Proposal { line: :own, wagon: shared.wagon }, shared.own)
+  edits.open_link(Proposal { line: :own, wagon: shared.wagon }, shared.own)
   sheet_units.choose(units_named(url.find_param(others else "", units_parameter)))
   true
 }

@@ -5,19 +5,26 @@ import ./set_aside { SetAside, Structure }
 // The id moves with its section, so the focus and any refused text do too.
 pub data EditedSection { id: Int, entry: Entry, set_aside: SetAside = SetAside {} }
 
-// No id is used twice, so a new section never gets the text that a removed one had refused.
-pub data EditedLine { name: Name, sections: List<EditedSection>, next_id: Int }
+// An own line is the one that the tab opened with, or else it came in a link. Each link that's
+// opened has its own id.
+pub type Origin = this_tab | link(id: Int)
+
+// No section's id is used twice, so a new one never gets the text that a removed one had refused.
+pub data EditedLine { name: Name, sections: List<EditedSection>, next_id: Int, origin: Origin }
   where 1 <= sections.size <= max_sections
 
 // Its sections start with nothing set aside.
-pub fn EditedLine.new(own: OwnLine) -> EditedLine {
+pub fn EditedLine.new(own: OwnLine, origin: Origin) -> EditedLine {
   claim result.own() == own
 
   sections = List.filled_by(own.entries.size, id => EditedSection { id, entry: own.entries[id] })
-  EditedLine { name: own.name, sections, next_id: sections.size }
+  EditedLine { name: own.name, sections, next_id: sections.size, origin }
 }
 
 pub fn EditedLine.own(self) -> OwnLine { OwnLine { name: @name, entries: @entries() } }
+
+// Whether they differ in anything that's judged or saved.
+pub fn EditedLine.differs_from(self, other: EditedLine) -> Bool { @own() != other.own() }
 
 fn EditedLine.entries(self) -> List<Entry> { @sections.map(it => it.entry) }
 

@@ -1,8 +1,9 @@
 // A text field of the own line. `accepted` is what the line has there, and `line_with` gives the
 // line with other text there, or none if that's refused.
-import ../design
+import ../edits
 import ../refusals { Place }
 import ../rules/edited_line { EditedLine }
+import ../typing
 
 pub view Field(
   place: Place,
@@ -21,23 +22,23 @@ pub view Field(
     next = line_with(text)
     @typed = Text(text)
     if next is none { refusals.remember(place, text) } else { refusals.forget(place) }
-    design.type_own(next)
+    typing.try_out(next)
   }
 
   // Text that's refused stays, to be mended.
   fn finish() {
-    design.end_typing()
+    typing.end()
     @typed = none
   }
 
   fn give_up() {
-    design.type_own(none)
+    typing.try_out(none)
     refusals.forget(place)
     @typed = none
   }
 
   task follow_line {
-    restart on design.replacements
+    restart on edits.replacements
 
     @typed = none
   }
@@ -56,7 +57,7 @@ pub view Field(
       autocomplete="off"
       value={@refused else (@typed else accepted)}
       on.input={hear(value)}
-      on.focus={design.end_typing()}
+      on.focus={typing.end()}
       on.blur={finish()}
       on.keydown.enter={finish()}
       on.keydown.escape={give_up()}

@@ -2,6 +2,7 @@
 import widgets/toasts
 import ../design
 import ../drawing/spacing_chart { SpacingChart }
+import ../edits
 import ../format
 import ../rules/frame { Bogie, Frame, Height, Length }
 import ../rules/loading
@@ -20,7 +21,7 @@ fn with_height(height: Height) -> Wagon {
 fn set_length(length: Length) {
   next = with_length(length)
   lost = design.settled.containers.size - next.containers.size
-  design.change(next)
+  edits.change_wagon(next)
   if lost > 0 {
     toasts.show(
       "{lost.with_noun("container")} came off the shorter deck. Undo reverses that.",
@@ -30,7 +31,7 @@ fn set_length(length: Length) {
 }
 
 fn set_bogie(bogie: Bogie) {
-  design.change(loading.reframe(design.wagon, Frame { ..design.wagon.frame, bogie }))
+  edits.change_wagon(loading.reframe(design.wagon, Frame { ..design.wagon.frame, bogie }))
 }
 
 pub view DeckControls() {
@@ -57,7 +58,7 @@ pub view DeckControls() {
       high={frame.max_height}
       step={10}
       on.move={design.preview(with_height(value))}
-      on.settle={design.change(with_height(value))}
+      on.settle={edits.change_wagon(with_height(value))}
     />
     <p class="hint wheels">
       "Room for {@wheels.diameter} mm wheels, rated {format.limit(@wheels.axle_rating)} an axle."
@@ -87,7 +88,7 @@ pub view BogieControls() {
       high={frame.max_spacing(@current.length)}
       step={spacing.step}
       on.move={design.preview(spacing.respace(design.settled, value))}
-      on.settle={design.change(spacing.respace(design.settled, value))}
+      on.settle={edits.change_wagon(spacing.respace(design.settled, value))}
     />
     <SpacingAdvice/>
   </section>
@@ -112,7 +113,7 @@ view SpacingAdvice() {
     <button
       class="small"
       disabled={@best == @current}
-      on.click={design.change(spacing.respace(design.wagon, @best))}
+      on.click={edits.change_wagon(spacing.respace(design.wagon, @best))}
     >
       "Use best spacing"
     </button>

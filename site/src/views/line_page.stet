@@ -4,6 +4,7 @@ import unicode
 import widgets/toasts
 import ../clipboard
 import ../design
+import ../edits
 import ../lines
 import ../refusals
 import ../rules/edited_line { EditedLine }
@@ -33,7 +34,7 @@ pub view LinePage() {
         <button
           class="small"
           aria-label="Copy {line.route().name}"
-          on.click={design.replace_entries(lines.entries_of(line.route()))}
+          on.click={edits.replace_entries(lines.entries_of(line.route()))}
         >
           {line.route().name}
         </button>
@@ -59,7 +60,7 @@ fn use_pasted() {
     return
   }
 
-  design.replace_entries(entries)
+  edits.replace_entries(entries)
   (@pasted, @faults) = ("", [])
   toasts.show(
     "The line now has the {entries.size.with_noun("section")} that you pasted.",

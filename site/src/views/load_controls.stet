@@ -1,6 +1,7 @@
 // The controls for the containers.
 import icons { Icon }
 import ../design
+import ../edits
 import ../format
 import ../rules/container { Container, Kind }
 import ../rules/loading { Direction }
@@ -36,7 +37,7 @@ view AddButton(kind: Kind) {
     aria-label="Add {kind.label}"
     data-tip="{format.millimeters(kind.width)} wide, {format.millimeters(kind.height)} high, up to {format.limit(kind.full)}"
     disabled={@loaded is none}
-    on.click={design.change(@loaded else return)}
+    on.click={edits.change_wagon(@loaded else return)}
   >
     <span class="swatch"><Icon name={icons.plus}/></span>
     {kind.label}
@@ -57,14 +58,14 @@ view ContainerRow(index: Int, container: Container) {
       high={container.kind.full}
       step={100}
       on.move={design.preview(loading.reweigh(design.settled, index, value))}
-      on.settle={design.change(loading.reweigh(design.settled, index, value))}
+      on.settle={edits.change_wagon(loading.reweigh(design.settled, index, value))}
     />
     for direction in Direction.all { <NudgeButton index={index} direction={direction}/> }
     <button
       class="ghost icon small"
       aria-label="Take off {@letter}"
       data-tip="Take off"
-      on.click={design.change(loading.remove(design.wagon, index))}
+      on.click={edits.change_wagon(loading.remove(design.wagon, index))}
     >
       <Icon name={icons.x}/>
     </button>
@@ -79,7 +80,7 @@ view NudgeButton(index: Int, direction: Direction) {
     aria-label="Move {format.letter(index)} {direction.name}"
     data-tip="Move {direction.name}"
     disabled={@moved is none}
-    on.click={design.change(@moved else return)}
+    on.click={edits.change_wagon(@moved else return)}
   >
     <Icon name={if direction == :forward { icons.chevron_right } else { icons.chevron_left }}/>
   </button>

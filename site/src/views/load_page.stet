@@ -1,6 +1,7 @@
 // How the wagon is loaded, and what each section lets it carry.
 import icons { Icon }
 import ../design
+import ../edits
 import ../format
 import ../rules/loading
 import ../rules/weight
@@ -17,7 +18,7 @@ pub view LoadPage() {
           "Drag a container to another mount of its size, which are the circles below. The others make way if they can."
         </p>
       </hgroup>
-      <button disabled={@balanced == design.wagon} on.click={design.change(@balanced)}>
+      <button disabled={@balanced == design.wagon} on.click={edits.change_wagon(@balanced)}>
         <Icon name={icons.scale}/>"Balance the load"
       </button>
     </header>

@@ -1,6 +1,7 @@
 // The wagon from the side, where containers are dragged from mount to mount.
 import ../design
 import ../drawing/side_view { Chassis, ContainerSide, picture_width }
+import ../edits
 import ../format
 import ../rules/container { Mount }
 import ../rules/loading
@@ -33,7 +34,7 @@ pub view LoadingPlan() {
 
   fn set_down(event: PointerEvent) {
     if @grip?.pointer != event.id { return }
-    design.change(design.wagon)
+    edits.change_wagon(design.wagon)
     @grip = none
   }
 

@@ -2,6 +2,7 @@
 import icons { Icon }
 import extra/sortable { Sortable }
 import ../design
+import ../edits
 import ../format
 import ../refusals
 import ../rules/edited_line { EditedLine, EditedSection }
@@ -21,12 +22,12 @@ pub view SectionEditor() {
   })
 
   fn add() {
-    design.change_own(design.edited.with_added(own_line.stock_entry) else return)
+    edits.change_own(design.edited.with_added(own_line.stock_entry) else return)
     Window.focus("field-{design.own.entries.size}-title")
   }
 
   fn remove(index: Int) {
-    design.change_own(design.edited.without(index) else return)
+    edits.change_own(design.edited.without(index) else return)
     last = design.own.entries.size - 1
     Window.focus(if last == 0 { "add-section" } else { "remove-{min(index, last)}" })
   }
@@ -45,7 +46,7 @@ pub view SectionEditor() {
       name={it => it.name}
       label="Sections"
       by_handle_only={true}
-      on.move={design.change_own(design.edited.with_moved(value.from.index, value.to.index))}
+      on.move={edits.change_own(design.edited.with_moved(value.from.index, value.to.index))}
     >
       view row(it) {
         <div class="entry">
@@ -83,7 +84,7 @@ view EntryFields(index: Int, section: EditedSection) {
       <select
         aria-label="Turn of section {index + 1}"
         value={section.entry.turn}
-        on.change={design.change_own(design.edited.with_turn(index, value))}
+        on.change={edits.change_own(design.edited.with_turn(index, value))}
       >
         for turn in Turn.all { <option value={turn.name}>{turn.name}</option> }
       </select>
@@ -101,7 +102,7 @@ view EntryFields(index: Int, section: EditedSection) {
       <select
         aria-label="Structure of section {index + 1}"
         value={@structure}
-        on.change={design.change_own(design.edited.with_structure(index, value))}
+        on.change={edits.change_own(design.edited.with_structure(index, value))}
       >
         for choice in Structure.all { <option value={choice.name}>{choice.name}</option> }
       </select>
