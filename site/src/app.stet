@@ -38,7 +38,7 @@ var screen = Screen.trial_run
 // A gesture or typing can't outlast the screen that it began on.
 fn show(next: Screen) {
   design.drop_preview()
-  typing.end()
+  typing.leave_field()
   @screen = next
 }
 

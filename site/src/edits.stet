@@ -11,14 +11,11 @@ import ./typing
 
 var next_link_id = 0
 
-// It counts the times that the whole line was replaced, which clears what was typed in its fields.
-pub var replacements = 0
-
 pub live can_undo = typing.has_changed_line or history.can_undo
 pub live can_redo = not typing.has_changed_line and history.can_redo
 
 fn begin_step() {
-  typing.end()
+  typing.end_step()
   history.record(history.now)
 }
 
@@ -36,7 +33,7 @@ pub fn change_own(next: EditedLine) {
 // A paste, or a copy of a fixed line.
 pub fn replace_entries(entries: List<Entry>) {
   change_own(EditedLine(OwnLine { ..design.own, entries }, design.edited.origin))
-  @replacements += 1
+  typing.clear_fields()
   design.choose_line(:own)
 }
 
@@ -46,18 +43,18 @@ pub fn open_link(shared: Proposal, shared_own: OwnLine) {
   if shared_own == design.own { return }
   design.set_own(EditedLine(shared_own, :link(@next_link_id)))
   @next_link_id += 1
-  @replacements += 1
+  typing.clear_fields()
 }
 
 pub fn undo() {
-  typing.end()
+  typing.end_step()
   earlier = history.step_back()
   if crosses_link(earlier) { saved_line.after_undoing_link(design.edited.origin) }
   restore(earlier)
 }
 
 pub fn redo() {
-  typing.end()
+  typing.end_step()
   restore(history.step_forward())
 }
 
@@ -67,7 +64,7 @@ fn crosses_link(other: Snapshot) -> Bool { other.edited.origin != design.edited.
 fn restore(snapshot: Snapshot) {
   design.settle(snapshot.wagon)
   if not snapshot.edited.differs_from(design.edited) { return }
-  @replacements += 1
+  typing.clear_fields()
 
   // Undoing or redoing a link is no more an edit than opening it was.
   if crosses_link(snapshot) { return design.set_own(snapshot.edited) }

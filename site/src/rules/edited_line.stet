@@ -1,4 +1,6 @@
 // The own line as the editor holds it. Only what `own` gives is judged, saved or sent in a link.
+import unicode
+import ./line_table { Column }
 import ./own_line { Entry, Name, OwnLine, Turn, max_sections }
 import ./set_aside { SetAside, Structure }
 
@@ -28,7 +30,26 @@ pub fn EditedLine.differs_from(self, other: EditedLine) -> Bool { @own() != othe
 
 fn EditedLine.entries(self) -> List<Entry> { @sections.map(it => it.entry) }
 
-pub fn EditedLine.with_entry(self, index: Int, entry: Entry) -> EditedLine {
+// Where a text field is in the line.
+pub type Place = line_name | cell(section_id: Int, column: Column)
+
+// The line's name allows just what a section's does.
+pub fn Place.column(self) -> Column {
+  if self is :cell(_, column) { column } else { :title }
+}
+
+// The line with this text typed at that place, or none if the text is refused.
+pub fn EditedLine.with_text(self, place: Place, text: Str) -> EditedLine? {
+  match place {
+    :line_name => EditedLine { ..self, name: try Name.of(unicode.trim(text)) }
+    :cell(id, column) => {
+      index = @sections.find_where(it => it.id == id) else panic("a field's section is in the line")
+      @with_entry(index, try line_table.with_cell(@sections[index].entry, column, text))
+    }
+  }
+}
+
+fn EditedLine.with_entry(self, index: Int, entry: Entry) -> EditedLine {
   require 0 <= index < @sections.size
   claim result.name == @name and result.entries() == @entries().with_item_at(index, entry)
 

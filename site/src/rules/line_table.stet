@@ -20,8 +20,9 @@ pub table Column | label: Str     | unit: Str | allowed: Str {
   shoulder       | "Shoulder"     | "mm"      | "a whole number from 1000 to 5000 mm"
 }
 
-pub const wall_columns: List<Column> = [:left, :left_height, :right, :right_height]
-pub const arch_columns: List<Column> = [:arch, :shoulder]
+const wall_columns: List<Column> = [:left, :left_height, :right, :right_height]
+const arch_columns: List<Column> = [:arch, :shoulder]
+pub const structure_columns: List<Column> = wall_columns + [:roof] + arch_columns
 
 pub fn Column.advice(self) -> Text {
   if @unit.is_empty() { "must be {@allowed}" } else { "must be {@allowed}, in plain digits" }
@@ -44,9 +45,15 @@ pub fn cell(entry: Entry, column: Column) -> Text {
   }
 }
 
-// Whether a section's turn and structure leave this column any use.
+// Whether a section's turn and structure leave this column any use. The editor shows just these
+// fields, and the sheet warns of just these.
 pub fn has_field(entry: Entry, column: Column) -> Bool {
-  if column == :roof { entry.profile is :walls(_) } else { not cell(entry, column).is_empty() }
+  match column {
+    :title | :turn | :axle_limit => true
+    :radius => entry.turn != :straight
+    :left | :left_height | :right | :right_height | :roof => entry.profile is :walls(_)
+    :arch | :shoulder => entry.profile is :tunnel(_)
+  }
 }
 
 pub fn write(entries: [Entry]) -> Text {

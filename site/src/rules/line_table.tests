@@ -115,6 +115,14 @@ test "names that a spreadsheet might take for something else come back as they w
   expect read(write(entries)) == entries
 }
 
+test "a section has a field for each cell that isn't blank, and for open sky over its walls" (
+  entry: Entry,
+  column: Column,
+) {
+  is_open_sky = column == :roof and entry.profile is :walls(sides) and sides.roof is none
+  expect has_field(entry, column) == (cell(entry, column) != "" or is_open_sky)
+}
+
 test "any sections are read back as they were written" (first: Entry, others: List<Entry>) {
   entries = [first] + others[..min(others.size, max_sections - 1)]
   expect read(write(entries)) == entries

@@ -1,15 +1,11 @@
 // The screen that edits the engineer's own line.
 import icons { Icon }
-import unicode
 import widgets/toasts
 import ../clipboard
 import ../design
 import ../edits
 import ../lines
-import ../refusals
-import ../rules/edited_line { EditedLine }
 import ../rules/line_table { Column, Fault }
-import ../rules/own_line { Name }
 import ./field { Field }
 import ./section_editor { SectionEditor }
 
@@ -21,12 +17,7 @@ pub view LinePage() {
   <section class="panel editor" aria-labelledby="line-title">
     <h2 id="line-title">"Your own line"</h2>
     <div class="fields">
-      <Field
-        place={refusals.line_name}
-        label="Name of the line"
-        accepted={design.own.name}
-        line_with={text => renamed(text)}
-      />
+      <Field place={:line_name} label="Name of the line" accepted={design.own.name}/>
     </div>
     <div class="row">
       "Replace it with a copy of"
@@ -48,10 +39,6 @@ pub view LinePage() {
   </section>
   <Spreadsheet/>
   <SectionEditor/>
-}
-
-fn renamed(text: Str) -> EditedLine? {
-  EditedLine { ..design.edited, name: try Name.of(unicode.trim(text)) }
 }
 
 fn use_pasted() {

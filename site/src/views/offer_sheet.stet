@@ -4,7 +4,6 @@ import ../design
 import ../drawing/side_view { Portrait }
 import ../format
 import ../lines { Line }
-import ../refusals
 import ../rules/clearance
 import ../rules/leeway { Spare }
 import ../rules/offer { Fault, Finding, Limit }
@@ -15,6 +14,7 @@ import ../sharing
 import ../sheet_units
 import ../units { Units }
 import ./entered_figures { EnteredFigures }
+import ./refusals { Refusals }
 import ./section_table { SectionTable }
 import ./summary
 
@@ -36,7 +36,7 @@ pub view OfferSheet() {
         </button>
       </div>
     </header>
-    if design.line == :own and not refusals.warnings.is_empty() { <Refusals/> }
+    if design.line == :own { <Refusals/> }
     <Portrait wagon={design.wagon} label="The wagon on offer" units={@units}/>
     <div class="sheet-columns">
       <Payload units={@units}/>
@@ -55,15 +55,6 @@ pub view OfferSheet() {
     }
     if design.line == :own { <EnteredFigures entries={design.own.entries}/> }
   </article>
-}
-
-view Refusals() {
-  <div class="alert warning refusals" role="alert">
-    <strong>"This verdict doesn't use all that was typed under Edit line."</strong>
-    <ul>
-      for index, warning in refusals.warnings key index { <li>{warning}</li> }
-    </ul>
-  </div>
 }
 
 view UnitsSwitch() {

@@ -4,8 +4,7 @@ import extra/sortable { Sortable }
 import ../design
 import ../edits
 import ../format
-import ../refusals
-import ../rules/edited_line { EditedLine, EditedSection }
+import ../rules/edited_line { EditedSection }
 import ../rules/line_table { Column }
 import ../rules/own_line { Turn, max_sections }
 import ../rules/set_aside { Structure }
@@ -23,7 +22,8 @@ pub view SectionEditor() {
 
   fn add() {
     edits.change_own(design.edited.with_added(own_line.stock_entry) else return)
-    Window.focus("field-{design.own.entries.size}-title")
+    added = design.edited.sections.last() else panic("a line has a section")
+    Window.focus(field.element_id(:cell(added.id, :title)))
   }
 
   fn remove(index: Int) {
@@ -75,8 +75,6 @@ pub view SectionEditor() {
 }
 
 view EntryFields(index: Int, section: EditedSection) {
-  live structure = set_aside.structure_of(section.entry)
-
   <div class="fields">
     <Cell index={index} section={section} column={:title}/>
     <label>
@@ -89,47 +87,36 @@ view EntryFields(index: Int, section: EditedSection) {
         for turn in Turn.all { <option value={turn.name}>{turn.name}</option> }
       </select>
     </label>
-    if section.entry.turn == :straight {
+    if line_table.has_field(section.entry, :radius) {
+      <Cell index={index} section={section} column={:radius}/>
+    } else {
       <label>
         <span>"Radius, m"</span><input aria-label="Radius of section {index + 1}" disabled/>
       </label>
-    } else {
-      <Cell index={index} section={section} column={:radius}/>
     }
     <Cell index={index} section={section} column={:axle_limit}/>
     <label>
       <span>"Structure"</span>
       <select
         aria-label="Structure of section {index + 1}"
-        value={@structure}
+        value={set_aside.structure_of(section.entry)}
         on.change={edits.change_own(design.edited.with_structure(index, value))}
       >
         for choice in Structure.all { <option value={choice.name}>{choice.name}</option> }
       </select>
     </label>
-    if @structure == :tunnel {
-      for column in line_table.arch_columns {
+    for column in line_table.structure_columns {
+      if line_table.has_field(section.entry, column) {
         <Cell index={index} section={section} column={column}/>
       }
-    } else {
-      for column in line_table.wall_columns {
-        <Cell index={index} section={section} column={column}/>
-      }
-      <Cell index={index} section={section} column={:roof}/>
     }
   </div>
 }
 
-fn with_cell(index: Int, column: Column, text: Str) -> EditedLine? {
-  design.edited.with_entry(index, try line_table.with_cell(design.own.entries[index], column, text))
-}
-
 view Cell(index: Int, section: EditedSection, column: Column) {
   <Field
-    place={refusals.Place { section_id: section.id, column }}
-    row={index + 1}
+    place={:cell(section.id, column)}
     label="{column.label} of section {index + 1}"
     accepted={line_table.cell(section.entry, column)}
-    line_with={text => with_cell(index, column, text)}
   />
 }

@@ -402,6 +402,16 @@ test "typing in a field is one step to undo, and is saved before the field is le
   expect tab.value("Radius of section 2") == "1200"
 }
 
+test "accepted text shows as it was typed, until the field or the screen is left" {
+  field = "Axle limit of section 3"
+  tab = open_spur()
+  tab.type(field, "18.")
+  tab.fire_event("Three axles", "click")  // This leaves the focus in the field, as a touch may.
+  expect tab.value(field) == "18."
+  for screen in ["Fleet", "Edit line"] { tab.fire_event(screen, "click") }
+  expect tab.value(field) == "18.0"
+}
+
 test "a paste clears a refused field, even if it leaves that figure as it was" {
   tab = open_spur()
   fill(tab, "Radius of section 2", "59")
