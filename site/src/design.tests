@@ -2,7 +2,7 @@ import test_tabs { css, open_tab }
 import ./rules/container { Container }
 import ./rules/examples { carrying }
 import ./rules/frame { Frame }
-import ./steps { number, open_screen, reading, slide }
+import ./steps { in_chromium, number, open_screen, reading, slide }
 
 with test_tabs
 
@@ -176,8 +176,7 @@ test "the verdict and the quote follow a slider that hasn't been let go" {
 
 // A browser clamps a slider's value to its limits, so those have to change first.
 test "a slider whose limits change still shows its value" {
-  tab = open_tab("/")
-  _ = tab.bounding_box("Bogie spacing")  // Asking for layout moves the test to a real browser.
+  tab = in_chromium(open_tab("/"))
   slide(tab, "Deck length", 13_000)
   expect tab.value("Bogie spacing") == "9200"
   tab.click("Undo")
@@ -199,8 +198,7 @@ test "a slider whose touch is canceled goes back to the wagon that's saved" {
 }
 
 test "Undo puts back a container that came off while an arrow key was held" {
-  tab = open_tab("/")
-  _ = tab.bounding_box("Deck length")  // Asking for layout moves the test to a real browser.
+  tab = in_chromium(open_tab("/"))
   tab.focus("Deck length")
   tab.key_down("left")
   for _ in 0..5 { tab.key_repeat("left") }

@@ -4,7 +4,7 @@ import ./fleet { Model }
 import ./rules/examples { spur, tabbed }
 import ./rules/line_table
 import ./rules/offer { Offer }
-import ./steps { open_own_line }
+import ./steps { chosen_line, open_own_line }
 
 test "a copy of Alder Valley has its walls on the left and the right" {
   expect line_table.write(unedited.entries).lines()[1]
@@ -30,7 +30,7 @@ test "the fourth line starts as a copy of Alder Valley" with test_tabs {
   tab = open_tab("/")
   on_valley = tab.texts(css(".summary, .section-strip li"))
   tab.click("Own line")
-  expect tab.texts(css(".top-bar [aria-pressed=true]")) == ["Own line"]
+  expect chosen_line(tab) == ["Own line"]
   expect tab.texts(css(".summary, .section-strip li")) == on_valley
 }
 

@@ -1,4 +1,3 @@
-import codec
 import random
 import test_tabs { BrowserTab, css, open_blank_tab, open_tab }
 import ./fleet { Model }
@@ -8,7 +7,10 @@ import ./rules/examples { coil, gate, mill_curve, spur, spur_table }
 import ./rules/line_table
 import ./rules/own_line { Entry, OwnLine }
 import ./rules/wagon { Wagon }
-import ./steps { fill, open_own_line, open_screen, paste_rows, reading, slide, table_of }
+import ./steps {
+  chosen_line, fill, fixed_link, fixed_link_holding, in_chromium, open_own_line, open_screen,
+  open_with_spur, own_link, own_link_holding, reading, slide, table_of,
+}
 
 with test_tabs
 
@@ -21,8 +23,6 @@ fn written(
   frame = "\{\"length\":{length},\"height\":{height},\"spacing\":{spacing}}"
   `{"line":"docks","wagon":{"frame":` + frame + `,"containers":[` + containers + "]}}"
 }
-
-fn link_to(value: Str) -> Text { "/?" + url.build_query([url.Param { name: "offer", value }]) }
 
 fn open_saved(value: Str) -> BrowserTab {
   tab = open_blank_tab()
@@ -97,7 +97,7 @@ test "a link that's copied in mid-gesture holds the offer that's on the sheet" {
 }
 
 test "Undo brings back the wagon that a link replaced" {
-  tab = open_tab(link_to(written(containers: box_at(0))))
+  tab = open_tab(fixed_link_holding(written(containers: box_at(0))))
   expect reading(tab, "Deck length") == "18.4 m"
     and tab.is_visible("Lease offer for Saltmarsh Docks")
   tab.click("Undo")
@@ -108,7 +108,7 @@ test "reading someone's offer leaves your own wagon saved" {
   mine = open_tab("/")
   slide(mine, "Deck height", 980)
   mine.close()
-  open_tab(link_to(written())).close()
+  open_tab(fixed_link_holding(written())).close()
   expect reading(open_tab("/"), "Deck height") == "980 mm"
 }
 
@@ -174,12 +174,10 @@ const apology = "The wagon that was saved in this browser can't be read, so it i
 
 fn readings(tab: BrowserTab) -> Text { tab.texts(css("aside .slider strong")).join(", ") }
 
-fn chosen_line(tab: BrowserTab) -> List<Text> { tab.texts(css(".top-bar [aria-pressed=true]")) }
-
 test "a link that breaks a rule is refused" {
   set_time_limit(2m)
   for value in broken {
-    tab = open_tab(link_to(value))
+    tab = open_tab(fixed_link_holding(value))
     expect tab.is_visible(refusal)
     expect readings(tab) == first_wagon and chosen_line(tab) == ["Alder Valley"]
     tab.close()
@@ -188,7 +186,7 @@ test "a link that breaks a rule is refused" {
 
 test "a link that keeps the rules opens just as it's written" {
   for (value, expected) in sound {
-    tab = open_tab(link_to(value))
+    tab = open_tab(fixed_link_holding(value))
     expect not tab.is_visible(refusal)
     expect readings(tab) == expected and chosen_line(tab) == ["Saltmarsh Docks"]
     tab.close()
@@ -198,7 +196,7 @@ test "a link that keeps the rules opens just as it's written" {
 test "a refused link leaves the saved wagon alone" {
   (value, expected) = sound[2]
   tab = open_saved(value)
-  tab.visit(link_to(written(height: 1_155)))
+  tab.visit(fixed_link_holding(written(height: 1_155)))
   expect tab.is_visible(refusal) and readings(tab) == expected
   tab.reload()
   expect not tab.is_visible(refusal) and readings(tab) == expected
@@ -272,7 +270,7 @@ test "each tab keeps its own wagon, and only changing a wagon replaces the saved
         tabs[which] = open_tab("/")
         expect readings(tabs[which]) == kept
       }
-      :follow_link => tab.visit(link_to(written(length: 18_000 + turn * 100)))
+      :follow_link => tab.visit(fixed_link_holding(written(length: 18_000 + turn * 100)))
       :reload => {
         tab.reload()
         expect (readings(tab), chosen_line(tab)) == (shown, line)
@@ -293,18 +291,11 @@ test "each tab keeps its own wagon, and only changing a wagon replaces the saved
   expect readings(open_tab("/")) == kept
 }
 
-fn own_link_to(value: Str) -> Text { "/#own={codec.base64_url(value)}" }
-
 fn offer_on(own: OwnLine) -> Text { json.encode(OwnProposal { own, wagon: Model.pony.wagon() }) }
 
 const theirs = OwnLine { name: "Their 100% #1 & more", entries: [Entry { ..gate, name: "Wicket" }] }
+const their_link = own_link(theirs, Model.pony.wagon())
 const their_table = line_table.write(theirs.entries)
-
-fn open_with_spur() -> BrowserTab {
-  tab = open_tab("/")
-  paste_rows(tab, spur_table)
-  tab
-}
 
 test "a link to the largest own line opens the same sheet, and sends none of it to the host" {
   set_time_limit(2m)
@@ -329,14 +320,14 @@ test "a link to a fixed line neither carries an own line nor replaces one" {
   tab.click("Offer sheet")
   tab.click("Copy link")
   link = tab.copied() else panic("nothing was copied")
-  expect link.ends_with(link_to(json.encode(Proposal { line: :pass, wagon: Model.long.wagon() })))
-  tab.visit(link_to(written()))
+  expect link.ends_with(fixed_link(:pass, Model.long.wagon()))
+  tab.visit(fixed_link_holding(written()))
   expect table_of(tab) == spur_table
 }
 
 test "a tab keeps the sender's line, and a new tab still has your own" {
   open_with_spur().close()
-  tab = open_tab(own_link_to(offer_on(theirs)))
+  tab = open_tab(their_link)
   expect tab.is_visible("Lease offer for Their 100% #1 & more")
   slide(tab, "Deck height", 980)
   tab.reload()
@@ -345,15 +336,14 @@ test "a tab keeps the sender's line, and a new tab still has your own" {
 }
 
 test "a link opens in a tab that already has the page" {
-  tab = open_with_spur()
-  _ = tab.bounding_box("Undo")  // Asking for layout moves the test to a real browser.
-  tab.visit(own_link_to(offer_on(theirs)))
+  tab = in_chromium(open_with_spur())
+  tab.visit(their_link)
   expect tab.is_visible("Lease offer for Their 100% #1 & more") and not tab.address().has('#')
 }
 
 test "undoing and redoing a link leaves the line that was last edited" {
   open_with_spur().close()
-  tab = open_tab(own_link_to(offer_on(theirs)))
+  tab = open_tab(their_link)
   tab.click("Undo")
   expect table_of(tab) == spur_table and readings(tab) == first_wagon and tab.is_disabled("Undo")
   tab.click("Redo")
@@ -362,7 +352,7 @@ test "undoing and redoing a link leaves the line that was last edited" {
 
 test "editing the sender's line saves it, and undoing past the link saves your own again" {
   open_with_spur().close()
-  tab = open_tab(own_link_to(offer_on(theirs)))
+  tab = open_tab(their_link)
   tab.click("Edit line")
   fill(tab, "Name of section 1", "Postern")
   expect table_of(open_tab("/")) == their_table.replace("Wicket", "Postern")
@@ -391,7 +381,8 @@ test "a link whose line breaks a limit is refused" {
   values = mistakes.map(((from, to)) => good.replace(from, to))
     + [good.replace("Gate", "a".repeat(41)), offer_of_size(0), offer_of_size(31)]
 
-  for link in values.map(it => own_link_to(it)) + [Text(own_link_to(good)[..200]), "/#own=%"] {
+  for link in values.map(it => own_link_holding(it))
+      + [Text(own_link_holding(good)[..200]), "/#own=%"] {
     tab = open_tab(link)
     expect tab.is_visible("That link doesn't hold a line and a wagon that can be built.")
     expect readings(tab) == first_wagon and chosen_line(tab) == ["Alder Valley"]
@@ -400,7 +391,7 @@ test "a link whose line breaks a limit is refused" {
 }
 
 test "a link that names the own line without carrying it is refused" {
-  tab = open_tab(link_to(written().replace("docks", "own")))
+  tab = open_tab(fixed_link_holding(written().replace("docks", "own")))
   expect tab.is_visible("That link doesn't hold the line that it's for.")
   expect readings(tab) == first_wagon and chosen_line(tab) == ["Alder Valley"]
 }
@@ -447,8 +438,7 @@ test "a metric link is written as it was before there were units" {
 }
 
 test "an own line's link sets the units of a tab that already has the page" {
-  tab = open_sheet_of(:own)
-  _ = tab.bounding_box("Undo")  // Asking for layout moves the test to a real browser.
+  tab = in_chromium(open_sheet_of(:own))
   tab.click("US")
   link = copy_from(tab)
   expect link.starts_with("/#")
@@ -473,7 +463,7 @@ test "a link with unknown units opens in metric" {
 }
 
 test "a refused link leaves the units alone" {
-  link = each(link_to("nonsense"), own_link_to("nonsense"))
+  link = each(fixed_link_holding("nonsense"), own_link_holding("nonsense"))
   tab = open_sheet_of(:valley)
   tab.visit("{link}&units=us")
   tab.click("Offer sheet")

@@ -1,9 +1,11 @@
 // Steps that several files' page tests take.
+import codec
 import json
 import test_tabs { BrowserTab, css, open_blank_tab, open_tab }
 import url
 import ./lines { Line }
 import ./proposal { OwnProposal, Proposal }
+import ./rules/examples { spur_table }
 import ./rules/own_line { OwnLine }
 import ./rules/wagon { Wagon }
 
@@ -20,19 +22,34 @@ pub fn open_own_line(own: OwnLine, wagon: Wagon, screen: Str) -> BrowserTab {
   open_screen(wagon, screen, line: :own)
 }
 
-// Only a real browser has a back/forward cache, or follows a link after a # without loading again.
-pub fn open_in_chromium(address: Str) -> BrowserTab {
-  tab = open_tab(address)
-  _ = tab.bounding_box("Undo")  // Asking for layout moves the test to a real browser.
+// The spur is pasted, so it's saved, and is a step to undo.
+pub fn open_with_spur() -> BrowserTab {
+  tab = open_tab("/")
+  paste_rows(tab, spur_table)
+  tab
+}
+
+// Only a real browser has a back/forward cache, follows a link after a # without loading again, or
+// treats a slider as a person's does. Asking for layout moves the whole test to one.
+pub fn in_chromium(tab: BrowserTab) -> BrowserTab {
+  _ = tab.bounding_box("Undo")
   tab
 }
 
 pub fn fixed_link(line: Line, wagon: Wagon) -> Text {
-  offer = url.Param { name: "offer", value: json.encode(Proposal { line, wagon }) }
-  "/?{url.build_query([offer])}"
+  fixed_link_holding(json.encode(Proposal { line, wagon }))
 }
 
-pub fn own_link(own: OwnLine, wagon: Wagon) -> Text { "/#own={OwnProposal { own, wagon }.pack()}" }
+pub fn own_link(own: OwnLine, wagon: Wagon) -> Text {
+  own_link_holding(json.encode(OwnProposal { own, wagon }))
+}
+
+// These two take any text, as a link that's written by hand can.
+pub fn fixed_link_holding(value: Str) -> Text {
+  "/?" + url.build_query([url.Param { name: "offer", value }])
+}
+
+pub fn own_link_holding(value: Str) -> Text { "/#own={codec.base64_url(value)}" }
 
 pub fn paste_rows(tab: BrowserTab, rows: Str) {
   tab.click("Edit line")
@@ -52,10 +69,9 @@ pub fn fill(tab: BrowserTab, label: Str, text: Str) {
   tab.press("tab")
 }
 
-pub fn slide(tab: BrowserTab, label: Str, value: Int) {
-  tab.type(label, "{value}")
-  tab.press("tab")
-}
+pub fn slide(tab: BrowserTab, label: Str, value: Int) { fill(tab, label, "{value}") }
+
+pub fn chosen_line(tab: BrowserTab) -> List<Text> { tab.texts(css(".top-bar [aria-pressed=true]")) }
 
 pub fn reading(tab: BrowserTab, label: Str) -> Text {
   tab.attribute(label, "aria-valuetext") else panic("that isn't a slider")

@@ -7,18 +7,12 @@ import ../rules/examples { spur, spur_table, wide }
 import ../lines
 import ../rules/line_table
 import ../rules/own_line { OwnLine }
-import ../steps { fill, open_in_chromium, open_own_line, own_link, paste_rows, table_of }
+import ../steps { fill, in_chromium, open_own_line, open_with_spur, own_link, paste_rows, table_of }
 
 with test_tabs
 
 const wide_link = own_link(wide, Model.long.wagon())
 const axle_limit = "Axle limit of section 1"
-
-fn save_spur() {
-  tab = open_tab("/")
-  paste_rows(tab, spur_table)
-  tab.close()
-}
 
 fn table_in_new_tab() -> Text {
   tab = open_tab("/")
@@ -29,7 +23,7 @@ fn table_in_new_tab() -> Text {
 
 test "typing that's refused or given up leaves the line that another tab saved" {
   tab = open_tab(each("/", wide_link))
-  save_spur()
+  open_with_spur().close()
   tab.click("Edit line")
   tab.type(axle_limit, "21.55")
   expect table_in_new_tab() == spur_table
@@ -42,11 +36,11 @@ test "typing that's refused or given up leaves the line that another tab saved" 
 
 test "undoing and redoing a link leaves the line that another tab saved" {
   set_time_limit(2m)
-  tab = open_in_chromium("/")
+  tab = in_chromium(open_tab("/"))
   tab.click("Edit line")
   tab.click("Copy Saltmarsh Docks")
   copied = table_of(tab)
-  save_spur()
+  open_with_spur().close()
   tab.visit(wide_link)
   tab.click("Undo")
   expect table_of(tab) == copied and table_in_new_tab() == spur_table
@@ -55,7 +49,7 @@ test "undoing and redoing a link leaves the line that another tab saved" {
 }
 
 test "an edit to a link's line replaces the saved one, until it and the link are undone" {
-  save_spur()
+  open_with_spur().close()
   tab = open_tab(wide_link)
   tab.click("Edit line")
   fill(tab, axle_limit, "21")
@@ -69,18 +63,18 @@ test "an edit to a link's line replaces the saved one, until it and the link are
 test "whenever another tab saves a line, it's the saved one once a link and its edit are undone" {
   set_time_limit(2m)
   moment = each(0..=3)
-  tab = open_in_chromium("/")
+  tab = in_chromium(open_tab("/"))
   tab.click("Edit line")
   tab.click("Copy Saltmarsh Docks")
-  if moment == 0 { save_spur() }
+  if moment == 0 { open_with_spur().close() }
   tab.visit(wide_link)
-  if moment == 1 { save_spur() }
+  if moment == 1 { open_with_spur().close() }
   tab.click("Edit line")
   fill(tab, axle_limit, "21")
-  if moment == 2 { save_spur() }
+  if moment == 2 { open_with_spur().close() }
   tab.click("Undo")
   expect saved_own(tab) == wide
-  if moment == 3 { save_spur() }
+  if moment == 3 { open_with_spur().close() }
   tab.click("Undo")
   expect saved_own(tab) == spur and shown_own(tab).entries[0].name == "Customs Gate"
 }
@@ -154,8 +148,8 @@ const drawn_moves: List<Move> = Move.all.list() + [:open_link, :undo, :undo, :un
 test "the saved line is the last that an edit saved, however two tabs undo their links" {
   set_time_limit(3m)
   var dice = random.new(u64(each(0..3)))
-  save_spur()
-  var players = List.filled_by(2, _ => Player { tab: open_in_chromium("/") })
+  open_with_spur().close()
+  var players = List.filled_by(2, _ => Player { tab: in_chromium(open_tab("/")) })
   var saves = [Save { own: spur }].list()
   for turn in 0..50 {
     edit player = players[if dice.below(4) == 0 { 1 } else { 0 }]

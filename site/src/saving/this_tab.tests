@@ -5,7 +5,7 @@ import ../fleet { Model }
 import ../lines { Line }
 import ../rules/examples { spur_table, wide }
 import ../rules/own_line { OwnLine }
-import ../steps { fill, fixed_link, open_in_chromium, own_link, paste_rows, slide, table_of }
+import ../steps { fill, fixed_link, in_chromium, own_link, paste_rows, slide, table_of }
 
 with test_tabs
 
@@ -16,7 +16,7 @@ fn verdict(tab: BrowserTab) -> List<Text> {
 }
 
 test "after Back from a link to an own line, a reload keeps the spur" {
-  tab = open_in_chromium(pony_link)
+  tab = in_chromium(open_tab(pony_link))
   tab.click("Undo")
   paste_rows(tab, spur_table)
   tab.visit(own_link(wide, Model.long.wagon()))
@@ -29,7 +29,7 @@ test "after Back from a link to an own line, a reload keeps the spur" {
 }
 
 test "after Back from a link to a fixed line, a reload keeps the wagon" {
-  tab = open_in_chromium("/")
+  tab = in_chromium(open_tab("/"))
   tab.click("Fleet")
   tab.click("Try Heavy 80")
   heavy = verdict(tab)
@@ -71,7 +71,7 @@ fn all_shown(tab: BrowserTab) -> List<Text> {
 test "wherever links, Back and Forward have led, a reload shows the same" {
   set_time_limit(3m)
   var dice = random.new(u64(each(0..2)))
-  (tab, other) = (open_in_chromium("/"), open_tab("/"))
+  (tab, other) = (in_chromium(open_tab("/")), open_tab("/"))
   for round in 0..4 {
     for turn in 2 * round..2 * round + 2 {
       Change.all[dice.below(Change.all.size)].make(tab, turn)
@@ -101,7 +101,7 @@ test "wherever links, Back and Forward have led, a reload shows the same" {
 test "a reload in the middle of a change shows the same" {
   set_time_limit(2m)
   control = each("Deck length", "Bogie spacing", "Weight of A", "Axle limit of section 1")
-  tab = open_in_chromium("/")
+  tab = in_chromium(open_tab("/"))
   tab.click("Edit line")
   figures = css("aside .slider strong, .top-bar [aria-pressed=true], .summary")
   first = tab.texts(figures)

@@ -1,12 +1,10 @@
 import test_tabs { BrowserTab, css, open_tab }
 import ../rules/examples { coil, gate, spur_table, tabbed }
-import ../steps { paste_rows, reading, slide, table_of }
+import ../steps { chosen_line, paste_rows, reading, slide, table_of }
 
 with test_tabs
 
 const first_table = line_table.write(lines.unedited.entries)
-
-fn chosen_line(tab: BrowserTab) -> List<Text> { tab.texts(css(".top-bar [aria-pressed=true]")) }
 
 test "a paste replaces the sections and chooses the own line, in one step to undo" {
   tab = open_tab("/")

@@ -5,7 +5,7 @@ import ../fleet { Model }
 import ../rules/examples { bore, coil, gate, mill_curve, spur, spur_table, tabbed, wide }
 import ../rules/line_table { Column }
 import ../rules/own_line { Bore, Entry, OwnLine, Profile, SideWall, Sides }
-import ../steps { fill, open_own_line, own_link, paste_rows, reading, slide, table_of }
+import ../steps { fill, in_chromium, open_own_line, own_link, paste_rows, reading, slide, table_of }
 
 with test_tabs
 
@@ -299,8 +299,7 @@ test "refused text stays with its section until Undo changes the line" {
 }
 
 test "a line that a link brings has none of the refusals or earlier figures of the one before" {
-  tab = open_spur()
-  _ = tab.bounding_box("Undo")  // In a real browser, this link doesn't load the page again.
+  tab = in_chromium(open_spur())
   tab.type("Structure of section 1", "tunnel")
   fill(tab, "Axle limit of section 1", "9")
   tab.visit(own_link(wide, Model.long.wagon()))
