@@ -1,8 +1,8 @@
-// Wagons, sections and a model of the axles' loads, which several files' tests use.
+// Wagons, routes and a model of the axles' loads, which several files' tests use.
 import ./container { Container }
 import ./frame { Frame }
 import ./own_line { Bore, Entry, OwnLine, SideWall, Sides }
-import ./route { AxleLimit, Curve, Section, Structure, Wall, Walls }
+import ./route { AxleLimit, Curve, Route, Section, Structure, Wall, Walls }
 import ./wagon { Wagon }
 
 // On a curve of 150 m, its deck reaches 1,567 mm inward and 1,610 mm outward. It weighs 22.4 t.
@@ -39,6 +39,14 @@ pub fn section(
     axle_limit,
   }
 }
+
+// Every wagon has room between these walls.
+pub const roomy = between_walls(3_000, 3_000)
+
+// A section where only weight can matter.
+pub fn rated(axle_limit: AxleLimit) -> Section { section(roomy, axle_limit: axle_limit) }
+
+pub fn route_of(sections: List<Section>) -> Route { Route { name: "Test", summary: "", sections } }
 
 pub const gate = Entry {
   name: "Gate",

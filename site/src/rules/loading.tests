@@ -1,10 +1,6 @@
-import ./examples { between_walls, carrying, section }
+import ./examples { between_walls, carrying, roomy, route_of, section }
 
-const open_line = Route {
-  name: "Test",
-  summary: "",
-  sections: [section(between_walls(3_000, 3_000))],
-}
+const open_line = route_of([section(roomy)])
 
 const sixty_foot = Frame { length: 18_400, height: 1_150, spacing: 14_200 }
 
@@ -60,9 +56,9 @@ test "balancing keeps what's cleared, and takes no notice of what's excluded any
 
   tunnel = section(:tunnel(route.Arch { radius: 2_050, shoulder: 2_500 }), curve: :right(200_000))
   too_narrow = section(between_walls(1_000, 1_000))
-  held = balance(wagon, Route { ..open_line, sections: [too_narrow, tunnel] })
+  held = balance(wagon, route_of([too_narrow, tunnel]))
   expect places(held) == [4] and has_more_even_layout(held)
-  free = balance(wagon, Route { ..open_line, sections: [too_narrow] })
+  free = balance(wagon, route_of([too_narrow]))
   expect places(free) == [0] and not has_more_even_layout(free)
 }
 

@@ -1,12 +1,8 @@
 import ./container { Container, Kind }
-import ./examples { between_walls, carrying, is_overloaded, section }
+import ./examples { between_walls, carrying, is_overloaded, rated, roomy, route_of, section }
 import ./frame { Frame }
 import ./route { AxleLimit }
 import ./swing
-
-fn route_of(sections: List<Section>) -> Route { Route { name: "Test", summary: "", sections } }
-
-const roomy = between_walls(3_000, 3_000)
 
 test "the middle and the ends both have to fit, and no room to spare is enough" {
   expect examine(carrying([]), section(between_walls(1_617, 1_660))).is_cleared()
@@ -19,8 +15,8 @@ test "the middle and the ends both have to fit, and no room to spare is enough" 
 test "one overloaded axle excludes a section, though the average axle is light" {
   wagon = carrying([Container { kind: :tank_20, station: 2, weight: 36_000 }])
   expect weight.heaviest_axle(wagon) == 18_052
-  expect examine(wagon, section(roomy, axle_limit: 18_052)).is_cleared()
-  expect examine(wagon, section(roomy, axle_limit: 18_051)).faults == [:axle]
+  expect examine(wagon, rated(18_052)).is_cleared()
+  expect examine(wagon, rated(18_051)).faults == [:axle]
 }
 
 test "a lopsided wagon isn't cleared anywhere" {
@@ -33,7 +29,7 @@ test "a lopsided wagon isn't cleared anywhere" {
 
 test "the quote is the lowest on the route, rounded down, even where that section is excluded" {
   weak = section(between_walls(1_000, 1_000), axle_limit: 18_024)
-  route = route_of([section(roomy), weak, section(roomy, axle_limit: 20_000)])
+  route = route_of([section(roomy), weak, rated(20_000)])
   offer = Offer(carrying([]), route)
   expect offer.findings.map(it => it.allowed_payload) == [67_600, 49_696, 57_600]
   expect offer.payload == 49_600
@@ -44,7 +40,7 @@ test "the quote is the lowest on the route, rounded down, even where that sectio
 
 // These wheels are rated for 22,500 kg.
 test "of limits that are reached together, the first section's track is named before the wheels" {
-  stronger = section(roomy, axle_limit: 22_501)
+  stronger = rated(22_501)
   (first, second) = (section(roomy), section(roomy, curve: :straight))
   expect quote_limit(carrying([]), route_of([stronger, first, second])) == :track(first)
   expect quote_limit(carrying([]), route_of([stronger])) == :wheels
@@ -57,9 +53,9 @@ test "the balance is only named if no axle's limit is passed as well" {
     bogie: :three_axle,
   })
 
-  as_strong = section(roomy, axle_limit: 19_534)
+  as_strong = rated(19_534)
   expect quote_limit(wagon, route_of([section(roomy), as_strong])) == :track(as_strong)
-  expect quote_limit(wagon, route_of([section(roomy, axle_limit: 19_535)])) == :balance
+  expect quote_limit(wagon, route_of([rated(19_535)])) == :balance
 }
 
 // The exact allowance is 30,099.999 kg.
@@ -71,7 +67,7 @@ test "the quote is rounded down, though the next step is over by less than a gra
     ],
     Frame { length: 22_042, height: 800, spacing: 12_192 },
   )
-  expect Offer(wagon, route_of([section(roomy, axle_limit: 14_951)])).payload == 30_000
+  expect Offer(wagon, route_of([rated(14_951)])).payload == 30_000
   expect is_overloaded(wagon, 30_100, 14_951) and not is_overloaded(wagon, 30_099, 14_951)
 }
 
@@ -87,10 +83,7 @@ test "the quote overloads nothing, and another 100 kg would" (
     _ = wagon.place(Container { kind: :box_20, station: 2, weight: 9_000 })
   }
 
-  offer = Offer(wagon, route_of([
-    section(roomy, axle_limit: limits.0),
-    section(roomy, axle_limit: limits.1),
-  ]))
+  offer = Offer(wagon, route_of([rated(limits.0), rated(limits.1)]))
   weakest = min(limits.0, limits.1)
   expect not is_overloaded(wagon, offer.payload, weakest)
   expect is_overloaded(wagon, offer.payload + 100, weakest)
@@ -119,7 +112,7 @@ test "each kind of container is cleared by a gap of just its own size" {
 test "on the strongest track, an axle's limit is its wheels' rating" {
   limits = [800, 1_000, 1_300].map(height => {
     wagon = carrying([], Frame { ..examples.long_frame, height })
-    examine(wagon, section(roomy, axle_limit: 25_000)).axle_limit
+    examine(wagon, rated(25_000)).axle_limit
   })
 
   expect limits == [16_000, 20_000, 22_500]

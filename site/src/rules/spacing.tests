@@ -1,11 +1,12 @@
-import ./examples { between_walls, carrying, section }
+import ./examples { between_walls, carrying, route_of, section }
 
-fn route_between(inside: Int, outside: Int) -> Route {
-  Route { name: "Test", summary: "", sections: [section(between_walls(inside, outside))] }
+// The trials of an empty wagon, on a curve between these walls.
+fn survey_between(inside: Int, outside: Int) -> List<Trial> {
+  survey(carrying([]), route_of([section(between_walls(inside, outside))]))
 }
 
 test "wider bogies take room from the middle, and give it to the ends" {
-  trials = survey(carrying([]), route_between(1_700, 1_700))
+  trials = survey_between(1_700, 1_700)
   expect (trials[0].spacing, trials[trials.size - 1].spacing, trials.size) == (12_000, 20_200, 83)
   for index in 1..trials.size {
     expect trials[index].middle < trials[index - 1].middle
@@ -15,18 +16,18 @@ test "wider bogies take room from the middle, and give it to the ends" {
 
 // The two swings are equal when the spacing is a little under the length over √2.
 test "between even walls, the best spacing is about 70% of the length" {
-  expect best(survey(carrying([]), route_between(1_700, 1_700)), 1).spacing == 16_800
+  expect best(survey_between(1_700, 1_700), 1).spacing == 16_800
 }
 
 test "the best spacing leans away from the nearer wall" {
-  expect best(survey(carrying([]), route_between(1_450, 2_000)), 1).spacing == 12_000
-  expect best(survey(carrying([]), route_between(2_000, 1_450)), 1).spacing == 20_200
+  expect best(survey_between(1_450, 2_000), 1).spacing == 12_000
+  expect best(survey_between(2_000, 1_450), 1).spacing == 20_200
 }
 
 // The middle has 300 mm to swing in and needs (a² + 1.8²) / 8R, so a can't pass 18.88 m.
 test "a window is the run of spacings that clear everything" {
-  expect windows(survey(carrying([]), route_between(1_700, 1_700)), 1) == [(14_500, 18_800)]
-  expect windows(survey(carrying([]), route_between(1_500, 1_500)), 1) == []
+  expect windows(survey_between(1_700, 1_700), 1) == [(14_500, 18_800)]
+  expect windows(survey_between(1_500, 1_500), 1) == []
 }
 
 const plain = Trial { spacing: 15_000, cleared: 3, middle: 40, ends: 90, payload: 50_000 }
@@ -59,8 +60,7 @@ test "of those that clear the whole line, the best carries most, has most room, 
 
 test "on straight track, where every spacing is as good, the widest is best" {
   straight = section(between_walls(1_700, 1_700), curve: :straight)
-  route = Route { name: "Test", summary: "", sections: [straight] }
-  expect best(survey(carrying([]), route), 1).spacing == 20_200
+  expect best(survey(carrying([]), route_of([straight])), 1).spacing == 20_200
 }
 
 test "a spacing that clears too few sections splits a window" {

@@ -1,11 +1,6 @@
 import ./container { Container }
-import ./examples { between_walls, carrying, long_frame, section }
+import ./examples { carrying, long_frame, rated }
 import ./frame { Frame }
-import ./route { AxleLimit }
-
-fn rated(axle_limit: AxleLimit) -> Section {
-  section(between_walls(3_000, 3_000), axle_limit: axle_limit)
-}
 
 const forward_box = Container { kind: :box_20, station: 2, weight: 20_000 }
 
