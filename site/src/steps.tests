@@ -87,3 +87,8 @@ pub fn number(tab: BrowserTab, selector: Str, name: Str) -> Int {
 pub fn number_in(figure: Str) -> F64 {
   figure.cut(' ').0.replace("−", "-").replace(",", "").to_float() else panic("that isn't a figure")
 }
+
+// What the sliders beside the wagon read, and what they read on a first visit.
+pub fn readings(tab: BrowserTab) -> Text { tab.texts(css("aside .slider strong")).join(", ") }
+
+pub const first_wagon = "24.6 m, 1,150 mm, 20.4 m, 26.0 t, 26.0 t"

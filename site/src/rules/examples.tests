@@ -95,6 +95,12 @@ pub const wide = OwnLine {
   ],
 }
 
+// A line that someone else sends. Its name has characters that mean something in a link.
+pub const theirs = OwnLine {
+  name: "Their 100% #1 & more",
+  entries: [Entry { ..gate, name: "Wicket" }],
+}
+
 // Rows as they're pasted, from ones that have bars for their tabs.
 pub fn tabbed(rows: [Str]) -> Text { rows.join("\n").replace("|", "\t") }
 

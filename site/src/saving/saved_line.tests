@@ -1,17 +1,22 @@
 // Only keeping, undoing or redoing an edit can replace the own line that a new tab opens with.
 import json
 import random
-import test_tabs { BrowserTab, css, open_tab }
+import test_tabs { BrowserTab, TabStorageArea, css, open_blank_tab, open_tab }
 import ../fleet { Model }
-import ../rules/examples { spur, spur_table, wide }
 import ../lines
+import ../rules/examples { spur, spur_table, theirs, wide }
 import ../rules/line_table
 import ../rules/own_line { OwnLine }
-import ../steps { fill, in_chromium, open_own_line, open_with_spur, own_link, paste_rows, table_of }
+import ../steps {
+  fill, first_wagon, in_chromium, open_own_line, open_with_spur, own_link, paste_rows, reading,
+  readings, slide, table_of,
+}
 
 with test_tabs
 
 const wide_link = own_link(wide, Model.long.wagon())
+const their_link = own_link(theirs, Model.pony.wagon())
+const their_table = line_table.write(theirs.entries)
 const axle_limit = "Axle limit of section 1"
 
 fn table_in_new_tab() -> Text {
@@ -19,6 +24,71 @@ fn table_in_new_tab() -> Text {
   rows = table_of(tab)
   tab.close()
   rows
+}
+
+test "the sheet and the fleet are for the own line that's saved" {
+  tab = open_own_line(spur, Model.standard.wagon(), "Offer sheet")
+  expect tab.texts(css(".standing, .payload p")) == [
+    "Cleared for the whole line",
+    "58.6 t",
+    "The lowest on the line, set by Bore, and rounded down.",
+    "The 57.0 t on board leaves 1.6 t to spare, if it's added in proportion.",
+  ]
+  expect tab.texts(css(".ranges li"))[0] == "A may weigh 2.2 t to 19.8 t."
+  tab.click("Fleet")
+  expect tab.is_visible("3 of 6 wagons in stock can run all of Own line")
+  expect tab.texts(css(".fleet li:not(:has(.fails)) h3")) == ["Pony 40", "Low 45", "Standard 60"]
+}
+
+test "a saved line that breaks a limit isn't used, and the page says so" {
+  (area, key) = each((TabStorageArea.local, "own_line"), (TabStorageArea.session, "shown_own_line"))
+  tab = open_blank_tab()
+  tab.store(area, key, json.encode(spur).replace("1750", "1399"))
+  tab.visit("/")
+  tab.click("Own line")
+  expect tab.is_visible("The line that was saved in this browser can't be read, so it isn't shown.")
+  expect tab.count(css(".section-strip li")) == 8
+}
+
+test "each tab keeps its own line, and a new one has the line that was last edited" {
+  (editing, other) = (open_tab("/"), open_tab("/"))
+  paste_rows(editing, spur_table)
+  other.click("Own line")
+  slide(other, "Deck height", 980)
+  other.click("Undo")
+  for tab in [editing, other] { tab.reload() }
+  expect table_of(editing) == spur_table
+    and table_of(other) == line_table.write(lines.unedited.entries)
+  expect table_of(open_tab("/")) == spur_table
+}
+
+test "a tab keeps the sender's line, and a new tab still has your own" {
+  open_with_spur().close()
+  tab = open_tab(their_link)
+  expect tab.is_visible("Lease offer for Their 100% #1 & more")
+  slide(tab, "Deck height", 980)
+  tab.reload()
+  expect table_of(tab) == their_table and reading(tab, "Deck height") == "980 mm"
+  expect table_of(open_tab("/")) == spur_table
+}
+
+test "undoing and redoing a link leaves the line that was last edited" {
+  open_with_spur().close()
+  tab = open_tab(their_link)
+  tab.click("Undo")
+  expect table_of(tab) == spur_table and readings(tab) == first_wagon and tab.is_disabled("Undo")
+  tab.click("Redo")
+  expect table_of(tab) == their_table and table_of(open_tab("/")) == spur_table
+}
+
+test "editing the sender's line saves it, and undoing past the link saves your own again" {
+  open_with_spur().close()
+  tab = open_tab(their_link)
+  tab.click("Edit line")
+  fill(tab, "Name of section 1", "Postern")
+  expect table_of(open_tab("/")) == their_table.replace("Wicket", "Postern")
+  for _ in 0..2 { tab.click("Undo") }
+  expect table_of(open_tab("/")) == spur_table
 }
 
 test "typing that's refused or given up leaves the line that another tab saved" {

@@ -5,7 +5,7 @@ import ../fleet { Model }
 import ../lines { Line }
 import ../rules/examples { spur_table, wide }
 import ../rules/own_line { OwnLine }
-import ../steps { fill, fixed_link, in_chromium, own_link, paste_rows, slide, table_of }
+import ../steps { fill, fixed_link, in_chromium, own_link, paste_rows, reading, slide, table_of }
 
 with test_tabs
 
@@ -13,6 +13,27 @@ const pony_link = fixed_link(:docks, Model.pony.wagon())
 
 fn verdict(tab: BrowserTab) -> List<Text> {
   tab.texts(css(".top-bar [aria-pressed=true], .headline, .summary dd"))[..3]
+}
+
+test "the wagon and the line are still there after a reload" {
+  tab = open_tab("/")
+  tab.click("Greyfell Pass")
+  tab.click("Take off B")
+  slide(tab, "Deck height", 980)
+  slide(tab, "Bogie spacing", 15_000)
+  tab.click("Undo")
+  before = tab.texts(css("aside strong, .summary dd, .section-strip li"))
+  tab.reload()
+  expect tab.texts(css("aside strong, .summary dd, .section-strip li")) == before
+  expect open_tab("/").texts(css("aside strong, .summary dd, .section-strip li")) == before
+}
+
+test "a reload keeps a tab's own wagon, though another tab has changed since" {
+  (first, second) = (open_tab("/"), open_tab("/"))
+  slide(first, "Deck height", 980)
+  slide(second, "Deck height", 1_200)
+  first.reload()
+  expect reading(first, "Deck height") == "980 mm"
 }
 
 test "after Back from a link to an own line, a reload keeps the spur" {

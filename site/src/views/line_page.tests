@@ -1,6 +1,6 @@
-import test_tabs { BrowserTab, css, open_tab }
+import test_tabs { css, open_tab }
 import ../rules/examples { coil, gate, spur_table, tabbed }
-import ../steps { chosen_line, paste_rows, reading, slide, table_of }
+import ../steps { chosen_line, paste_rows, reading, table_of }
 
 with test_tabs
 
@@ -73,25 +73,6 @@ test "a fixed line's sheet is the same after the own line has changed" {
   tab.click("Alder Valley")
   tab.click("Offer sheet")
   expect tab.texts(css(".sheet")) == before
-}
-
-test "each tab keeps its own line, and a new one has the line that was last edited" {
-  (editing, other) = (open_tab("/"), open_tab("/"))
-  paste_rows(editing, spur_table)
-  other.click("Own line")
-  slide(other, "Deck height", 980)
-  other.click("Undo")
-  for tab in [editing, other] { tab.reload() }
-  expect table_of(editing) == spur_table and table_of(other) == first_table
-  expect table_of(open_tab("/")) == spur_table
-}
-
-test "editing the line doesn't save a tab's older wagon over a newer one" {
-  (older, newer) = (open_tab("/"), open_tab("/"))
-  slide(newer, "Deck height", 980)
-  paste_rows(older, spur_table)
-  older.click("Undo")
-  expect reading(open_tab("/"), "Deck height") == "980 mm"
 }
 
 test "renaming the own line chooses it, and Undo takes back just the name" {
