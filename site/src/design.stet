@@ -23,7 +23,7 @@ pub live own = @edited.own()
 pub live current = Proposal { line: @line, wagon: @wagon }
 pub live route = @line.route(own: @own)
 pub live section_names = List.filled_by(@route.sections.size, it => format.section_name(@route, it))
-pub live quote = Offer(@wagon, @route)
+pub live offer = Offer(@wagon, @route)
 
 live keeper = this_tab.keep(@current, @own)
 

@@ -19,7 +19,7 @@ test "a copy of a fixed line, pasted back from its table, makes the same offers"
       Offer(model.wagon(), original),
       Offer(model.wagon(), OwnLine { ..unedited, entries }.route()),
     )
-    expect after.payload == before.payload
+    expect after.quote == before.quote
     expect after.findings.map(it => (it.section.name, it.faults, it.clearance, it.allowed_payload))
       == before.findings.map(it => (it.section.name, it.faults, it.clearance, it.allowed_payload))
   }

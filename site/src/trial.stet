@@ -11,7 +11,7 @@ pub var is_running = false
 
 pub live ground = Track(design.route)
 pub live stretch = @ground.stretch_at(@distance)
-pub live finding = design.quote.findings[@stretch.index]
+pub live finding = design.offer.findings[@stretch.index]
 pub live stance = @ground.stance(design.wagon.frame, @distance)
 
 pub live is_at_structure = {
@@ -51,8 +51,8 @@ pub fn stop_at(wanted: F64) {
 pub fn visit(index: Int) { stop_at(@ground.stretches[index].middle()) }
 
 pub fn visit_tightest() {
-  tightest = design.quote.tightest()
-  visit(design.quote.findings.find(tightest) else panic("the tightest finding is one of them"))
+  tightest = design.offer.tightest()
+  visit(design.offer.findings.find(tightest) else panic("the tightest finding is one of them"))
 }
 
 // At the end of the line, the run starts over.

@@ -77,8 +77,7 @@ pub fn Units.shortfall(self, room: Int) -> Text {
   }
 }
 
-// A size that's given in millimeters or inches.
-pub fn Units.size(self, millimeters: Int) -> Text {
+pub fn Units.millimeters_or_inches(self, millimeters: Int) -> Text {
   claim if self == :metric { result == format.millimeters(millimeters) }
   claim if self == :us { result == written(nearest(millimeters, 25_400 / 10), "in") }
 
@@ -88,8 +87,7 @@ pub fn Units.size(self, millimeters: Int) -> Text {
   }
 }
 
-// A size that's given in meters or feet.
-pub fn Units.length(self, millimeters: Int) -> Text {
+pub fn Units.meters_or_feet(self, millimeters: Int) -> Text {
   claim if self == :metric { result == format.meters(millimeters) }
   claim if self == :us {
     result == written(nearest(millimeters, 12 * 25_400 / 10), "ft")
@@ -101,11 +99,11 @@ pub fn Units.length(self, millimeters: Int) -> Text {
   }
 }
 
-// A distance along the line, which in meters is whole.
-pub fn Units.distance(self, millimeters: Int) -> Text {
+// Only the meters are whole. The feet have their tenths.
+pub fn Units.whole_meters_or_feet(self, millimeters: Int) -> Text {
   match self {
     :metric => "{millimeters / 1_000} m"
-    :us => @length(millimeters)
+    :us => @meters_or_feet(millimeters)
   }
 }
 

@@ -29,9 +29,12 @@ test "a clearance is rounded down, and what's lacking is rounded up" {
 }
 
 test "a size is rounded to the nearest" {
-  expect us.size(1_150) == "45.3 in" and us.size(1_100) == "43.3 in" and us.size(50) == "2.0 in"
-  expect us.length(12_800) == "42.0 ft" and us.length(8_600) == "28.2 ft"
-  expect us.distance(28_000) == "91.9 ft" and Units.metric.distance(28_000) == "28 m"
+  expect us.millimeters_or_inches(1_150) == "45.3 in"
+    and us.millimeters_or_inches(1_100) == "43.3 in"
+    and us.millimeters_or_inches(50) == "2.0 in"
+  expect us.meters_or_feet(12_800) == "42.0 ft" and us.meters_or_feet(8_600) == "28.2 ft"
+  expect us.whole_meters_or_feet(28_000) == "91.9 ft"
+    and Units.metric.whole_meters_or_feet(28_000) == "28 m"
   expect us.curve(:right(250_000)) == "820 ft right" and us.curve(:left(60_000)) == "197 ft left"
   expect us.curve(:left(2_000_000)) == "6562 ft left" and us.curve(:straight) == "Straight"
 }

@@ -39,7 +39,7 @@ pub view LineDiagram() {
       <g
         class="stop"
         role="presentation"
-        class.fails={not design.quote.findings[stretch.index].is_cleared()}
+        class.fails={not design.offer.findings[stretch.index].is_cleared()}
         on.click={trial.visit(stretch.index)}
       >
         <path d={svg.line_through(points, places: 1)}/>

@@ -61,7 +61,7 @@ pub view RouteMap() {
       <g
         class="stop"
         role="presentation"
-        class.fails={not design.quote.findings[stretch.index].is_cleared()}
+        class.fails={not design.offer.findings[stretch.index].is_cleared()}
         on.click={trial.visit(stretch.index)}
       >
         <path d={@projection.line(trial.ground, stretch.start + 4_000.0, stretch.end() - 4_000.0)}/>

@@ -2,7 +2,7 @@
 import unicode
 import ./line_table { Column }
 import ./own_line { Entry, Name, OwnLine, Turn, max_sections }
-import ./set_aside { SetAside, Structure }
+import ./set_aside { SetAside, StructureKind }
 
 // The id moves with its section, so the focus and any refused text do too.
 pub data EditedSection { id: Int, entry: Entry, set_aside: SetAside = SetAside {} }
@@ -63,9 +63,9 @@ pub fn EditedLine.with_turn(self, index: Int, turn: Turn) -> EditedLine {
   @with_choice(index, section.set_aside.turn(section.entry, turn))
 }
 
-pub fn EditedLine.with_structure(self, index: Int, structure: Structure) -> EditedLine {
+pub fn EditedLine.with_structure(self, index: Int, kind: StructureKind) -> EditedLine {
   section = @sections[index]
-  @with_choice(index, section.set_aside.rebuild(section.entry, structure))
+  @with_choice(index, section.set_aside.rebuild(section.entry, kind))
 }
 
 // The figures that the section had are set aside, in case that choice is made again.

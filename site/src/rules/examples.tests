@@ -53,7 +53,7 @@ pub const gate = Entry {
   turn: :straight,
   radius: none,
   axle_tenths: 225,
-  profile: :walls(Sides {
+  structure: :walls(Sides {
     left: SideWall { distance: 1_700, height: 4_500 },
     right: SideWall { distance: 1_650, height: 4_500 },
     roof: 4_200,
@@ -65,7 +65,7 @@ pub const mill_curve = Entry {
   turn: :left,
   radius: 100,
   axle_tenths: 210,
-  profile: :walls(Sides {
+  structure: :walls(Sides {
     left: SideWall { distance: 1_750, height: 3_000 },
     right: SideWall { distance: 1_600, height: 915 },
   }),
@@ -76,7 +76,7 @@ pub const bore = Entry {
   turn: :right,
   radius: 150,
   axle_tenths: 195,
-  profile: :tunnel(Bore { arch: 2_100, shoulder: 2_700 }),
+  structure: :tunnel(Bore { arch: 2_100, shoulder: 2_700 }),
 }
 
 pub const spur = OwnLine { name: "Own line", entries: [gate, mill_curve, bore] }
@@ -90,7 +90,7 @@ pub const wide = OwnLine {
       turn: :straight,
       radius: none,
       axle_tenths: 250,
-      profile: :tunnel(Bore { arch: 5_000, shoulder: 5_000 }),
+      structure: :tunnel(Bore { arch: 5_000, shoulder: 5_000 }),
     },
   ],
 }
@@ -119,7 +119,7 @@ pub const coil = OwnLine {
     turn: :left,
     radius: 60,
     axle_tenths: 140,
-    profile: :walls(Sides {
+    structure: :walls(Sides {
       left: SideWall { distance: 1_400, height: 8_000 },
       right: SideWall { distance: 1_400, height: 8_000 },
       roof: 3_000,

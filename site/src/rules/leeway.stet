@@ -13,7 +13,7 @@ pub spec fn keeps_rating(container: Container, load: Int, extra: Int) -> Bool {
 
 // Whether this much can be added in proportion, within the quote and every container's rating.
 pub spec fn can_add(wagon: Wagon, route: Route, extra: Int) -> Bool {
-  wagon.payload() + extra <= Offer(wagon, route).payload
+  wagon.payload() + extra <= Offer(wagon, route).quote
     and every it in wagon.containers { keeps_rating(it, wagon.payload(), extra) }
 }
 
@@ -22,7 +22,7 @@ pub data Spare { weight: Int, stopped_by: Int? }
 
 // The most that can be added, rounded down as the quote is.
 pub fn spare(wagon: Wagon, route: Route) -> Spare {
-  require 0 < wagon.payload() <= Offer(wagon, route).payload
+  require 0 < wagon.payload() <= Offer(wagon, route).quote
 
   spec too_much = result.weight + quote_step
   claim never panics
@@ -31,7 +31,7 @@ pub fn spare(wagon: Wagon, route: Route) -> Spare {
   claim not can_add(wagon, route, too_much)
 
   // A container is named just when the quote has room for another step, and its rating hasn't.
-  claim (result.stopped_by is none) == (wagon.payload() + too_much > Offer(wagon, route).payload)
+  claim (result.stopped_by is none) == (wagon.payload() + too_much > Offer(wagon, route).quote)
   claim if result.stopped_by is some(index) {
     0 <= index < wagon.containers.size
       and not keeps_rating(wagon.containers[index], wagon.payload(), too_much)
@@ -43,7 +43,7 @@ pub fn spare(wagon: Wagon, route: Route) -> Spare {
   }
 
   load = wagon.payload()
-  by_quote = (Offer(wagon, route).payload - load).round_down(quote_step)
+  by_quote = (Offer(wagon, route).quote - load).round_down(quote_step)
   var least = Spare { weight: by_quote, stopped_by: none }
   for index, container in wagon.containers {
     by_rating = spare_within_rating(container, load)

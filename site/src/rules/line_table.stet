@@ -2,8 +2,8 @@
 // What's typed in a field is read here too, so that a field and a paste allow the same.
 import unicode
 import ./own_line {
-  ArchRadius, AxleTenths, Bore, Entry, Meters, Name, Profile, Roof, Shoulder, SideWall, Sides, Turn,
-  WallDistance, WallHeight, max_sections,
+  ArchRadius, AxleTenths, Bore, EnteredStructure, Entry, Meters, Name, Roof, Shoulder, SideWall,
+  Sides, Turn, WallDistance, WallHeight, max_sections,
 }
 
 pub table Column | label: Str     | unit: Str | allowed: Str {
@@ -29,7 +29,7 @@ pub fn Column.advice(self) -> Text {
 }
 
 pub fn cell(entry: Entry, column: Column) -> Text {
-  match (column, entry.profile) {
+  match (column, entry.structure) {
     (:title, _) => entry.name
     (:turn, _) => entry.turn.name
     (:radius, _) => entry.radius.map(it => "{it}") else ""
@@ -51,8 +51,8 @@ pub fn has_field(entry: Entry, column: Column) -> Bool {
   match column {
     :title | :turn | :axle_limit => true
     :radius => entry.turn != :straight
-    :left | :left_height | :right | :right_height | :roof => entry.profile is :walls(_)
-    :arch | :shoulder => entry.profile is :tunnel(_)
+    :left | :left_height | :right | :right_height | :roof => entry.structure is :walls(_)
+    :arch | :shoulder => entry.structure is :tunnel(_)
   }
 }
 
@@ -98,9 +98,9 @@ pub fn whole(text: Str) -> Int? {
 
 // A cell either has something that its column doesn't allow, or should have been left blank.
 pub type Reason = not_allowed | on_straight | beside_walls | in_tunnel
-pub data CellFault { column: Column, reason: Reason }
+pub data CellMistake { column: Column, reason: Reason }
 
-pub fn CellFault.advice(self) -> Text {
+pub fn CellMistake.advice(self) -> Text {
   match @reason {
     :not_allowed => @column.advice()
     :on_straight => "must be blank, since the track is straight"
@@ -147,28 +147,28 @@ fn Row.reason_for_blank(self, column: Column) -> Reason? {
   }
 }
 
-fn Row.fault(self, column: Column) -> CellFault? {
+fn Row.mistake(self, column: Column) -> CellMistake? {
   if @reason_for_blank(column) is some(reason) {
-    return if @has(column) { CellFault { column, reason } } else { none }
+    return if @has(column) { CellMistake { column, reason } } else { none }
   }
 
   // If the turn can't be read, nobody can say that a radius is missing.
   if column == :radius and @turn() is none and not @has(column) { return none }
-  if is_allowed(column, @at(column)) { none } else { CellFault { column, reason: :not_allowed } }
+  if is_allowed(column, @at(column)) { none } else { CellMistake { column, reason: :not_allowed } }
 }
 
-// It's none just when a cell has a fault.
+// It's none just when a cell has a mistake.
 fn Row.entry(self) -> Entry? {
   claim never panics
-  claim (result is none) == any column: Column { @fault(column) is not none }
+  claim (result is none) == any column: Column { @mistake(column) is not none }
 
-  if Column.all.any(it => @fault(it) is not none) { return none }
+  if Column.all.any(it => @mistake(it) is not none) { return none }
   Entry {
     name: @at(:title),
     turn: try @turn(),
     radius: whole(@at(:radius)).map(it => Meters(it)),
     axle_tenths: try tenths(@at(:axle_limit)),
-    profile: if @is_tunnel() {
+    structure: if @is_tunnel() {
       :tunnel(Bore { arch: try whole(@at(:arch)), shoulder: try whole(@at(:shoulder)) })
     } else {
       :walls(Sides {
@@ -196,7 +196,7 @@ proof fn row_reads_back(row: Row, entry: Entry) {
   prove tenths(row.at(:axle_limit)) == Int(entry.axle_tenths)
   prove row.turn() == entry.turn
   if entry.radius is some(radius) { whole_reads_back(radius) }
-  match entry.profile {
+  match entry.structure {
     :tunnel(bore) => {
       whole_reads_back(bore.arch)
       whole_reads_back(bore.shoulder)
@@ -212,7 +212,7 @@ proof fn row_reads_back(row: Row, entry: Entry) {
     }
   }
 
-  prove every column: Column { row.fault(column) is none }
+  prove every column: Column { row.mistake(column) is none }
 }
 
 proof fn whole_reads_back(figure: Int) {
@@ -232,16 +232,16 @@ pub fn with_cell(entry: Entry, column: Column, text: Str) -> Entry? {
 }
 
 // Rows and extra columns are counted from 1, as they were pasted.
-pub type Fault =
-  | in_cell(row: Int, fault: CellFault)
+pub type Mistake =
+  | in_cell(row: Int, mistake: CellMistake)
   | extra_cell(row: Int, column: Int)
   | row_count(Int)
 
-pub data Refusal { faults: List<Fault> }
+pub data BadPaste { mistakes: List<Mistake> }
 
-pub fn Fault.describe(self) -> Text {
+pub fn Mistake.describe(self) -> Text {
   match self {
-    :in_cell(row, fault) => "Row {row}, {fault.column.label}: {fault.advice()}."
+    :in_cell(row, mistake) => "Row {row}, {mistake.column.label}: {mistake.advice()}."
     :extra_cell(row, column) =>
       "Row {row}, column {column}: must be blank, since Shoulder is the last column."
     :row_count(count) =>
@@ -259,25 +259,25 @@ fn Row.is_heading(self) -> Bool {
 pub fn read(text: Str) -> List<Entry> {
   claim if succeeds { 1 <= result.size <= 30 }
 
-  var entries = List<Entry>(), faults = List<Fault>(), count = 0, is_first = true
+  var entries = List<Entry>(), mistakes = List<Mistake>(), count = 0, is_first = true
   for index, line in text.replace("\r\n", "\n").replace("\r", "\n").lines() {
     row = Row { cells: line.split('\t').list().map(it => Text(unicode.trim(it))) }
     if row.cells.all(it => it.is_empty()) { continue }
     if not (is_first and row.is_heading()) {
       count += 1
       if row.entry() is some(entry) { entries.push(entry) }
-      for fault in Column.all.filter_map(it => row.fault(it)) {
-        faults.push(:in_cell(index + 1, fault))
+      for mistake in Column.all.filter_map(it => row.mistake(it)) {
+        mistakes.push(:in_cell(index + 1, mistake))
       }
     }
 
     is_first = false
     for at in Column.all.size..row.cells.size {
-      if not row.cells[at].is_empty() { faults.push(:extra_cell(index + 1, at + 1)) }
+      if not row.cells[at].is_empty() { mistakes.push(:extra_cell(index + 1, at + 1)) }
     }
   }
 
-  if not 1 <= count <= max_sections { faults.insert(0, :row_count(count)) }
-  if not faults.is_empty() { fail Refusal { faults } }
+  if not 1 <= count <= max_sections { mistakes.insert(0, :row_count(count)) }
+  if not mistakes.is_empty() { fail BadPaste { mistakes } }
   entries
 }

@@ -1,9 +1,9 @@
 import ./examples { bore, coil, gate, mill_curve, spur, spur_table, tabbed }
 
-// Where each fault is, without its advice.
+// Where each mistake is, without its advice.
 fn places(text: Str) -> List<Text> {
-  _ = read(text) catch refusal {
-    return refusal.faults.map(it => Text(it.describe().cut(':').0))
+  _ = read(text) catch paste {
+    return paste.mistakes.map(it => Text(it.describe().cut(':').0))
   }
 
   []
@@ -27,7 +27,7 @@ test "blank rows, spaces, cells at a row's end and the case of a turn are ignore
   expect read(text.replace("\n", ending)) == spur.entries
 }
 
-test "every fault is listed, in rows that are counted as they were pasted" {
+test "every mistake is listed, in rows that are counted as they were pasted" {
   expect places(tabbed([
     "",
     "|up|59|26|1700|99|1650",
@@ -119,7 +119,7 @@ test "a section has a field for each cell that isn't blank, and for open sky ove
   entry: Entry,
   column: Column,
 ) {
-  is_open_sky = column == :roof and entry.profile is :walls(sides) and sides.roof is none
+  is_open_sky = column == :roof and entry.structure is :walls(sides) and sides.roof is none
   expect has_field(entry, column) == (cell(entry, column) != "" or is_open_sky)
 }
 

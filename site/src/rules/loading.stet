@@ -276,7 +276,7 @@ pub fn balance(wagon: Wagon, route: Route) -> Wagon {
   // The harm that must never happen: someone takes the advice, and loses a section or some payload.
   claim stays_cleared(wagon, result, route)
   claim if Offer(wagon, route).is_cleared() { Offer(result, route).is_cleared() }
-  claim Offer(result, route).payload >= Offer(wagon, route).payload
+  claim Offer(result, route).quote >= Offer(wagon, route).quote
 
   // No layout that stays cleared is more even, and of those that are as even, none moves them less.
   claim every other: Wagon {
@@ -305,7 +305,7 @@ pub fn balance(wagon: Wagon, route: Route) -> Wagon {
 proof fn evening_keeps_quote(before: Wagon, after: Wagon, route: Route) {
   require is_layout(after, before.frame, before.containers)
   require after.moment().abs() <= before.moment().abs()
-  claim Offer(after, route).payload >= Offer(before, route).payload
+  claim Offer(after, route).quote >= Offer(before, route).quote
 
   prove after.payload() == before.payload()
   prove every section in route.sections {

@@ -1,4 +1,4 @@
-// What can be offered: a finding for each section of a route, and one payload for all of it.
+// What can be offered: a finding for each section of a route, and one quote for all of it.
 import ./clearance { Clearance }
 import ./route { Route, Section }
 import ./wagon { Wagon }
@@ -72,12 +72,13 @@ pub fn examine(wagon: Wagon, section: Section) -> Finding {
   Finding { section, clearance: found, axle_limit, allowed_payload, faults }
 }
 
-pub type Offer { pub readonly findings: List<Finding>, pub readonly payload: Int }
+pub type Offer { pub readonly findings: List<Finding>, pub readonly quote: Int }
   where findings.size > 0
-  // The payload is the lowest that any section allows, excluded or not, and it's rounded down.
-  claim every finding in @findings { @payload <= finding.allowed_payload }
-  claim any finding in @findings { finding.allowed_payload < @payload + quote_step }
-  claim @payload % quote_step == 0
+  // The quote is the lowest payload that any section allows, excluded or not, and it's rounded
+  // down.
+  claim every finding in @findings { @quote <= finding.allowed_payload }
+  claim any finding in @findings { finding.allowed_payload < @quote + quote_step }
+  claim @quote % quote_step == 0
 
 pub fn Offer.new(wagon: Wagon, route: Route) -> Offer {
   claim never panics
@@ -90,19 +91,19 @@ pub fn Offer.new(wagon: Wagon, route: Route) -> Offer {
   }
 
   // The harm that must never happen: someone loads what was quoted, and overloads an axle.
-  claim result.payload >= 0
-  claim every section in route.sections { weight.can_carry(wagon, section, result.payload) }
+  claim result.quote >= 0
+  claim every section in route.sections { weight.can_carry(wagon, section, result.quote) }
 
   findings = route.sections.map(section => examine(wagon, section))
   weakest = findings.min_by(it => it.allowed_payload) else panic("a route has a section")
   prove weakest.allowed_payload >= 0
-  Offer { payload: weakest.allowed_payload.round_down(quote_step), findings }
+  Offer { quote: weakest.allowed_payload.round_down(quote_step), findings }
 }
 
 // The quote and the verdicts never contradict each other. A load within the quote is too heavy or
 // lopsided nowhere, and a load that's a whole step over it is so somewhere.
 pub proof fn quote_matches_verdicts(wagon: Wagon, route: Route) {
-  spec quote = Offer(wagon, route).payload
+  spec quote = Offer(wagon, route).quote
   spec is_too_heavy = any section in route.sections {
     has_fault(wagon, section, :axle) or has_fault(wagon, section, :lopsided)
   }
@@ -141,7 +142,7 @@ pub fn Offer.is_cleared(self) -> Bool {
 
 // The quote before it's rounded down.
 pub fn Offer.lowest_allowance(self) -> Int {
-  claim @payload <= result < @payload + quote_step
+  claim @quote <= result < @quote + quote_step
   claim every finding in @findings { result <= finding.allowed_payload }
   claim any finding in @findings { result == finding.allowed_payload }
 

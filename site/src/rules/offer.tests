@@ -32,7 +32,7 @@ test "the quote is the lowest on the route, rounded down, even where that sectio
   route = route_of([section(roomy), weak, rated(20_000)])
   offer = Offer(carrying([]), route)
   expect offer.findings.map(it => it.allowed_payload) == [67_600, 49_696, 57_600]
-  expect offer.payload == 49_600
+  expect offer.quote == 49_600
   expect offer.excluded().map(it => it.section) == [weak]
   expect quote_limit(carrying([]), route) == :track(weak) and offer.tightest().section == weak
   expect offer.cleared_count() == 2 and not offer.is_cleared()
@@ -67,7 +67,7 @@ test "the quote is rounded down, though the next step is over by less than a gra
     ],
     Frame { length: 22_042, height: 800, spacing: 12_192 },
   )
-  expect Offer(wagon, route_of([rated(14_951)])).payload == 30_000
+  expect Offer(wagon, route_of([rated(14_951)])).quote == 30_000
   expect is_overloaded(wagon, 30_100, 14_951) and not is_overloaded(wagon, 30_099, 14_951)
 }
 
@@ -85,8 +85,8 @@ test "the quote overloads nothing, and another 100 kg would" (
 
   offer = Offer(wagon, route_of([rated(limits.0), rated(limits.1)]))
   weakest = min(limits.0, limits.1)
-  expect not is_overloaded(wagon, offer.payload, weakest)
-  expect is_overloaded(wagon, offer.payload + 100, weakest)
+  expect not is_overloaded(wagon, offer.quote, weakest)
+  expect is_overloaded(wagon, offer.quote + 100, weakest)
   expect offer.is_cleared() == not is_overloaded(wagon, wagon.payload(), weakest)
 }
 

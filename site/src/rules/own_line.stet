@@ -36,7 +36,7 @@ pub data SideWall { distance: WallDistance, height: WallHeight }
 // Left and right are as seen along the line, whichever way it turns.
 pub data Sides { left: SideWall, right: SideWall, roof: Roof? = none }
 pub data Bore { arch: ArchRadius, shoulder: Shoulder }
-pub type Profile = walls(Sides) | tunnel(Bore)
+pub type EnteredStructure = walls(Sides) | tunnel(Bore)
 
 // One section, as it was entered.
 pub data Entry {
@@ -44,12 +44,15 @@ pub data Entry {
   turn: Turn,
   radius: Meters?,
   axle_tenths: AxleTenths,
-  profile: Profile,
+  structure: EnteredStructure,
 } where (radius is none) == (turn == :straight)
 
 pub data OwnLine { name: Name, entries: List<Entry> } where 1 <= entries.size <= max_sections
 
 pub OwnLine is Json
+
+// Saved lines and links call a section's structure its profile.
+pub Entry is Json { structure as "profile" }
 
 spec fn is_wall(wall: Wall, entered: SideWall) -> Bool {
   wall.distance == entered.distance and wall.height == entered.height
@@ -63,7 +66,7 @@ pub spec fn is_as_entered(section: Section, entry: Entry) -> Bool {
     :right(radius) => entry.turn == :right and entry.radius is some(it) and radius == 1_000 * it
   }
 
-  is_same_structure = match entry.profile {
+  is_same_structure = match entry.structure {
     :tunnel(bore) => section.structure is :tunnel(arch)
       and arch.radius == bore.arch
       and arch.shoulder == bore.shoulder
@@ -106,15 +109,15 @@ pub const stock_entry = Entry {
   turn: :straight,
   radius: none,
   axle_tenths: 225,
-  profile: :walls(stock_walls),
+  structure: :walls(stock_walls),
 }
 
 pub fn Entry.section(self) -> Section {
   Section {
     name: @name,
-    scenery: @profile.scenery(),
+    scenery: @structure.scenery(),
     curve: @curve(),
-    structure: @structure(),
+    structure: @route_structure(),
     structure_length,
     axle_limit: @axle_tenths * 100,
   }
@@ -125,8 +128,8 @@ fn Entry.curve(self) -> Curve {
   if @turn == :right { :right(meters * 1_000) } else { :left(meters * 1_000) }
 }
 
-fn Entry.structure(self) -> Structure {
-  match @profile {
+fn Entry.route_structure(self) -> Structure {
+  match @structure {
     :tunnel(bore) => :tunnel(Arch { radius: bore.arch, shoulder: bore.shoulder })
     :walls(sides) => {
       (left, right) = (sides.left.wall(), sides.right.wall())
@@ -138,7 +141,7 @@ fn Entry.structure(self) -> Structure {
 
 fn SideWall.wall(self) -> Wall { Wall { distance: @distance, height: @height } }
 
-fn Profile.scenery(self) -> Scenery {
+fn EnteredStructure.scenery(self) -> Scenery {
   match self {
     :tunnel(_) => :tunnel
     :walls(sides) => if sides.roof is none { :cutting } else { :shed }
@@ -162,7 +165,7 @@ pub fn Entry.of(section: Section) -> Entry? {
     turn,
     radius: section.curve.radius().map(it => Meters(it / 1_000)),
     axle_tenths: section.axle_limit / 100,
-    profile: try Profile.of(section.structure, turn),
+    structure: try EnteredStructure.of(section.structure, turn),
   }
 }
 
@@ -181,7 +184,7 @@ pub proof fn copy_is_judged_alike(wagon: Wagon, section: Section, entry: Entry) 
 // turns, what's behind each wall is solid on its own side, so safety.stet keeps a cleared wagon out
 // of it.
 pub proof fn walls_are_solid(entry: Entry, sides: Sides, distance: Int, level: Int) {
-  require entry.profile == :walls(sides)
+  require entry.structure == :walls(sides)
 
   spec section = entry.section()
   spec left = if section.curve is :right(_) { Side.outside } else { Side.inside }
@@ -195,7 +198,7 @@ pub proof fn walls_are_solid(entry: Entry, sides: Sides, distance: Int, level: I
   }
 }
 
-fn Profile.of(structure: Structure, turn: Turn) -> Profile? {
+fn EnteredStructure.of(structure: Structure, turn: Turn) -> EnteredStructure? {
   match structure {
     :tunnel(arch) => :tunnel(Bore {
       arch: try ArchRadius.of(arch.radius),

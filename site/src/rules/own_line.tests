@@ -8,9 +8,9 @@ fn room(finding: Finding) -> (Int, Int, Int?) {
 
 // The ends have 353 mm in the Bore. Rounding goes against the wagon, and may take up to 3 mm.
 test "the spur clears the Standard 60" {
-  quote = Offer(Model.standard.wagon(), spur.route())
-  expect quote.findings.map(room) == [(300, 250, 409), (114, 17, none), (324, 352, 478)]
-  expect quote.is_cleared() and quote.payload == 58_600
+  offer = Offer(Model.standard.wagon(), spur.route())
+  expect offer.findings.map(room) == [(300, 250, 409), (114, 17, none), (324, 352, 478)]
+  expect offer.is_cleared() and offer.quote == 58_600
 }
 
 test "the walls stay where they are when the turn changes" {
@@ -19,9 +19,9 @@ test "the walls stay where they are when the turn changes" {
 }
 
 test "the tightest line that's allowed excludes the Long 80 everywhere" {
-  quote = Offer(Model.long.wagon(), coil.route())
-  expect quote.payload == 33_200 and quote.excluded().size == 30
-  for finding in quote.findings { expect room(finding) == (-881, -359, -1_096) }
+  offer = Offer(Model.long.wagon(), coil.route())
+  expect offer.quote == 33_200 and offer.excluded().size == 30
+  for finding in offer.findings { expect room(finding) == (-881, -359, -1_096) }
 }
 
 test "an entry can be had back from the section that's judged" (entry: Entry) {

@@ -8,7 +8,7 @@ import ./wagon { Wagon }
 pub const step = 100
 
 // `middle` and `ends` are the least that's left anywhere on the route.
-pub data Trial { spacing: Int, cleared: Int, middle: Int, ends: Int, payload: Int }
+pub data Trial { spacing: Int, cleared: Int, middle: Int, ends: Int, quote: Int }
 
 pub fn respace(wagon: Wagon, spacing: Int) -> Wagon {
   spec length = wagon.frame.length
@@ -25,7 +25,7 @@ pub fn respace(wagon: Wagon, spacing: Int) -> Wagon {
 pub spec fn is_true_trial(trial: Trial, wagon: Wagon, route: Route) -> Bool {
   tried = Offer(respace(wagon, trial.spacing), route)
   trial.cleared == tried.cleared_count()
-    and trial.payload == tried.payload
+    and trial.quote == tried.quote
     and (every it in tried.findings {
       trial.middle <= it.clearance.middle and trial.ends <= it.clearance.ends
     })
@@ -42,7 +42,7 @@ fn try_spacing(wagon: Wagon, route: Route, spacing: Int) -> Trial {
     cleared: tried.cleared_count(),
     middle: tried.findings.map(it => it.clearance.middle).min() else panic("there's a finding"),
     ends: tried.findings.map(it => it.clearance.ends).min() else panic("there's a finding"),
-    payload: tried.payload,
+    quote: tried.quote,
   }
 }
 
@@ -70,10 +70,10 @@ pub fn survey(wagon: Wagon, route: Route) -> List<Trial> {
 // the widest is chosen, since it rides most steadily.
 pub spec fn is_better(a: Trial, b: Trial, sections: Int) -> Bool {
   if a.cleared != b.cleared { return a.cleared > b.cleared }
-  if a.cleared >= sections and a.payload != b.payload { return a.payload > b.payload }
+  if a.cleared >= sections and a.quote != b.quote { return a.quote > b.quote }
   (room_a, room_b) = (min(a.middle, a.ends), min(b.middle, b.ends))
   if room_a != room_b { return room_a > room_b }
-  if a.payload != b.payload { return a.payload > b.payload }
+  if a.quote != b.quote { return a.quote > b.quote }
   a.spacing > b.spacing
 }
 
@@ -84,8 +84,8 @@ pub fn best(trials: [Trial], sections: Int) -> Trial {
   claim every trial in trials { not is_better(trial, result, sections) }
 
   trials.max_by(it => {
-    whole_line_payload = if it.cleared >= sections { it.payload } else { 0 }
-    (it.cleared, whole_line_payload, min(it.middle, it.ends), it.payload, it.spacing)
+    whole_line_quote = if it.cleared >= sections { it.quote } else { 0 }
+    (it.cleared, whole_line_quote, min(it.middle, it.ends), it.quote, it.spacing)
   }) else panic("there's a trial")
 }
 
@@ -98,7 +98,7 @@ pub proof fn best_does_no_harm(wagon: Wagon, route: Route, surveyed_at: Int) {
   spec chosen = best(trials, route.sections.size).spacing
   spec advised = Offer(respace(wagon, chosen), route)
   claim advised.is_cleared()
-  claim advised.payload >= Offer(wagon, route).payload
+  claim advised.quote >= Offer(wagon, route).quote
 
   spec present = trials[(wagon.frame.spacing - frame.min_spacing(wagon.frame.length)) / step]
   prove respace(respace(wagon, surveyed_at), present.spacing) == wagon

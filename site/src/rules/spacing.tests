@@ -30,14 +30,14 @@ test "a window is the run of spacings that clear everything" {
   expect windows(survey_between(1_500, 1_500), 1) == []
 }
 
-const plain = Trial { spacing: 15_000, cleared: 3, middle: 40, ends: 90, payload: 50_000 }
+const plain = Trial { spacing: 15_000, cleared: 3, middle: 40, ends: 90, quote: 50_000 }
 
 // Each winner is worse in everything that matters less.
 test "short of the whole line, the best clears most, has most room, carries most, and is widest" {
   winners = [
-    Trial { spacing: 14_000, cleared: 4, middle: 10, ends: 10, payload: 40_000 },
-    Trial { ..plain, spacing: 14_000, middle: 41, ends: 41, payload: 40_000 },
-    Trial { ..plain, spacing: 14_000, ends: 40, payload: 50_100 },
+    Trial { spacing: 14_000, cleared: 4, middle: 10, ends: 10, quote: 40_000 },
+    Trial { ..plain, spacing: 14_000, middle: 41, ends: 41, quote: 40_000 },
+    Trial { ..plain, spacing: 14_000, ends: 40, quote: 50_100 },
     Trial { ..plain, spacing: 15_100, ends: 40 },
   ]
   for winner in winners {
@@ -47,11 +47,11 @@ test "short of the whole line, the best clears most, has most room, carries most
 
 test "of those that clear the whole line, the best carries most, has most room, and is widest" {
   winners = [
-    Trial { ..plain, spacing: 14_000, middle: 0, ends: 0, payload: 50_100 },
+    Trial { ..plain, spacing: 14_000, middle: 0, ends: 0, quote: 50_100 },
     Trial { ..plain, spacing: 14_000, middle: 41, ends: 41 },
     Trial { ..plain, spacing: 15_100, ends: 40 },
   ]
-  excluded = Trial { spacing: 16_000, cleared: 2, middle: 99, ends: 99, payload: 60_000 }
+  excluded = Trial { spacing: 16_000, cleared: 2, middle: 99, ends: 99, quote: 60_000 }
   for winner in winners {
     expect best([excluded, plain, winner], 3) == winner
       and best([winner, plain, excluded], 3) == winner

@@ -20,7 +20,7 @@ pub view FleetPage(on.choose: Model) {
 
 view ModelCard(model: Model, on.choose) {
   live wagon = model.wagon()
-  live quote = Offer(@wagon, design.route)
+  live offer = Offer(@wagon, design.route)
 
   <li class="panel">
     <header>
@@ -29,13 +29,13 @@ view ModelCard(model: Model, on.choose) {
     </header>
     <Portrait wagon={@wagon} label="{model.label} from the side"/>
     <div class="ticks" aria-hidden="true">
-      for index, finding in @quote.findings key index {
+      for index, finding in @offer.findings key index {
         <span class.fails={not finding.is_cleared()} data-tip={design.section_names[index]}></span>
       }
     </div>
     <p class="outcome">
-      <strong class.fails={not @quote.is_cleared()}>{summary.headline(@quote)}</strong>
-      <span>"Payload {format.limit(@quote.payload)}"</span>
+      <strong class.fails={not @offer.is_cleared()}>{summary.headline(@offer)}</strong>
+      <span>"Payload {format.limit(@offer.quote)}"</span>
     </p>
   </li>
 }

@@ -5,13 +5,13 @@ import ../clipboard
 import ../design
 import ../edits
 import ../lines
-import ../rules/line_table { Column, Fault }
+import ../rules/line_table { Column, Mistake }
 import ./field { Field }
 import ./section_editor { SectionEditor }
 
 // These outlast the screen, so that a look at another doesn't lose a paste that's being mended.
 var pasted = ""
-var faults = List<Fault>()
+var mistakes = List<Mistake>()
 
 pub view LinePage() {
   <section class="panel editor" aria-labelledby="line-title">
@@ -42,13 +42,13 @@ pub view LinePage() {
 }
 
 fn use_pasted() {
-  entries = line_table.read(@pasted) catch refusal {
-    @faults = refusal.faults
+  entries = line_table.read(@pasted) catch paste {
+    @mistakes = paste.mistakes
     return
   }
 
   edits.replace_entries(entries)
-  (@pasted, @faults) = ("", [])
+  (@pasted, @mistakes) = ("", [])
   toasts.show(
     "The line now has the {entries.size.with_noun("section")} that you pasted.",
     kind: :success,
@@ -84,11 +84,11 @@ view Spreadsheet() {
       <button class="primary" on.click={use_pasted()}>"Replace the sections"</button>
       <button on.click={copy_table()}><Icon name={icons.clipboard_copy}/>"Copy as table"</button>
     </div>
-    if not @faults.is_empty() {
+    if not @mistakes.is_empty() {
       <div class="alert danger" role="alert">
         <strong>"The line hasn't changed. Mend these, and try again."</strong>
         <ul class="paste-faults">
-          for index, fault in @faults key index { <li>{fault.describe()}</li> }
+          for index, mistake in @mistakes key index { <li>{mistake.describe()}</li> }
         </ul>
       </div>
     }

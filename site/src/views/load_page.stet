@@ -39,7 +39,7 @@ pub view LoadPage() {
 
 view PayloadBars() {
   live load = design.wagon.payload()
-  live longest = max(design.quote.findings.map(it => it.allowed_payload).max() else 0, @load)
+  live longest = max(design.offer.findings.map(it => it.allowed_payload).max() else 0, @load)
 
   <section class="panel" aria-labelledby="bars-title">
     <header>
@@ -51,7 +51,7 @@ view PayloadBars() {
       </hgroup>
     </header>
     <ol class="bars">
-      for index, finding in design.quote.findings key index {
+      for index, finding in design.offer.findings key index {
         <li class.fails={@load > finding.allowed_payload}>
           <span>{design.section_names[index]}</span>
           <span class="muted">"{format.limit(finding.axle_limit)} an axle"</span>

@@ -77,7 +77,7 @@ pub view LoadingPlan() {
 
 view AxleLoad(wagon: Wagon, end: End) {
   live load = weight.axle_load(wagon, end)
-  live is_over = design.quote.findings.any(it => @load > it.axle_limit)
+  live is_over = design.offer.findings.any(it => @load > it.axle_limit)
 
   <text class="axle-load" class.fails={@is_over} x={end.sign * wagon.frame.spacing / 2} y="720">
     "{end.label}: {format.load(@load)} an axle"

@@ -19,14 +19,14 @@ import ./section_table { SectionTable }
 import ./summary
 
 pub view OfferSheet() {
-  live quote = design.quote
+  live offer = design.offer
   live units = sheet_units.chosen
 
   <article class="panel sheet" class.own={design.line == :own} aria-labelledby="sheet-title">
     <header>
       <hgroup>
         <h2 id="sheet-title">"Lease offer for {design.route.name}"</h2>
-        <p class="standing" class.fails={not @quote.is_cleared()}>{summary.headline(@quote)}</p>
+        <p class="standing" class.fails={not @offer.is_cleared()}>{summary.headline(@offer)}</p>
       </hgroup>
       <div class="row sheet-buttons">
         <UnitsSwitch/>
@@ -44,9 +44,9 @@ pub view OfferSheet() {
       <Particulars wagon={design.wagon} units={@units}/>
     </div>
     <Exclusions units={@units}/>
-    <SectionTable quote={@quote} units={@units}/>
+    <SectionTable offer={@offer} units={@units}/>
     <p class="hint">
-      "Clearances are what's left after {@units.size(clearance.sway_margin)} is kept for sway, and hold for the containers shown. Payloads count the containers' own weight, and hold for a load that's spread as shown. No container may pass its own rating. {provenance(design.line, @units)}"
+      "Clearances are what's left after {@units.millimeters_or_inches(clearance.sway_margin)} is kept for sway, and hold for the containers shown. Payloads count the containers' own weight, and hold for a load that's spread as shown. No container may pass its own rating. {provenance(design.line, @units)}"
     </p>
     if @units == :us {
       <p class="hint">
@@ -69,17 +69,17 @@ view UnitsSwitch() {
 
 fn provenance(line: Line, units: Units) -> Text {
   if line != :own { return "The lines and the wagons are made up." }
-  "The line's figures were entered by the engineer, and each curve is taken to run on {units.distance(route.approach)} beyond its structure. The wagons are invented."
+  "The line's figures were entered by the engineer, and each curve is taken to run on {units.whole_meters_or_feet(route.approach)} beyond its structure. The wagons are invented."
 }
 
 view Payload(units: Units) {
   live load = design.wagon.payload()
-  live excess = @load - design.quote.payload
+  live excess = @load - design.offer.quote
   live limit = offer.quote_limit(design.wagon, design.route)
 
   <section class="payload">
     <h3>"Allowed payload"</h3>
-    <p class="figure">{units.limit(design.quote.payload)}</p>
+    <p class="figure">{units.limit(design.offer.quote)}</p>
     <p>
       "The lowest on the line, set by {describe_limit(@limit, design.route)}, and rounded down."
     </p>
@@ -138,9 +138,9 @@ view WeightRanges(units: Units) {
 view Exclusions(units: Units) {
   <section class="exclusions">
     <h3>"Excluded sections"</h3>
-    if design.quote.is_cleared() { <p>"None. The wagon may run the whole line."</p> }
+    if design.offer.is_cleared() { <p>"None. The wagon may run the whole line."</p> }
     <ul>
-      for index, finding in design.quote.findings key index {
+      for index, finding in design.offer.findings key index {
         if finding.is_cleared() { continue }
         <li>
           <strong>{design.section_names[index]}</strong>
@@ -169,10 +169,12 @@ view Particulars(wagon: Wagon, units: Units) {
   <section>
     <h3>"The wagon"</h3>
     <dl class="facts">
-      <div><dt>"Deck length"</dt><dd>{units.length(@frame.length)}</dd></div>
-      <div><dt>"Deck height"</dt><dd>{units.size(@frame.height)}</dd></div>
-      <div><dt>"Overall height"</dt><dd>{units.size(clearance.height(wagon))}</dd></div>
-      <div><dt>"Bogie spacing"</dt><dd>{units.length(@frame.spacing)}</dd></div>
+      <div><dt>"Deck length"</dt><dd>{units.meters_or_feet(@frame.length)}</dd></div>
+      <div><dt>"Deck height"</dt><dd>{units.millimeters_or_inches(@frame.height)}</dd></div>
+      <div>
+        <dt>"Overall height"</dt><dd>{units.millimeters_or_inches(clearance.height(wagon))}</dd>
+      </div>
+      <div><dt>"Bogie spacing"</dt><dd>{units.meters_or_feet(@frame.spacing)}</dd></div>
       <div>
         <dt>"Empty weight"</dt>
         <dd>"{units.load(@frame.tare())} on {2 * @frame.bogie.axles} axles"</dd>

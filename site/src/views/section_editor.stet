@@ -7,7 +7,7 @@ import ../format
 import ../rules/edited_line { EditedSection }
 import ../rules/line_table { Column }
 import ../rules/own_line { Turn, max_sections }
-import ../rules/set_aside { Structure }
+import ../rules/set_aside { StructureKind }
 import ./field { Field }
 
 data Listed { index: Int, name: Text, section: EditedSection }
@@ -99,10 +99,10 @@ view EntryFields(index: Int, section: EditedSection) {
       <span>"Structure"</span>
       <select
         aria-label="Structure of section {index + 1}"
-        value={set_aside.structure_of(section.entry)}
+        value={set_aside.kind_of(section.entry)}
         on.change={edits.change_own(design.edited.with_structure(index, value))}
       >
-        for choice in Structure.all { <option value={choice.name}>{choice.name}</option> }
+        for choice in StructureKind.all { <option value={choice.name}>{choice.name}</option> }
       </select>
     </label>
     for column in line_table.structure_columns {

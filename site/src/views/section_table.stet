@@ -17,7 +17,7 @@ data SectionRow {
   ends: Int,
   roof: Int?,
   axle_limit: Int,
-  payload: Int,
+  allowed_payload: Int,
   is_cleared: Bool,
 }
 
@@ -32,14 +32,14 @@ fn SectionRow.new(index: Int, finding: Finding, units: Units) -> SectionRow {
     ends: finding.clearance.ends,
     roof: finding.clearance.roof,
     axle_limit: finding.axle_limit,
-    payload: finding.allowed_payload,
+    allowed_payload: finding.allowed_payload,
     is_cleared: finding.is_cleared(),
   }
 }
 
-pub view SectionTable(quote: Offer, units: Units) {
+pub view SectionTable(offer: Offer, units: Units) {
   var query = every_row
-  live rows = List.filled_by(quote.findings.size, it => SectionRow(it, quote.findings[it], units))
+  live rows = List.filled_by(offer.findings.size, it => SectionRow(it, offer.findings[it], units))
   live columns = [
     column("number", "Section", numeric: false),
     column("curve", "Curve", sortable: false),
@@ -47,7 +47,7 @@ pub view SectionTable(quote: Offer, units: Units) {
     column("ends", "Ends"),
     column("roof", "Headroom"),
     column("axle_limit", "Axle limit"),
-    column("payload", "Payload"),
+    column("allowed_payload", "Payload"),
     column("is_cleared", "Verdict"),
   ]
   live table = data_table.table(
@@ -72,7 +72,7 @@ pub view SectionTable(quote: Offer, units: Units) {
           <span class="muted">"Open sky"</span>
         }
         "axle_limit" => "{units.limit(row.axle_limit)}"
-        "payload" => "{units.limit(row.payload)}"
+        "allowed_payload" => "{units.limit(row.allowed_payload)}"
         else => <Verdict is_cleared={row.is_cleared}/>
       }
     }

@@ -52,7 +52,7 @@ view RunBar() {
 
 view SectionStrip() {
   <ol class="section-strip" class.own={design.line == :own} aria-label="Sections">
-    for index, finding in design.quote.findings key index {
+    for index, finding in design.offer.findings key index {
       <li>
         <button
           class="plain"

@@ -5,7 +5,7 @@ import test_tabs { css }
 import ../fleet { Model }
 import ../rules/examples { bore, gate, mill_curve, spur, spur_table, tabbed }
 import ../rules/line_table { Column }
-import ../rules/own_line { Bore, Entry, OwnLine, Profile, SideWall, Sides, Turn }
+import ../rules/own_line { Bore, EnteredStructure, Entry, OwnLine, SideWall, Sides, Turn }
 import ../steps { fill, open_own_line, paste_rows, reading, slide, table_of }
 import ./editor_steps { move_down, open_editor }
 
@@ -95,14 +95,14 @@ fn Past.turned(self, turn: Turn) -> Entry {
 
 fn Past.rebuilt(self, is_tunnel: Bool) -> Entry {
   wall = SideWall { distance: 2_000, height: 4_500 }
-  stock: Profile = if is_tunnel {
+  stock: EnteredStructure = if is_tunnel {
     :tunnel(Bore { arch: 2_100, shoulder: 2_750 })
   } else {
     :walls(Sides { left: wall, right: wall })
   }
 
-  last = @versions.last_where(it => (it.profile is :tunnel(_)) == is_tunnel)
-  Entry { ..@now(), profile: last?.profile else stock }
+  last = @versions.last_where(it => (it.structure is :tunnel(_)) == is_tunnel)
+  Entry { ..@now(), structure: last?.structure else stock }
 }
 
 fn latest(sections: [Past]) -> List<Entry> { sections.map(it => it.now()) }
@@ -120,7 +120,7 @@ test "a choice always has the figures that its section last had with it, or else
   for count in 0..50 {
     (before, at) = (copy sections, dice.below(sections.size))
     (past, of) = (before[at], "of section {at + 1}")
-    is_tunnel = past.now().profile is :tunnel(_)
+    is_tunnel = past.now().structure is :tunnel(_)
     step = drawn_edits[dice.below(drawn_edits.size)]
     match step {
       :turn => {

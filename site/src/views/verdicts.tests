@@ -9,7 +9,7 @@ import ../rules/examples { carrying, long_frame }
 import ../rules/frame { Frame }
 import ../rules/leeway { Spare }
 import ../rules/line_table
-import ../rules/offer { Fault, Finding, Limit, Offer }
+import ../rules/offer { Fault, Finding, Limit, Offer, quote_limit }
 import ../rules/wagon { Wagon }
 import ../rules/weight { End }
 import ../steps { number_in, open_screen }
@@ -98,25 +98,25 @@ test "the summary and the offer sheet say what the rules found" {
     == ["Section", "Curve", "Middle", "Ends", "Headroom", "Axle limit", "Payload", "Verdict"]
 
   for line in Line.all {
-    quote = choose(tab, wagon, line)
-    excluded = quote.excluded()
+    offer = choose(tab, wagon, line)
+    excluded = offer.excluded()
     headline = if excluded.is_empty() {
       "Cleared for the whole line"
     } else {
-      "{excluded.size} of {quote.findings.size} sections excluded"
+      "{excluded.size} of {offer.findings.size} sections excluded"
     }
 
     for place in [".headline", ".standing"] {
       expect tab.texts(css(place)) == [headline]
-      expect tab.texts(css("{place}.fails")) == only_if(not quote.is_cleared(), headline)
+      expect tab.texts(css("{place}.fails")) == only_if(not offer.is_cleared(), headline)
     }
 
-    (load, spare) = (format.load(wagon.payload()), quote.payload - wagon.payload())
-    expect tab.texts(css(".summary dd")) == [format.limit(quote.payload), load]
+    (load, spare) = (format.load(wagon.payload()), offer.quote - wagon.payload())
+    expect tab.texts(css(".summary dd")) == [format.limit(offer.quote), load]
     expect tab.texts(css(".summary dd.fails")) == only_if(spare < 0, load)
     expect tab.texts(css(".payload p")) == [
-      format.limit(quote.payload),
-      "The lowest on the line, set by {cause(offer.quote_limit(wagon, line.route()))}, and rounded down.",
+      format.limit(offer.quote),
+      "The lowest on the line, set by {cause(quote_limit(wagon, line.route()))}, and rounded down.",
       if wagon.containers.is_empty() {
         "The deck is empty, so this payload is for a centered load, and only the deck has been checked for clearance."
       } else if spare < 0 {
@@ -134,13 +134,13 @@ test "the summary and the offer sheet say what the rules found" {
     })
 
     expect tab.texts(css(".exclusions p"))
-      == only_if(quote.is_cleared(), "None. The wagon may run the whole line.")
+      == only_if(offer.is_cleared(), "None. The wagon may run the whole line.")
     expect tab.texts(css(".exclusions li")) == excluded.map(it => {
       "{it.section.name}: {it.faults.map(fault => reason(fault, it, wagon)).join("; ")}."
     })
 
     var cells = List<Text>(), shortfalls = List<Text>()
-    for index, it in quote.findings {
+    for index, it in offer.findings {
       room = it.clearance
       cells.append([
         "{index + 1}. {it.section.name}",
@@ -232,14 +232,14 @@ test "the trial run says what the rules found, at every section" {
   wagon = each(Sample.all).wagon()
   tab = open_screen(wagon, "Trial run")
   for line in Line.all {
-    quote = choose(tab, wagon, line)
-    expect tab.texts(css(".section-strip .verdict")) == quote.findings.map(strip_entry)
+    offer = choose(tab, wagon, line)
+    expect tab.texts(css(".section-strip .verdict")) == offer.findings.map(strip_entry)
     expect tab.texts(css(".section-strip .fails .name"))
-      == quote.excluded().map(it => it.section.name)
-    expect tab.count(css(".route-map .fails")) == quote.excluded().size
-    expect tab.texts(css(".signpost strong")) == [quote.tightest().section.name]
+      == offer.excluded().map(it => it.section.name)
+    expect tab.count(css(".route-map .fails")) == offer.excluded().size
+    expect tab.texts(css(".signpost strong")) == [offer.tightest().section.name]
 
-    for it in quote.findings {
+    for it in offer.findings {
       tab.click("Go to {it.section.name}")
       expect tab.texts(css(".signpost .fault")) == it.faults.map(fault => Text(sign(fault)))
 
@@ -272,16 +272,16 @@ test "the loading screen says what the rules found" {
   wagon = each(Sample.all).wagon()
   tab = open_screen(wagon, "Loading")
   for line in Line.all {
-    quote = choose(tab, wagon, line)
+    offer = choose(tab, wagon, line)
     expect tab.texts(css(".bars .muted"))
-      == quote.findings.map(it => "{format.limit(it.axle_limit)} an axle")
+      == offer.findings.map(it => "{format.limit(it.axle_limit)} an axle")
     expect tab.texts(css(".bars strong"))
-      == quote.findings.map(it => format.limit(it.allowed_payload))
-    too_heavy = quote.findings.filter(it => it.faults.has(:axle) or it.faults.has(:lopsided))
+      == offer.findings.map(it => format.limit(it.allowed_payload))
+    too_heavy = offer.findings.filter(it => it.faults.has(:axle) or it.faults.has(:lopsided))
     expect tab.texts(css(".bars .fails > :first-child")) == too_heavy.map(it => it.section.name)
     expect tab.count(css(".alert")) == if weight.is_balanced(wagon) { 0 } else { 1 }
 
-    lowest = quote.findings.map(it => it.axle_limit).min() else panic("there's a finding")
+    lowest = offer.findings.map(it => it.axle_limit).min() else panic("there's a finding")
     expect tab.texts(css(".axle-load.fails")) == End.all.flat_map(end => {
       load = weight.axle_load(wagon, end)
       only_if(load > lowest, "{end.label}: {format.load(load)} an axle")
