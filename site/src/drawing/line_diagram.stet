@@ -2,10 +2,12 @@
 // turns. It stands in for the map, where a line that came full circle would lie on top of itself.
 import ../design
 import ../trial
+import ./map_parts { MapPicture, Stop, WagonDot, map_width }
 import ./svg
 import ./track { Point, Stretch, Track }
 
-const width = 280.0
+const margin = 10.0
+const width = map_width - 2.0 * margin
 const row_height = 44.0
 const most_in_row = 10
 
@@ -26,35 +28,22 @@ fn spot(ground: Track, stretch: Stretch, share: F64) -> Point {
   }
 }
 
+fn wagon_spot() -> Point {
+  share = (trial.distance - trial.stretch.start) / F64(trial.stretch.section.length())
+  spot(trial.ground, trial.stretch, share)
+}
+
 pub view LineDiagram() {
-  <svg
-    class="drawing route-map"
-    viewBox="-150 -70 300 140"
-    role="img"
-    aria-label="Diagram of {design.route.name}"
-  >
+  <MapPicture label="Diagram of {design.route.name}">
     for stretch in trial.ground.stretches {
       (x, y) = (spot(trial.ground, stretch, 0.5).x, spot(trial.ground, stretch, 0.0).y - 18.0)
       points = List.filled_by(9, it => spot(trial.ground, stretch, 0.06 + 0.11 * F64(it)))
-      <g
-        class="stop"
-        role="presentation"
-        class.fails={not design.offer.findings[stretch.index].is_cleared()}
-        on.click={trial.visit(stretch.index)}
-      >
-        <path d={svg.line_through(points, places: 1)}/>
-        <circle cx={x} cy={y} r="8"/>
-        <text x={x} y={y + 3.5}>{stretch.index + 1}</text>
-      </g>
+      <Stop
+        index={stretch.index}
+        path={svg.line_through(points, places: 1)}
+        number_at={Point { x, y }}
+      />
     }
-    <WagonDot/>
-  </svg>
-}
-
-// It's a view of its own so that the rest of the diagram isn't redrawn at every frame.
-view WagonDot() {
-  live share = (trial.distance - trial.stretch.start) / F64(trial.stretch.section.length())
-  live at = spot(trial.ground, trial.stretch, @share)
-
-  <circle class="here" cx={@at.x} cy={@at.y} r="5.5"/>
+    <WagonDot find_spot={wagon_spot}/>
+  </MapPicture>
 }

@@ -1,12 +1,10 @@
 // The whole line from above, with each section in the color of its verdict.
 import ../design
 import ../trial
+import ./map_parts { MapPicture, Stop, WagonDot, map_height, map_width }
 import ./svg
 import ./track { Point, Track }
 
-// The map is drawn in units of its own, so that its lines are as thick for every route.
-const map_width = 300.0
-const map_height = 140.0
 const margin = 20.0
 
 // The map is turned so that the line runs from left to right, and scaled to fill the picture.
@@ -43,39 +41,19 @@ fn Projection.line(self, ground: Track, from: F64, to: F64) -> Text {
   svg.line_through(ground.points(from, to, step: 8_000.0).map(it => @apply(it)), places: 1)
 }
 
-// Clicking a section is a shortcut for the mouse. The strip of sections has buttons that do the
-// same.
 pub view RouteMap() {
   live projection = Projection(trial.ground)
 
-  <svg
-    class="drawing route-map"
-    viewBox="{-map_width / 2.0} {-map_height / 2.0} {map_width} {map_height}"
-    role="img"
-    aria-label="Map of {design.route.name}"
-  >
+  <MapPicture label="Map of {design.route.name}">
     <path class="bed" d={@projection.line(trial.ground, 0.0, trial.ground.length())}/>
     for stretch in trial.ground.stretches {
       aside = track.toward(stretch.section.curve, :outside) * 16.0 / @projection.scale
-      label = @projection.apply(trial.ground.pose_at(stretch.middle()).point(0.0, aside))
-      <g
-        class="stop"
-        role="presentation"
-        class.fails={not design.offer.findings[stretch.index].is_cleared()}
-        on.click={trial.visit(stretch.index)}
-      >
-        <path d={@projection.line(trial.ground, stretch.start + 4_000.0, stretch.end() - 4_000.0)}/>
-        <circle cx={label.x} cy={label.y} r="8"/>
-        <text x={label.x} y={label.y + 3.5}>{stretch.index + 1}</text>
-      </g>
+      <Stop
+        index={stretch.index}
+        path={@projection.line(trial.ground, stretch.start + 4_000.0, stretch.end() - 4_000.0)}
+        number_at={@projection.apply(trial.ground.pose_at(stretch.middle()).point(0.0, aside))}
+      />
     }
-    <WagonDot projection={@projection}/>
-  </svg>
-}
-
-// It's a view of its own so that the rest of the map isn't redrawn at every frame.
-view WagonDot(projection: Projection) {
-  live spot = projection.apply(trial.stance.body.point())
-
-  <circle class="here" cx={@spot.x} cy={@spot.y} r="5.5"/>
+    <WagonDot find_spot={() => @projection.apply(trial.stance.body.point())}/>
+  </MapPicture>
 }
