@@ -8,6 +8,7 @@ import ./clipboard
 import ./design
 import ./edits
 import ./proposal { OwnProposal, Proposal }
+import ./rules/own_line { OwnLine }
 import ./sheet_units
 import ./units { Units }
 
@@ -43,32 +44,50 @@ pub action copy_link() {
   )
 }
 
-// Returns true if the page was opened by a link to an offer, and now shows it. The link then leaves
-// the address, or a reload would throw away the changes made since.
-pub fn follow_link() -> Bool {
-  if router.fragment().strip_prefix(own_prefix) is some(rest) { return follow_own_link(rest) }
-  text = router.query(parameter) else return false
-  named = units_named(router.query(units_parameter))
-  router.replace("?")
-  shared = json.try_decode<Proposal>(text) else return refuse("a wagon that can be built")
+// A link's offer, as it's written there.
+type Written = on_fixed_line(json: Text) | on_own_line(packed: Text)
 
-  // It would be judged on the reader's own line, and not the sender's.
-  if shared.line == :own { return refuse("the line that it's for") }
-  edits.open_link(shared, design.own)
+data BadLink { missing: Text }
+
+// The offer, and the own line that the tab is to have with it.
+fn Written.read(self) -> (Proposal, OwnLine) {
+  match self {
+    :on_fixed_line(text) => {
+      shared = json.try_decode<Proposal>(text)
+        else fail BadLink { missing: "a wagon that can be built" }
+
+      // It would be judged on the reader's own line, and not the sender's.
+      if shared.line == :own { fail BadLink { missing: "the line that it's for" } }
+      (shared, design.own)
+    }
+    :on_own_line(packed) => {
+      shared = OwnProposal.unpack(packed)
+        else fail BadLink { missing: "a line and a wagon that can be built" }
+      (Proposal { line: :own, wagon: shared.wagon }, shared.own)
+    }
+  }
+}
+
+fn link_in_address() -> (Written, Units)? {
+  if router.fragment().strip_prefix(own_prefix) is some(rest) {
+    (packed, others) = rest.cut('&')
+    return (:on_own_line(packed), units_named(url.find_param(others else "", units_parameter)))
+  }
+
+  (:on_fixed_line(try router.query(parameter)), units_named(router.query(units_parameter)))
+}
+
+// Returns true if the page was opened by a link to an offer, and now shows it. The link leaves the
+// address, or a reload would throw away the changes made since.
+pub fn follow_link() -> Bool {
+  (written, named) = link_in_address() else return false
+  router.replace("?")
+  (shared, own) = written.read() catch link {
+    toasts.show("That link doesn't hold {link.missing}.", kind: :error, duration: 0s)
+    return false
+  }
+
+  edits.open_link(shared, own)
   sheet_units.choose(named)
   true
-}
-
-fn follow_own_link(rest: Str) -> Bool {
-  (packed, others) = rest.cut('&')
-  router.replace("?")
-  shared = OwnProposal.unpack(packed) else return refuse("a line and a wagon that can be built")
-  edits.open_link(Proposal { line: :own, wagon: shared.wagon }, shared.own)
-  sheet_units.choose(units_named(url.find_param(others else "", units_parameter)))
-  true
-}
-
-fn refuse(missing: Str) -> Bool {
-  toasts.show("That link doesn't hold {missing}.", kind: :error, duration: 0s)
-  false
 }
