@@ -118,7 +118,7 @@ view Header() {
     <h1><Icon name={icons.train_track}/>"Freight Wagon for a Route"</h1>
     <div class="segmented" role="group" aria-label="Line">
       for line in Line.all {
-        route = line.route(own: design.own)
+        route = line.route(design.own)
         <button
           class.own={line == :own}
           aria-pressed={line == design.line}

@@ -21,7 +21,7 @@ pub var edited = EditedLine(this_tab.own, :this_tab)
 pub live wagon = @draft else @settled
 pub live own = @edited.own()
 pub live current = Proposal { line: @line, wagon: @wagon }
-pub live route = @line.route(own: @own)
+pub live route = @line.route(@own)
 pub live section_names = List.filled_by(@route.sections.size, it => format.section_name(@route, it))
 pub live offer = Offer(@wagon, @route)
 

@@ -7,7 +7,7 @@ import ./rules/route
 
 test "each line takes some of the fleet, and turns some away" {
   leasable =
-    lines.fixed.map(line => Model.all.filter(it => Offer(it.wagon(), line.route()).is_cleared()))
+    lines.fixed_routes.map(line => Model.all.filter(it => Offer(it.wagon(), line).is_cleared()))
   expect leasable == [
     [:pony, :well, :standard, :bulk, :heavy],
     [:pony, :well, :standard, :bulk],
@@ -28,7 +28,7 @@ test "every wagon in stock can be saved and shared" {
 // A shared name would be shown with its number, which would change a fixed line's offer.
 test "no two sections of a line have the same name" {
   for line in Line.all {
-    names = line.route().sections.map(it => it.name)
+    names = line.route(lines.unedited).sections.map(it => it.name)
     expect Set.of(names).size == names.size
   }
 }

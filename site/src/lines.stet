@@ -6,7 +6,7 @@ import ./rules/route {
 
 pub type Line = valley | docks | pass | own
 
-pub const fixed: List<Line> = [:valley, :docks, :pass]
+pub const fixed_routes: List<Route> = [alder_valley, saltmarsh_docks, greyfell_pass]
 
 // What the own line is until it's edited.
 pub const unedited = OwnLine { name: "Own line", entries: entries_of(alder_valley) }
@@ -15,7 +15,7 @@ pub fn entries_of(fixed_route: Route) -> List<Entry> {
   fixed_route.sections.map(it => Entry.of(it) else panic("a fixed line keeps the limits"))
 }
 
-pub fn Line.route(self, own: OwnLine = unedited) -> Route {
+pub fn Line.route(self, own: OwnLine) -> Route {
   match self {
     :valley => alder_valley
     :docks => saltmarsh_docks

@@ -1,9 +1,13 @@
 import test_tabs { css, open_tab }
 import ./fleet { Model }
-import ./rules/examples { tabbed }
+import ./rules/examples { spur, tabbed }
 import ./rules/line_table
 import ./rules/offer { Offer }
 import ./steps { chosen_line }
+
+test "the routes that can be copied are those of every line but the own one" {
+  expect fixed_routes == Line.all.filter(it => it != :own).map(it => it.route(spur))
+}
 
 test "a copy of Alder Valley has its walls on the left and the right" {
   expect line_table.write(unedited.entries).lines()[1]
@@ -11,7 +15,7 @@ test "a copy of Alder Valley has its walls on the left and the right" {
 }
 
 test "a copy of a fixed line, pasted back from its table, makes the same offers" {
-  original = each(fixed).route()
+  original = each(fixed_routes)
   entries = line_table.read(line_table.write(entries_of(original)))
   expect entries == entries_of(original)
   for model in Model.all {

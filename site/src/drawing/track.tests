@@ -3,7 +3,7 @@ import ../rules/swing
 
 test "the track has no gap or kink where two sections meet" {
   for line in Line.all {
-    track = Track(line.route())
+    track = Track(line.route(lines.unedited))
     for stretch in track.stretches[1..] {
       (before, after) = (track.pose_at(stretch.start - 0.5), track.pose_at(stretch.start + 0.5))
       (ahead, right) = before.locate(after.point())
@@ -26,7 +26,7 @@ test "a moving wagon reaches as far as the rules say, and no further" (
   line: Line,
   progress: u8,
 ) {
-  track = Track(line.route())
+  track = Track(line.route(lines.unedited))
   deck = swing.deck_part(frame)
   for stretch in track.stretches {
     (first, last) =

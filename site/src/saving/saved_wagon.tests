@@ -147,7 +147,7 @@ test "each tab keeps its own wagon, and only changing a wagon replaces the saved
         expect (readings(tab), chosen_line(tab)) == (shown, line)
       }
       :set_height => slide(tab, "Deck height", 800 + turn * 10)
-      :choose_line => tab.click(Line.all[dice.below(Line.all.size)].route().name)
+      :choose_line => tab.click(Line.all[dice.below(Line.all.size)].route(lines.unedited).name)
       :choose_same_bogies => tab.click("Two axles")
       :undo => tab.press("ctrl+z")
       :redo => tab.press("ctrl+shift+z")

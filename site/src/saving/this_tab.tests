@@ -68,7 +68,7 @@ type Change = wagon | line | own_line | units | undo
 fn Change.make(self, tab: BrowserTab, turn: Int) {
   match self {
     :wagon => slide(tab, "Deck height", 900 + 10 * turn)
-    :line => tab.click(lines.fixed[turn % lines.fixed.size].route().name)
+    :line => tab.click(lines.fixed_routes[turn % lines.fixed_routes.size].name)
     :own_line => {
       tab.click("Edit line")
       fill(tab, "Name of section 1", "Halt {turn}")

@@ -21,13 +21,13 @@ pub view LinePage() {
     </div>
     <div class="row">
       "Replace it with a copy of"
-      for line in lines.fixed {
+      for route in lines.fixed_routes key route.name {
         <button
           class="small"
-          aria-label="Copy {line.route().name}"
-          on.click={edits.replace_entries(lines.entries_of(line.route()))}
+          aria-label="Copy {route.name}"
+          on.click={edits.replace_entries(lines.entries_of(route))}
         >
-          {line.route().name}
+          {route.name}
         </button>
       }
     </div>

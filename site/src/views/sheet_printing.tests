@@ -46,11 +46,11 @@ test "the sheet prints on one page, with four containers and every section exclu
   tab = open_screen(wagon, "Offer sheet")
   tab.click(each("Metric", "US"))
   tab.resize(717, 979)
-  for line in lines.fixed {
-    tab.click(line.route().name)
+  for route in lines.fixed_routes {
+    tab.click(route.name)
     tab.set_printing(true)
     expect tab.is_visible(range_terms) and ranges(tab).size == 4
-    expect tab.count(css(".exclusions li")) == line.route().sections.size
+    expect tab.count(css(".exclusions li")) == route.sections.size
     expect tab.bounding_box(css("body")).height <= 979.0
     expect tab.bounding_boxes(css(".sheet td")).all(it => it.x + it.width <= 717.5)
     tab.set_printing(false)

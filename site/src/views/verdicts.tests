@@ -3,7 +3,7 @@
 import test_tabs { BrowserTab, css }
 import ../fleet { Model }
 import ../format
-import ../lines { Line }
+import ../lines { Line, unedited }
 import ../rules/container { Container }
 import ../rules/examples { carrying, long_frame }
 import ../rules/frame { Frame }
@@ -36,17 +36,18 @@ fn Sample.wagon(self) -> Wagon {
 }
 
 test "the samples have every fault, and meet limits exactly" {
-  findings =
-    Sample.all.flat_map(it => Line.all.flat_map(line => Offer(it.wagon(), line.route()).findings))
+  findings = Sample.all.flat_map(
+    it => Line.all.flat_map(line => Offer(it.wagon(), line.route(unedited)).findings)
+  )
   for fault in Fault.all { expect findings.any(it => it.faults.first() == fault) }
   exact = Sample.at_the_limits.wagon()
-  expect Offer(exact, Line.valley.route()).lowest_allowance() == exact.payload()
-  expect Offer(exact, Line.pass.route()).findings[3].clearance.roof == 0
+  expect Offer(exact, Line.valley.route(unedited)).lowest_allowance() == exact.payload()
+  expect Offer(exact, Line.pass.route(unedited)).findings[3].clearance.roof == 0
 }
 
 fn choose(tab: BrowserTab, wagon: Wagon, line: Line) -> Offer {
-  tab.click(line.route().name)
-  Offer(wagon, line.route())
+  tab.click(line.route(unedited).name)
+  Offer(wagon, line.route(unedited))
 }
 
 fn verdict(finding: Finding) -> Str {
@@ -98,7 +99,7 @@ test "the summary and the offer sheet say what the rules found" {
     == ["Section", "Curve", "Middle", "Ends", "Headroom", "Axle limit", "Payload", "Verdict"]
 
   for line in Line.all {
-    offer = choose(tab, wagon, line)
+    (offer, route) = (choose(tab, wagon, line), line.route(unedited))
     excluded = offer.excluded()
     headline = if excluded.is_empty() {
       "Cleared for the whole line"
@@ -116,20 +117,20 @@ test "the summary and the offer sheet say what the rules found" {
     expect tab.texts(css(".summary dd.fails")) == only_if(spare < 0, load)
     expect tab.texts(css(".payload p")) == [
       format.limit(offer.quote),
-      "The lowest on the line, set by {cause(quote_limit(wagon, line.route()))}, and rounded down.",
+      "The lowest on the line, set by {cause(quote_limit(wagon, route))}, and rounded down.",
       if wagon.containers.is_empty() {
         "The deck is empty, so this payload is for a centered load, and only the deck has been checked for clearance."
       } else if spare < 0 {
         "The {load} on board is {format.load(-spare)} too much."
       } else {
-        "The {load} on board leaves {spare_terms(leeway.spare(wagon, line.route()))}."
+        "The {load} on board leaves {spare_terms(leeway.spare(wagon, route))}."
       },
     ]
 
     expect tab.texts(css(".ranges li")) == List.filled_by(wagon.containers.size, index => {
       letter = format.letter(index)
-      range = leeway.weight_range(wagon, line.route(), index)
-        else return "Changing {letter} alone won't do."
+      range =
+        leeway.weight_range(wagon, route, index) else return "Changing {letter} alone won't do."
       "{letter} may weigh {format.load(range.least)} to {format.limit(range.most)}."
     })
 
@@ -159,7 +160,7 @@ test "the summary and the offer sheet say what the rules found" {
 
     // An own line's sheet goes on to list what was entered.
     if line == :own {
-      for index, row in line_table.write(lines.unedited.entries).lines()[1..] {
+      for index, row in line_table.write(unedited.entries).lines()[1..] {
         for cell in "{index + 1}. {row}".split('\t') { cells.push(cell) }
       }
     }
@@ -188,7 +189,7 @@ test "the US sheet is the metric one word for word, with every figure converted"
   set_time_limit(2m)
   tab = open_screen(each(Sample.all).wagon(), "Offer sheet")
   for line in Line.all {
-    tab.click(line.route().name)
+    tab.click(line.route(unedited).name)
     tab.click("Metric")
     metric = sheet_words(tab)
     tab.click("US")
