@@ -11,7 +11,8 @@ pub table Units | label: Str {
 
 pub Units is Json
 
-// Each of these is exact.
+// Each of these is exact. The claims spell out their own numbers on purpose, and mustn't use these,
+// or a slip in one would change the code and its claim alike.
 const milligrams_in_tenth_ton = 90_718_474
 const microns_in_tenth_inch = 2_540
 const microns_in_tenth_foot = 30_480

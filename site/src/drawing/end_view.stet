@@ -17,6 +17,16 @@ const lens_height = 2_500.0
 // The deck's side is drawn this far down from its top.
 const deck_depth = 520
 
+// At its usual size, the picture reaches this far from the middle of the track and the top of the
+// rails. That's enough for every structure on the fixed lines, so they're all drawn to one scale.
+const reach_aside = 3_000.0
+const reach_above = 5_350.0
+const reach_below = 450.0
+
+// At least this much of what's solid shows beyond a structure's faces, and above its top.
+const shown_aside = 800.0
+const shown_above = 300.0
+
 // How many times its usual size the picture has to be, to have all of the structure in it.
 fn zoom(section: Section) -> F64 {
   top = match section.structure {
@@ -24,10 +34,14 @@ fn zoom(section: Section) -> F64 {
     :walls(walls) => walls.roof else max(walls.inside.height, walls.outside.height)
   }
 
-  max(
-    1.0,
-    max((landscape.furthest_face(section.structure) + 800.0) / 3_000.0, F64(top + 300) / 5_350.0),
-  )
+  for_width = (landscape.furthest_face(section.structure) + shown_aside) / reach_aside
+  for_height = (F64(top) + shown_above) / reach_above
+  max(1.0, max(for_width, for_height))
+}
+
+fn view_box(size: F64) -> Text {
+  usual = [-reach_aside, -reach_above, 2.0 * reach_aside, reach_above + reach_below]
+  usual.map(it => (it * size).to_fixed(0)).join(" ")
 }
 
 // This is well outside the picture.
@@ -75,12 +89,7 @@ pub view EndView(side: Side, title: Str, room: Int) {
     data-side={side}
   >
     <figcaption><span>{title}</span><strong>{format.millimeters(room)}</strong></figcaption>
-    <svg
-      class="drawing"
-      viewBox={[-3_000.0, -5_350.0, 6_000.0, 5_800.0].map(it => (it * @size).to_fixed(0)).join(" ")}
-      role="img"
-      aria-label="{title}, seen end on"
-    >
+    <svg class="drawing" viewBox={view_box(@size)} role="img" aria-label="{title}, seen end on">
       <Scene section={@section} slices={@cut} side={side}/>
       if @section.structure is :walls(_)
           and trial.finding.clearance.roof is some(headroom)
