@@ -96,7 +96,6 @@ fn greatest_payload(tare: Int, bogie_limit: Int, spread: Spread) -> Int {
   require 0 <= tare <= 2 * bogie_limit
   claim result >= 0
   claim every payload in 0..=result { is_safe(tare, bogie_limit, spread, payload) }
-  claim not is_safe(tare, bogie_limit, spread, result + 1)
   claim every payload: Int {
     if payload > result { not is_safe(tare, bogie_limit, spread, payload) }
   }
@@ -120,7 +119,6 @@ pub fn allowed_payload(wagon: Wagon, section: Section) -> Int {
   claim never panics
   claim result >= 0
   claim every payload in 0..=result { can_carry(wagon, section, payload) }
-  claim not can_carry(wagon, section, result + 1)
   claim every payload: Int {
     if payload > result { not can_carry(wagon, section, payload) }
   }
